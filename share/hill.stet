@@ -1,0 +1,13 @@
+// The words that the page and the server both use for the neighborhood.
+
+// Landmarks are numbered from 1, and a number is never used again.
+pub type LandmarkId = Int
+
+// A form shows the message that follows each `where`.
+pub type LandmarkName = Text
+  where not it.is_blank() and it.char_count() <= 30, "Enter a name of up to 30 characters."
+
+pub type Percent = Int where 0 <= it <= 100, "Choose a number from 0 to 100."
+
+// The map shows the hill from the front, so a landmark that's drawn higher up is higher up.
+pub data Spot { across: Percent, height: Percent }

@@ -1,0 +1,41 @@
+// What a dispatcher does to landmarks.
+import calls { Edit }
+import unicode
+import server/backend { Staff }
+import ../share/hill { LandmarkId, LandmarkName, Spot }
+import ./access
+import ./state { Landmark, State }
+
+export mutation add(_: Staff, edit db: State, name: LandmarkName, spot: Spot) -> LandmarkId {
+  id = db.landmarks.size() + 1
+  db.landmarks.insert(id, Landmark { name: free_name(db, id, name), spot })
+  id
+}
+
+export mutation rename(
+  _: Staff,
+  edit db: State,
+  id: LandmarkId,
+  name: Edit<LandmarkName>,
+) -> LandmarkName {
+  saved = access.landmark(db, id)
+  new_name = free_name(db, id, name.over(saved.name))
+  db.landmarks.put(id, Landmark { ..saved, name: new_name })
+  new_name
+}
+
+export mutation move(_: Staff, edit db: State, id: LandmarkId, spot: Spot) {
+  db.landmarks.put(id, Landmark { ..access.landmark(db, id), spot })
+}
+
+// Returns the name without its outer spaces, unless another landmark has it.
+fn free_name(db: State, id: LandmarkId, typed: Str) -> LandmarkName {
+  name =
+    LandmarkName.of(unicode.trim(typed)) else fail calls.invalid("Enter a name.", field: "name")
+  if db.landmarks.find(it => it.name, unicode.name_key(name)) is some((other_id, other))
+      and other_id != id {
+    fail calls.invalid("{other.name} is already on the map.", field: "name")
+  }
+
+  name
+}

@@ -1,0 +1,51 @@
+import server/scenarios { TestClient, anonymous }
+import ./account { joined, signed_in }
+import ./main { play }
+import ./map
+
+with scenarios
+
+const middle = Spot { across: 50, height: 50 }
+
+fn names_on_map(user: TestClient) -> List<Text> {
+  user.send(Server.map.show()).landmarks.map(landmark => Text(landmark.name))
+}
+
+test "a dispatcher adds, renames and moves a landmark, and a courier sees it" {
+  play(() => {
+    dispatcher = signed_in("admin")
+    id = dispatcher.send(Server.landmarks.add(" Well ", middle))
+    expect names_on_map(dispatcher) == ["Well"]
+
+    _ = dispatcher.send(Server.landmarks.rename(id, Edit.of("Well", "Old Well")))
+    dispatcher.send(Server.landmarks.move(id, Spot { across: 5, height: 95 }))
+    [seen] = joined("ann").send(Server.map.show()).landmarks else never
+    expect seen.name == "Old Well" and seen.spot == Spot { across: 5, height: 95 }
+  })
+}
+
+test "two landmarks can't share a name, however it's typed" {
+  play(() => {
+    dispatcher = signed_in("admin")
+    cafe = dispatcher.send(Server.landmarks.add("Café", middle))
+    well = dispatcher.send(Server.landmarks.add("Well", middle))
+    expect dispatcher.send(Server.landmarks.add(" CAFÉ", middle)) fails e
+      and e.message == "Café is already on the map."
+    expect dispatcher.send(Server.landmarks.rename(well, Edit.of("Well", "café"))) fails e
+      and e.message == "Café is already on the map."
+
+    _ = dispatcher.send(Server.landmarks.rename(cafe, Edit.of("Café", "CAFÉ")))
+    expect names_on_map(dispatcher) == ["CAFÉ", "Well"]
+  })
+}
+
+test "a courier can't change a landmark, and a visitor can't even see one" {
+  play(() => {
+    (id, ann) = (signed_in("admin").send(Server.landmarks.add("Well", middle)), joined("ann"))
+    expect ann.send(Server.landmarks.add("Gate", middle)) fails e and e.kind is :forbidden
+    expect ann.send(Server.landmarks.move(id, middle)) fails e and e.kind is :forbidden
+    expect ann.send(Server.landmarks.rename(id, Edit.of("Well", "Gate"))) fails e
+      and e.kind is :forbidden
+    expect anonymous().send(Server.map.show()) fails e and e.kind is :signed_out
+  })
+}
