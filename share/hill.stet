@@ -11,3 +11,16 @@ pub type Percent = Int where 0 <= it <= 100, "Choose a number from 0 to 100."
 
 // The map shows the hill from the front, so a landmark that's drawn higher up is higher up.
 pub data Spot { across: Percent, height: Percent }
+
+// Many alleys have no name, so this may be empty.
+pub type PathName = Text where it.char_count() <= 40, "Keep the name to 40 characters."
+
+pub table PathKind | label: Str {
+  alley            | "Alley"
+  stairs           | "Stairs"
+}
+
+// A path is known by the landmarks at its ends, with the lower number first.
+pub type Ends = (LandmarkId, LandmarkId)
+
+pub fn ends(one: LandmarkId, other: LandmarkId) -> Ends { (min(one, other), max(one, other)) }

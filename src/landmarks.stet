@@ -1,5 +1,5 @@
 // What a dispatcher does to landmarks.
-import calls { Edit }
+import calls { Edit, Seen }
 import unicode
 import server/backend { Staff }
 import ../share/hill { LandmarkId, LandmarkName, Spot }
@@ -26,6 +26,18 @@ export mutation rename(
 
 export mutation move(_: Staff, edit db: State, id: LandmarkId, spot: Spot) {
   db.landmarks.put(id, Landmark { ..access.landmark(db, id), spot })
+}
+
+// `seen` has the landmark's id, and its name as the dispatcher saw it.
+export mutation remove(_: Staff, edit db: State, seen: Seen<(LandmarkId, Text)>) {
+  id = seen.value.0
+  saved = access.landmark(db, id)
+  seen.check_unchanged((id, Text(saved.name)))
+  if db.paths.count_by(it => it.landmark, id) > 0 {
+    fail calls.invalid("Remove the paths to {saved.name} first.")
+  }
+
+  db.landmarks.put(id, Landmark { ..saved, is_removed: true })
 }
 
 // Returns the name without its outer spaces, unless another landmark has it.

@@ -49,3 +49,18 @@ test "a courier can't change a landmark, and a visitor can't even see one" {
     expect anonymous().send(Server.map.show()) fails e and e.kind is :signed_out
   })
 }
+
+test "a removed landmark frees its name but not its number" {
+  play(() => {
+    dispatcher = signed_in("admin")
+    well = dispatcher.send(Server.landmarks.add("Well", middle))
+    expect dispatcher.send(Server.landmarks.remove(Seen.of((well, "Its old name")))) fails e
+      and e.code == "changed_elsewhere"
+
+    dispatcher.send(Server.landmarks.remove(Seen.of((well, "Well"))))
+    expect names_on_map(dispatcher).is_empty()
+    expect dispatcher.send(Server.landmarks.move(well, middle)) fails e
+      and e.message == "That landmark is no longer on the map."
+    expect dispatcher.send(Server.landmarks.add("Well", middle)) != well
+  })
+}

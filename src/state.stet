@@ -3,7 +3,8 @@ import unicode
 import server/members
 import server/saved_state
 import server/store
-import ../share/hill { LandmarkId, LandmarkName, Spot }
+import ../share/hill { Ends, LandmarkId, LandmarkName, PathKind, PathName, Spot }
+import ../share/network { PathDetails }
 import ./roles { Role }
 
 pub type UserName = Text
@@ -20,9 +21,23 @@ pub LandmarkIndexes is store.Indexes<LandmarkId, Landmark> {
   }
 }
 
+pub data Path { name: PathName, kind: PathKind, is_closed: Bool = false }
+
+pub fn Path.details(self) -> PathDetails { PathDetails { name: @name, kind: @kind } }
+
+pub data PathIndexes { landmark: store.Index<LandmarkId> }
+
+pub PathIndexes is store.Indexes<Ends, Path> {
+  fn add_keys(edit self, ends: Ends, _path: Path) {
+    @landmark.add(ends.0)
+    @landmark.add(ends.1)
+  }
+}
+
 pub type State {
   pub names: store.Table<Text, UserName> = store.Table(),  // by user id
   pub landmarks: store.Table<LandmarkId, Landmark, store.InMemory, LandmarkIndexes> = store.Table(),
+  pub paths: store.Table<Ends, Path, store.InMemory, PathIndexes> = store.Table(),
 }
 
 pub State is store.Tables
@@ -45,13 +60,14 @@ pub State is saved_state.Stored {
 
   // This runs after every change. If a rule is broken, nothing is saved.
   fn rules(before: State, after: State, edit tx: saved_state.Tx) {
-    State { names, landmarks } = after
+    State { names, landmarks, paths } = after
     is_dispatcher = tx.role >= Role.dispatcher.rank()
 
     only_own_name = names.all_changes(before.names, (member_id, _, _) => member_id == tx.user_id)
     tx.guard_rule("only a dispatcher sets someone else's name", only_own_name or is_dispatcher)
 
     is_same_map = landmarks.all_changes(before.landmarks, (_, _, _) => false)
+      and paths.all_changes(before.paths, (_, _, _) => false)
     kept_map = tx.keeps_rule("only a dispatcher changes the map", is_same_map or is_dispatcher)
     proved require kept_map
 
@@ -59,4 +75,29 @@ pub State is saved_state.Stored {
     kept_landmarks = tx.keeps_rule("a landmark is never forgotten", stay_saved)
     proved require kept_landmarks
   }
+
+  // These are true of all the rows, so a release also tests them on the rows that it starts with.
+  fn invariants(before: State, after: State, edit checks: saved_state.Checks) {
+    State { landmarks, paths, .. } = after
+
+    // With the ends in order, no second path can join the same two landmarks.
+    has_two_ends = paths.all_changes(before.paths, (ends, old_path, _) => {
+      is_new = old_path is none
+      not is_new or (ends.0 < ends.1 and after.is_on_map(ends.0) and after.is_on_map(ends.1))
+    })
+
+    kept_ends = checks.keeps_rule("a path joins two landmarks on the map", has_two_ends)
+    proved require kept_ends
+
+    no_loose_paths = landmarks.all_changes(before.landmarks, (id, _, _) => {
+      after.is_on_map(id) or paths.count_by(it => it.landmark, id) == 0
+    })
+
+    kept_paths = checks.keeps_rule("a landmark with a path stays on the map", no_loose_paths)
+    proved require kept_paths
+  }
+}
+
+fn State.is_on_map(self, id: LandmarkId) -> Bool {
+  @landmarks.get(id) is some(landmark) and not landmark.is_removed
 }

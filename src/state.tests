@@ -5,9 +5,17 @@ fn landmark(name: LandmarkName) -> Landmark {
   Landmark { name, spot: Spot { across: 0, height: 0 } }
 }
 
+fn removed(name: LandmarkName) -> Landmark { Landmark { ..landmark(name), is_removed: true } }
+
+const alley = Path { name: "", kind: :alley }
+
 fn sample_state() -> State {
   var sample = State {}
   sample.landmarks.insert(1, landmark("Depot"))
+  sample.landmarks.insert(2, landmark("Bakery"))
+  sample.landmarks.insert(3, landmark("Chapel"))
+  sample.landmarks.insert(4, removed("Kiosk"))
+  sample.paths.insert((1, 2), alley)
   sample
 }
 
@@ -32,8 +40,23 @@ test "only a dispatcher changes the map" {
   expect broken_rule("di", :dispatcher, db => db.landmarks.put(id, landmark("Gate"))) is none
   expect broken_rule("ann", :courier, db => db.landmarks.put(id, landmark("Gate")))
     == "only a dispatcher changes the map"
+  expect broken_rule("ann", :courier, db => db.paths.remove((1, 2)))
+    == "only a dispatcher changes the map"
 }
 
 test "a landmark is never forgotten" {
-  expect broken_rule("di", :admin, db => db.landmarks.remove(1)) == "a landmark is never forgotten"
+  expect broken_rule("di", :admin, db => db.landmarks.remove(3)) == "a landmark is never forgotten"
+}
+
+test "a path joins two landmarks on the map" {
+  expect broken_rule("di", :dispatcher, db => db.paths.put((2, 3), alley)) is none
+  ends = each((2, 1), (3, 3), (3, 4), (3, 9))
+  expect broken_rule("di", :dispatcher, db => db.paths.put(ends, alley))
+    == "a path joins two landmarks on the map"
+}
+
+test "a landmark with a path stays on the map" {
+  expect broken_rule("di", :dispatcher, db => db.landmarks.put(3, removed("Chapel"))) is none
+  expect broken_rule("di", :dispatcher, db => db.landmarks.put(each(1, 2), removed("Gone")))
+    == "a landmark with a path stays on the map"
 }

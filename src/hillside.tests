@@ -1,0 +1,42 @@
+// The neighborhood that most tests use, and the helpers that they share.
+//
+//                 tank
+//                /    \
+//          chapel ---- school
+//            |        /
+//          bakery ---
+//          /
+//     depot
+import server/scenarios { TestClient }
+import ../share/hill { LandmarkId, PathKind, PathName, Spot }
+import ../share/network { PathDetails }
+import ./account { signed_in }
+import ./landmarks
+import ./paths
+
+pub const depot = 1
+pub const bakery = 2
+pub const chapel = 3
+pub const school = 4
+pub const tank = 5
+
+// Has the admin draw the map, and returns them.
+pub fn draw_hillside() -> TestClient {
+  admin = signed_in("admin")
+  _ = admin.send(Server.landmarks.add("Depot", Spot { across: 10, height: 0 }))
+  _ = admin.send(Server.landmarks.add("Bakery", Spot { across: 30, height: 30 }))
+  _ = admin.send(Server.landmarks.add("Chapel", Spot { across: 30, height: 60 }))
+  _ = admin.send(Server.landmarks.add("School", Spot { across: 80, height: 60 }))
+  _ = admin.send(Server.landmarks.add("Tank", Spot { across: 60, height: 100 }))
+  join(admin, depot, bakery, :alley, "Flour Lane")
+  join(admin, bakery, chapel, :stairs, "Bell Steps")
+  join(admin, school, bakery, :alley, "Long Lane")
+  join(admin, chapel, school, :alley, "")
+  join(admin, chapel, tank, :stairs, "Pipe Steps")
+  join(admin, tank, school, :stairs, "")
+  admin
+}
+
+fn join(admin: TestClient, from: LandmarkId, to: LandmarkId, kind: PathKind, name: PathName) {
+  admin.send(Server.paths.add(from, to, PathDetails { name, kind }))
+}
