@@ -24,3 +24,19 @@ pub table PathKind | label: Str {
 pub type Ends = (LandmarkId, LandmarkId)
 
 pub fn ends(one: LandmarkId, other: LandmarkId) -> Ends { (min(one, other), max(one, other)) }
+
+pub const most_stops = 60
+pub const most_minutes = 600
+
+// The landmarks that a trip passed, in order.
+pub type Stops = List<LandmarkId>
+  where 2 <= it.size <= most_stops, "A trip passes from 2 to 60 landmarks."
+
+pub type Minutes = Int where 1 <= it <= most_minutes, "Enter whole minutes, from 1 to 600."
+
+// A path, walked in one direction.
+pub data Leg { from: LandmarkId, to: LandmarkId }
+
+pub fn legs_of(stops: [LandmarkId]) -> List<Leg> {
+  List.filled_by(max(stops.size - 1, 0), i => Leg { from: stops[i], to: stops[i + 1] })
+}

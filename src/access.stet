@@ -1,8 +1,11 @@
 // Who may see what. Everyone who is signed in may see the map. An export that changes it takes
-// `Staff`, which refuses a courier, and `State.rules` stops one that forgets to.
+// `Staff`, which refuses a courier, and `State.rules` stops one that forgets to. Trips are
+// private, and the only way into one is `own`.
 import calls
+import server/backend { User }
+import server/private_rows { Private }
 import ../share/hill { Ends, LandmarkId }
-import ./state { Landmark, Path, State }
+import ./state { Landmark, Path, State, Trip }
 
 pub fn landmark(db: State, id: LandmarkId) -> Landmark {
   if db.landmarks.get(id) is some(saved) and not saved.is_removed { return saved }
@@ -11,4 +14,24 @@ pub fn landmark(db: State, id: LandmarkId) -> Landmark {
 
 pub fn path(db: State, ends: Ends) -> Path {
   db.paths.get(ends) else fail calls.not_found("That path is no longer on the map.")
+}
+
+// Returns none if the trip is someone else's, whatever the user's role.
+pub fn own(user: User, stored: Private<Trip>) -> read Trip? {
+  from stored
+  claim (result is not none) == (stored.owner == user.id)
+
+  stored.read(private_rows.read_as(user.id))
+}
+
+// Someone else's trip gets the same refusal as one that doesn't exist.
+pub fn own_trip(db: State, user: User, id: Str) -> Trip {
+  if db.trips.get((user.id, id)) is some(stored) and own(user, stored) is some(trip) { return trip }
+  fail calls.not_found("That trip has been deleted.")
+}
+
+// The user's trips and their ids, newest first.
+pub fn own_trips(db: State, user: User) -> List<(Text, Trip)> {
+  rows = db.trips.all().under(user.id).reversed().to_list()
+  rows.filter_map(((key, stored)) => own(user, stored).map(trip => (key.1, copy trip)))
 }

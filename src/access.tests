@@ -1,9 +1,16 @@
+import calls { Edit, Seen }
 import server/access_test { Customer }
-import server/scenarios { anonymous }
+import server/scenarios { TestClient, anonymous }
 import server/two_worlds
+import ../share/hill { Spot }
+import ../share/network { PathDetails }
 import ./account { joined, signed_in }
+import ./hillside { bakery, depot, draw_hillside, report, tank, trips_of }
 import ./main { play }
 import ./people { invited }
+import ./paths
+import ./landmarks
+import ./trips
 
 // This fails if a user can see or change what's another's, or use what's only for staff. It finds
 // each export by itself. Whatever the app is meant to share is listed here.
@@ -13,6 +20,7 @@ test "each route keeps users apart" with scenarios {
     :shared("/_calls/account/join"),
     :shared("/_calls/reset/*"),
     :shared("/_calls/map/show"),
+    :shared_input("POST /_calls/trips/report", "stops"),
   ])
 }
 
@@ -21,7 +29,9 @@ test "each route keeps users apart" with scenarios {
 test "only staff can tell what a member's email address is" with scenarios {
   set_time_limit(5m)
   two_worlds.run(play, worlds => {
-    (admin, (bo, _)) = (signed_in("admin"), invited("bo"))
+    (admin, (bo, _)) = (draw_hillside(), invited("bo"))
+    report(bo, [depot, bakery], 4)
+    _ = bo.post_call(Server.paths.add(depot, tank, PathDetails { name: "", kind: :alley }))
     _ = worlds.secretly_either(
       owner: admin,
       outsiders: [bo, anonymous()],
@@ -44,6 +54,7 @@ fn set_up_users(name: Str) -> Customer {
   expect signed_out.post("/_calls/sign_out", "").status() == 204
   ((clerk, _), (leaver, leaver_id)) =
     (invited("clerk-{name}", :dispatcher), invited("left-{name}", :dispatcher))
+  use_the_map(name, admin, user)
   Customer {
     people: [user],
     staff: [copy admin, copy clerk],  // They may see every user's data.
@@ -51,4 +62,17 @@ fn set_up_users(name: Str) -> Customer {
     refused: [(signed_out, "/_calls/account/my_name"), (clerk, only_for_admins)],
     leavers: [(leaver, admin.new_call(Server.people.set_disabled(leaver_id, true)))],
   }
+}
+
+// Gives the access test a working example of each call about trips. The map is everyone's, so
+// the landmarks don't have the courier's name, which would mark them as private.
+fn use_the_map(name: Str, admin: TestClient, courier: TestClient) {
+  foot = admin.send(Server.landmarks.add("Gate {name.size}", Spot { across: 0, height: 0 }))
+  top = admin.send(Server.landmarks.add("Well {name.size}", Spot { across: 9, height: 9 }))
+  admin.send(Server.paths.add(foot, top, PathDetails { name: "", kind: :alley }))
+  report(courier, [foot, top], 7)
+  report(courier, [top, foot], 5)
+  [latest, first] = trips_of(courier) else never
+  _ = courier.send(Server.trips.correct(first.id, Edit.of(7, 8)))
+  courier.send(Server.trips.delete(Seen.of(latest)))
 }

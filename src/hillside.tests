@@ -7,12 +7,14 @@
 //          bakery ---
 //          /
 //     depot
+import extra/data_table
 import server/scenarios { TestClient }
-import ../share/hill { LandmarkId, PathKind, PathName, Spot }
+import ../share/hill { LandmarkId, PathKind, PathName, Minutes, Spot, Stops }
 import ../share/network { PathDetails }
 import ./account { signed_in }
 import ./landmarks
 import ./paths
+import ./trips
 
 pub const depot = 1
 pub const bakery = 2
@@ -39,4 +41,13 @@ pub fn draw_hillside() -> TestClient {
 
 fn join(admin: TestClient, from: LandmarkId, to: LandmarkId, kind: PathKind, name: PathName) {
   admin.send(Server.paths.add(from, to, PathDetails { name, kind }))
+}
+
+pub fn report(courier: TestClient, stops: Stops, minutes: Minutes) {
+  _ = courier.send(Server.trips.report(stops, minutes))
+}
+
+// The courier's latest trips, newest first.
+pub fn trips_of(courier: TestClient) -> List<trips.Trip> {
+  courier.send(Server.trips.mine(data_table.Query {})).rows.map(row => row.trip)
 }

@@ -1,6 +1,6 @@
 // The map that everyone sees.
 import server/backend { User }
-import ../share/hill { Ends }
+import ../share/hill { Ends, LandmarkId }
 import ../share/network { Landmark, Network, Path }
 import ./state { State }
 
@@ -19,4 +19,9 @@ fn landmarks_on_map(db: State) -> List<Landmark> {
 
 fn shown_path(ends: Ends, saved: state.Path) -> Path {
   Path { ends, details: saved.details(), is_closed: saved.is_closed }
+}
+
+// A landmark has its name even after it's been removed.
+pub fn name_of(db: State, id: LandmarkId) -> Text {
+  db.landmarks.get(id)?.name else "an unknown landmark"
 }

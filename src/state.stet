@@ -1,9 +1,12 @@
 // What the server saves, and the rules that every change has to follow.
 import unicode
 import server/members
+import server/private_rows { Private }
 import server/saved_state
 import server/store
-import ../share/hill { Ends, LandmarkId, LandmarkName, PathKind, PathName, Spot }
+import ../share/hill {
+  Ends, LandmarkId, LandmarkName, Leg, Minutes, PathKind, PathName, Spot, Stops,
+}
 import ../share/network { PathDetails }
 import ./roles { Role }
 
@@ -34,10 +37,25 @@ pub PathIndexes is store.Indexes<Ends, Path> {
   }
 }
 
+pub data Trip { stops: Stops, minutes: Minutes, reported_at: Moment }
+
+// The courier's id and then the trip's, so that a courier's trips are together, oldest first.
+pub type TripKey = (Text, Text)
+
+// How many trips passed just these stops in just these minutes. Times are learned from tallies,
+// which don't say who or when, so the code that learns never has to open anyone's trips.
+pub data Tally { stops: Stops, minutes: Minutes, trips: Size }
+
+fn tally_key(stops: Stops, minutes: Minutes) -> (Text, Int) {
+  (stops.map(id => "{id}").join(" "), minutes)
+}
+
 pub type State {
   pub names: store.Table<Text, UserName> = store.Table(),  // by user id
   pub landmarks: store.Table<LandmarkId, Landmark, store.InMemory, LandmarkIndexes> = store.Table(),
   pub paths: store.Table<Ends, Path, store.InMemory, PathIndexes> = store.Table(),
+  pub trips: store.Table<TripKey, Private<Trip>> = store.Table(),
+  pub tallies: store.Table<(Text, Int), Tally> = store.Table(),
 }
 
 pub State is store.Tables
@@ -60,7 +78,7 @@ pub State is saved_state.Stored {
 
   // This runs after every change. If a rule is broken, nothing is saved.
   fn rules(before: State, after: State, edit tx: saved_state.Tx) {
-    State { names, landmarks, paths } = after
+    State { names, landmarks, paths, trips, tallies: _ } = after
     is_dispatcher = tx.role >= Role.dispatcher.rank()
 
     only_own_name = names.all_changes(before.names, (member_id, _, _) => member_id == tx.user_id)
@@ -74,11 +92,28 @@ pub State is saved_state.Stored {
     stay_saved = landmarks.all_changes(before.landmarks, (_, _, landmark) => landmark is not none)
     kept_landmarks = tx.keeps_rule("a landmark is never forgotten", stay_saved)
     proved require kept_landmarks
+
+    only_own_trips = trips.all_changes(before.trips, (key, _, trip) => {
+      key.0 == tx.user_id and (trip is none or trip?.owner == tx.user_id)
+    })
+
+    kept_trips = tx.keeps_rule("only its courier saves or deletes a trip", only_own_trips)
+    proved require kept_trips
+
+    // The map may change later, so this is only asked of a trip as it's reported.
+    reader = private_rows.read_as(tx.user_id)
+    follow_paths = trips.all_new_values(
+      before.trips,
+      trip => trip.read(reader)?.stops,
+      stops => stops is some(passed) and after.missing_leg(passed) is none,
+    )
+    kept_to_paths = tx.keeps_rule("a trip follows the paths on the map", follow_paths)
+    proved require kept_to_paths
   }
 
   // These are true of all the rows, so a release also tests them on the rows that it starts with.
   fn invariants(before: State, after: State, edit checks: saved_state.Checks) {
-    State { landmarks, paths, .. } = after
+    State { landmarks, paths, trips, tallies, .. } = after
 
     // With the ends in order, no second path can join the same two landmarks.
     has_two_ends = paths.all_changes(before.paths, (ends, old_path, _) => {
@@ -95,9 +130,50 @@ pub State is saved_state.Stored {
 
     kept_paths = checks.keeps_rule("a landmark with a path stays on the map", no_loose_paths)
     proved require kept_paths
+
+    add_up = trips.totals_match(
+      before.trips,
+      key: stored => {
+        trip = stored.read(private_rows.read_as(stored.owner)) else panic("its owner may read it")
+        tally_key(trip.stops, trip.minutes)
+      },
+      amount: _ => 1,
+      totals: tallies,
+      totals_before: before.tallies,
+      total: tally => tally.trips,
+    )
+    checks.guard_rule("each trip is tallied exactly once", add_up)
+
+    match_keys = tallies.all_changes(before.tallies, (key, _, new_tally) => {
+      tally = new_tally else return true
+      key == tally_key(tally.stops, tally.minutes)
+    })
+
+    kept_keys = checks.keeps_rule("a tally has its trips' stops and minutes", match_keys)
+    proved require kept_keys
   }
 }
 
 fn State.is_on_map(self, id: LandmarkId) -> Bool {
   @landmarks.get(id) is some(landmark) and not landmark.is_removed
+}
+
+// Returns the first step from one stop to the next that no path makes.
+pub fn State.missing_leg(self, stops: Stops) -> Leg? {
+  // The rules and the code both call this, so only this claim would notice a mistake in it.
+  claim (result is none)
+    == (every i in 1..stops.size { @paths.has(hill.ends(stops[i - 1], stops[i])) })
+
+  hill.legs_of(stops).first_where(leg => not @paths.has(hill.ends(leg.from, leg.to)))
+}
+
+// Call this with 1 for a trip that's saved, and with -1 for one that's deleted.
+pub fn State.tally(edit self, trip: Trip, change: Int) {
+  key = tally_key(trip.stops, trip.minutes)
+  count = (@tallies.get(key)?.trips else 0) + change
+  if count == 0 {
+    @tallies.remove(key)
+  } else {
+    @tallies.put(key, Tally { stops: trip.stops, minutes: trip.minutes, trips: count })
+  }
 }

@@ -16,7 +16,21 @@ fn sample_state() -> State {
   sample.landmarks.insert(3, landmark("Chapel"))
   sample.landmarks.insert(4, removed("Kiosk"))
   sample.paths.insert((1, 2), alley)
+  save_trip(edit sample, "ann", "first", [1, 2])
   sample
+}
+
+fn trip(stops: Stops) -> Trip { Trip { stops, minutes: 5, reported_at: Moment.epoch() } }
+
+// Saves a trip with none of the checks that reporting one makes.
+fn save_trip(edit db: State, courier: Str, id: Str, stops: Stops) {
+  db.trips.insert((courier, id), Private(courier, trip(stops)))
+  db.tally(trip(stops), 1)
+}
+
+fn delete_first_trip(edit db: State) {
+  db.trips.remove(("ann", "first"))
+  db.tally(trip([1, 2]), -1)
 }
 
 // Returns the name of the rule that this edit of the sample breaks, if there is one.
@@ -59,4 +73,33 @@ test "a landmark with a path stays on the map" {
   expect broken_rule("di", :dispatcher, db => db.landmarks.put(3, removed("Chapel"))) is none
   expect broken_rule("di", :dispatcher, db => db.landmarks.put(each(1, 2), removed("Gone")))
     == "a landmark with a path stays on the map"
+}
+
+test "only its courier saves or deletes a trip" {
+  rule = "only its courier saves or deletes a trip"
+  expect broken_rule("ann", :courier, db => delete_first_trip(edit db)) is none
+  expect broken_rule("bo", :admin, db => delete_first_trip(edit db)) == rule
+  expect broken_rule("bo", :admin, db => save_trip(edit db, "ann", "next", [2, 1])) == rule
+  expect broken_rule("ann", :courier, db => db.trips.put(("ann", "first"), Private("bo", trip([
+    1, 2,
+  ])))) == rule
+}
+
+test "a trip follows the paths on the map" {
+  expect broken_rule("bo", :courier, db => save_trip(edit db, "bo", "next", [2, 1, 2])) is none
+  stops: Stops = each([1, 3], [3, 2, 1], [1, 2, 3], [1, 1])
+  expect broken_rule("bo", :courier, db => save_trip(edit db, "bo", "next", stops))
+    == "a trip follows the paths on the map"
+}
+
+test "each trip is tallied exactly once" {
+  rule = "each trip is tallied exactly once"
+  expect broken_rule("ann", :courier, db => db.tally(trip([1, 2]), each(1, -1))) == rule
+  expect broken_rule("ann", :courier, db => db.trips.remove(("ann", "first"))) == rule
+}
+
+test "a tally has its trips' stops and minutes" {
+  reversed = Tally { stops: [2, 1], minutes: 5, trips: 1 }
+  expect broken_rule("ann", :courier, db => db.tallies.put(tally_key([1, 2], 5), reversed))
+    == "a tally has its trips' stops and minutes"
 }

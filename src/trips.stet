@@ -1,0 +1,74 @@
+// A courier's own trips.
+import calls { Edit, Seen }
+import fields
+import text_search
+import extra/data_table { Query, ServerPage }
+import server/backend { Tx, User }
+import server/private_rows { Private }
+import ../share/hill { LandmarkId, Minutes, Stops }
+import ./access
+import ./map
+import ./state { State }
+
+// A trip as its courier saw it when they chose to delete it.
+pub data Trip { key id: Text, stops: List<LandmarkId>, minutes: Minutes }
+
+pub data ListedTrip { trip: Trip, stop_names: List<Text>, reported_at: Moment }
+
+pub ListedTrip is fields.Fields
+
+fn shown(id: Str, saved: state.Trip) -> Trip {
+  Trip { id, stops: saved.stops, minutes: saved.minutes }
+}
+
+// One page of the user's trips that pass the landmarks that they searched for.
+export query mine(user: User, db: State, query: Query) -> ServerPage<ListedTrip> {
+  var found = access.own_trips(db, user).map(((id, saved)) => ListedTrip {
+    trip: shown(id, saved),
+    stop_names: saved.stops.map(stop => map.name_of(db, stop)),
+    reported_at: saved.reported_at,
+  })
+
+  for word in query.search_words() {
+    found.retain(listed => listed.stop_names.any(name => text_search.contains(name, word)))
+  }
+
+  if not query.order("-reported_at").is_descending { found.reverse() }
+  query.page_of(found)
+}
+
+export mutation report(
+  user: User,
+  edit db: State,
+  edit tx: Tx,
+  stops: Stops,
+  minutes: Minutes,
+) -> Text {
+  if db.missing_leg(stops) is some(leg) {
+    (from, to) = (map.name_of(db, leg.from), map.name_of(db, leg.to))
+    fail calls.invalid("The map has no path from {from} to {to}.")
+  }
+
+  id = tx.new_id()
+  trip = state.Trip { stops, minutes, reported_at: tx.now }
+  db.tally(trip, 1)
+  db.trips.insert((tx.user_id, id), Private(tx.user_id, trip))
+  id
+}
+
+export mutation correct(user: User, edit db: State, id: Text, minutes: Edit<Minutes>) -> Minutes {
+  saved = access.own_trip(db, user, id)
+  corrected = state.Trip { ..saved, minutes: minutes.over(saved.minutes) }
+  db.tally(saved, -1)
+  db.tally(corrected, 1)
+  db.trips.put((user.id, id), Private(user.id, corrected))
+  corrected.minutes
+}
+
+export mutation delete(user: User, edit db: State, seen: Seen<Trip>) {
+  id = seen.value.id
+  saved = access.own_trip(db, user, id)
+  seen.check_unchanged(shown(id, saved))
+  db.tally(saved, -1)
+  db.trips.remove((user.id, id))
+}

@@ -1,0 +1,95 @@
+import server/scenarios { anonymous, kill, start }
+import ../share/network { PathDetails }
+import ./account { joined }
+import ./hillside { bakery, chapel, depot, draw_hillside, report, school, trips_of }
+import ./landmarks
+import ./main { play }
+import ./paths
+
+with scenarios
+
+test "a courier reports, corrects and deletes a trip" {
+  play(() => {
+    (_, ann) = (draw_hillside(), joined("ann"))
+    report(ann, [depot, bakery, chapel], 90)
+    [mistyped] = trips_of(ann) else never
+    _ = ann.send(Server.trips.correct(mistyped.id, Edit.of(90, 9)))
+    [corrected] = trips_of(ann) else never
+    expect corrected.stops == [depot, bakery, chapel] and corrected.minutes == 9
+
+    expect ann.send(Server.trips.delete(Seen.of(mistyped))) fails e
+      and e.code == "changed_elsewhere"
+    ann.send(Server.trips.delete(Seen.of(corrected)))
+    expect trips_of(ann).is_empty()
+  })
+}
+
+test "a trip can't jump between landmarks, or stand still" {
+  play(() => {
+    (_, ann) = (draw_hillside(), joined("ann"))
+    expect report(ann, [bakery, depot, chapel], 9) fails e
+      and e.message == "The map has no path from Depot to Chapel."
+    expect report(ann, [depot, depot], 9) fails e
+      and e.message == "The map has no path from Depot to Depot."
+    expect report(ann, [depot, 99], 9) fails e
+      and e.message == "The map has no path from Depot to an unknown landmark."
+    expect trips_of(ann).is_empty()
+  })
+}
+
+test "nobody else can see, correct or delete a trip, not even an admin" {
+  play(() => {
+    (admin, ann) = (draw_hillside(), joined("ann"))
+    report(ann, [depot, bakery], 4)
+    [trip] = trips_of(ann) else never
+    for other in [admin, joined("bo")] {
+      expect trips_of(other).is_empty()
+      expect other.send(Server.trips.correct(trip.id, Edit.of(4, 40))) fails e
+        and e.kind is :not_found
+      expect other.send(Server.trips.delete(Seen.of(trip))) fails e and e.kind is :not_found
+    }
+
+    expect report(anonymous(), [depot, bakery], 4) fails e and e.kind is :signed_out
+    expect trips_of(ann) == [trip]
+  })
+}
+
+test "a trip outlasts its path and its landmark, and can still be corrected" {
+  play(() => {
+    (dispatcher, ann) = (draw_hillside(), joined("ann"))
+    report(ann, [depot, bakery], 4)
+    flour_lane = PathDetails { name: "Flour Lane", kind: :alley }
+    dispatcher.send(Server.paths.remove(Seen.of(((depot, bakery), flour_lane))))
+    dispatcher.send(Server.landmarks.remove(Seen.of((depot, "Depot"))))
+
+    _ = ann.send(Server.trips.correct(trips_of(ann)[0].id, Edit.of(4, 5)))
+    expect ann.send(Server.trips.mine(Query {})).rows[0].stop_names == ["Depot", "Bakery"]
+    expect report(ann, [depot, bakery], 4) fails _
+  })
+}
+
+test "trips are searched by landmark, and come in pages, newest first" {
+  play(() => {
+    (_, ann) = (draw_hillside(), joined("ann"))
+    for minutes in 1..=12 {
+      report(ann, [depot, bakery, if minutes == 5 { school } else { chapel }], minutes)
+    }
+
+    second = ann.send(Server.trips.mine(Query { search: "chap", page: 2, page_size: 10 }))
+    expect second.total == 11 and second.rows.map(row => Int(row.trip.minutes)) == [1]
+    expect ann.send(Server.trips.mine(Query { sort: "reported_at" })).rows[0].trip.minutes == 1
+  })
+}
+
+test "a trip is saved once, even if it's sent again after a crash or a failing disk" {
+  play(() => {
+    (_, ann) = (draw_hillside(), joined("ann"))
+    same_call = ann.with_header("idempotency-key", "first-trip")
+    _ = simulate(() => same_call.post_call(Server.trips.report([depot, bakery], 4)))
+    report(same_call, [depot, bakery], 4)
+    kill()
+    start([])
+    report(same_call, [depot, bakery], 4)
+    expect trips_of(ann).size == 1
+  })
+}
