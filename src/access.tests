@@ -5,7 +5,7 @@ import server/two_worlds
 import ../share/hill { Spot }
 import ../share/network { PathDetails }
 import ./account { joined, signed_in }
-import ./hillside { bakery, depot, draw_hillside, report, tank, trips_of }
+import ./hillside { bakery, chapel, depot, draw_hillside, report, tank, trips_of }
 import ./main { play }
 import ./people { invited }
 import ./paths
@@ -37,6 +37,23 @@ test "only staff can tell what a member's email address is" with scenarios {
       outsiders: [bo, anonymous()],
       () => admin.post_call(Server.people.invite("Ann", "ann@example.com", :courier)),
       () => admin.post_call(Server.people.invite("Ann", "amy@example.com", :courier)),
+    )
+  })
+}
+
+test "nobody can tell who made a trip, not even a dispatcher or an admin" with scenarios {
+  set_time_limit(5m)
+  two_worlds.run(play, worlds => {
+    (admin, ann, bo, cy) = (draw_hillside(), joined("ann"), joined("bo"), joined("cy"))
+    (dispatcher, _) = invited("di", :dispatcher)
+    for outsider in [copy admin, copy dispatcher, copy cy] { report(outsider, [depot, bakery], 4) }
+
+    trip = Server.trips.report([depot, bakery, chapel], 11)
+    _ = worlds.secretly_either(
+      owner: ann,
+      outsiders: [admin, dispatcher, cy, anonymous()],
+      () => ann.post_call(trip),
+      () => bo.post_call(trip),
     )
   })
 }

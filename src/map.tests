@@ -1,0 +1,62 @@
+import calls { Edit, Seen }
+import tasks
+import server/scenarios { TestClient, kill, start }
+import ../share/network { PathDetails }
+import ./account { joined }
+import ./hillside { bakery, chapel, depot, draw_hillside, report, trips_of }
+import ./main { play }
+import ./paths
+import ./trips
+
+with scenarios
+
+// Bell Steps goes forward from the bakery up to the chapel.
+fn bell_steps(user: TestClient) -> Path {
+  paths = user.send(Server.map.show()).paths
+  copy (paths.first_where(path => path.ends == (bakery, chapel)) else never)
+}
+
+test "two couriers' trips time a leg, and the time follows a correction and a deletion" {
+  play(() => {
+    (_, ann, bo) = (draw_hillside(), joined("ann"), joined("bo"))
+    report(ann, [depot, bakery], 4)
+    report(bo, [depot, bakery, chapel], 11)
+    expect bell_steps(ann).forward == Timing { time: 14, differences: 1 }
+    expect bell_steps(ann).back == Timing {}
+
+    _ = ann.send(Server.trips.correct(trips_of(ann)[0].id, Edit.of(4, 11)))
+    expect bell_steps(bo).forward == Timing { set_aside: 1 }
+    ann.send(Server.trips.delete(Seen.of(trips_of(ann)[0])))
+    expect bell_steps(bo).forward == Timing {}
+  })
+}
+
+test "couriers who report the same trip at once are each counted, and still are after a restart" {
+  play(() => {
+    simulate(only: [], () => {
+      admin = draw_hillside()
+      report(admin, [depot, bakery], 4)
+      couriers = ["ann", "bo", "cy"].map(name => joined(name))
+      _ = tasks.map_index(
+        3,
+        i => couriers[i].post_call(Server.trips.report([depot, bakery, chapel], 9)),
+      )
+      couriers[0].send(Server.trips.delete(Seen.of(trips_of(couriers[0])[0])))
+      kill()
+      start([])
+      expect bell_steps(admin).forward == Timing { time: 10, differences: 2 }
+    })
+  })
+}
+
+test "a path that's removed by mistake has its times again when it's put back" {
+  play(() => {
+    dispatcher = draw_hillside()
+    report(dispatcher, [depot, bakery], 4)
+    report(dispatcher, [depot, bakery, chapel], 11)
+    details = PathDetails { name: "Bell Steps", kind: :stairs }
+    dispatcher.send(Server.paths.remove(Seen.of(((bakery, chapel), details))))
+    dispatcher.send(Server.paths.add(chapel, bakery, details))
+    expect bell_steps(dispatcher).forward.time == 14
+  })
+}
