@@ -35,7 +35,7 @@ pub type Stops = List<LandmarkId>
 pub type Minutes = Int where 1 <= it <= most_minutes, "Enter whole minutes, from 1 to 600."
 
 // A median of whole minutes can end in a half, so learned times are counted in halves.
-pub type HalfMinutes = Int
+pub type HalfMinutes = Size
 
 // A path, walked in one direction.
 pub data Leg { from: LandmarkId, to: LandmarkId }

@@ -1,0 +1,64 @@
+// How to get from one landmark to another, as far as the learned times can say.
+import ./hill { LandmarkId, Leg, most_minutes }
+import ./network { Network, Path }
+import ./quickest { Link, Way }
+
+pub type Directions =
+  | known(Way)                // Its costs are in half minutes.
+  | untimed(legs: List<Leg>)  // Every way has a leg with no time, and this has the fewest.
+  | cut_off                   // Every way has a closed path, or there's no way at all.
+
+pub fn between(network: Network, start: LandmarkId, end: LandmarkId) -> Directions {
+  claim if result is :known(way) {
+    is_known_route(network.paths, way.links, start, end) and way.cost == quickest.cost_of(way.links)
+  }
+
+  // If there's any known route, one is found, and none is quicker.
+  claim every other: List<Link> {
+    if is_known_route(network.paths, other, start, end) {
+      result is :known(way) and way.cost <= quickest.cost_of(other)
+    }
+  }
+
+  if quickest.find(known_links(network.paths), start, end) is some(way) { return :known(way) }
+
+  way = quickest.find(hopeful_links(network.paths), start, end) else return :cut_off
+  :untimed(way.legs())
+}
+
+spec fn is_known_route(paths: [Path], way: [Link], start: LandmarkId, end: LandmarkId) -> Bool {
+  quickest.is_chain(way, start, end) and every link in way { is_known(paths, link) }
+}
+
+// Whether the link is a leg of an open path, and costs the time that was learned in its direction.
+spec fn is_known(paths: [Path], link: Link) -> Bool {
+  any path in paths {
+    not path.is_closed
+      and ((path.ends == (link.from, link.to) and path.forward.time == link.cost)
+        or (path.ends == (link.to, link.from) and path.back.time == link.cost))
+  }
+}
+
+fn known_links(paths: [Path]) -> List<Link> {
+  claim every link: Link { result.has(link) == is_known(paths, link) }
+
+  var links = List<Link>()
+  for path in paths {
+    if path.is_closed { continue }
+    (first, second) = path.ends
+    if path.forward.time is some(cost) { links.push(Link { from: first, to: second, cost }) }
+    if path.back.time is some(cost) { links.push(Link { from: second, to: first, cost }) }
+  }
+
+  links
+}
+
+// Every open leg. One with no time costs more than all the others together, so that a way has as
+// few as it can. That cost is never shown.
+fn hopeful_links(paths: [Path]) -> List<Link> {
+  untimed_cost = paths.size * 2 * most_minutes
+  paths.filter(path => not path.is_closed).flat_map(path => [
+    Link { from: path.ends.0, to: path.ends.1, cost: path.forward.time else untimed_cost },
+    Link { from: path.ends.1, to: path.ends.0, cost: path.back.time else untimed_cost },
+  ])
+}
