@@ -1,5 +1,5 @@
 // The map as everyone sees it. Nothing in it is about a person.
-import ./hill { Ends, HalfMinutes, LandmarkId, LandmarkName, PathKind, PathName, Spot }
+import ./hill { Ends, HalfMinutes, LandmarkId, LandmarkName, Leg, PathKind, PathName, Spot }
 
 pub data Landmark { key id: LandmarkId, name: LandmarkName, spot: Spot }
 
@@ -19,3 +19,42 @@ pub data Path {
 }
 
 pub data Network { landmarks: List<Landmark>, paths: List<Path> }
+
+pub fn Path.title(self) -> Text {
+  if @details.name.is_blank() { Text(@details.kind.label) } else { Text(@details.name) }
+}
+
+pub table Slope | label: Str | arrow: Str {
+  uphill        | "Uphill"   | "↑"
+  downhill      | "Downhill" | "↓"
+  rightward     | "Level"    | "→"
+  leftward      | "Level"    | "←"
+}
+
+fn slope(from: Spot, to: Spot) -> Slope {
+  if to.height > from.height { return :uphill }
+  if to.height < from.height { return :downhill }
+  if to.across >= from.across { :rightward } else { :leftward }
+}
+
+// A leg, with all that a screen shows about it.
+pub data Stretch { from: Landmark, to: Landmark, path: Path, slope: Slope, timing: Timing }
+
+pub fn Network.landmark(self, id: LandmarkId) -> Landmark? {
+  @landmarks.first_where(landmark => landmark.id == id)
+}
+
+// Returns none if no path makes this leg.
+pub fn Network.stretch(self, leg: Leg) -> Stretch? {
+  path = try @paths.first_where(it => it.ends == hill.ends(leg.from, leg.to))
+  (from, to) = (try @landmark(leg.from), try @landmark(leg.to))
+  timing = if leg.from == path.ends.0 { path.forward } else { path.back }
+  Stretch { from, to, path, slope: slope(from.spot, to.spot), timing }
+}
+
+// A path's two legs, with the uphill one first.
+pub fn Network.both_ways(self, ends: Ends) -> (Stretch, Stretch)? {
+  forward = try @stretch(Leg { from: ends.0, to: ends.1 })
+  back = try @stretch(Leg { from: ends.1, to: ends.0 })
+  if forward.slope is :uphill | :rightward { (forward, back) } else { (back, forward) }
+}

@@ -6,6 +6,8 @@
 :root {
   --font-heading: "Iowan Old Style", "Palatino Linotype", Palatino, Georgia, serif;
   --radius: 10px;
+  --uphill: light-dark(#a63d14, #f5a07a);
+  --downhill: light-dark(#17657d, #7cc7de);
 }
 
 .brand { font-family: var(--font-heading) }
@@ -30,3 +32,12 @@
 .sign-in-again > .row { order: -1 }
 .sign-in-again::backdrop { background: var(--background) }
 fieldset[name=code] { display: contents }
+
+/* A map with a panel beside it, or under it on a phone */
+.shell > main { max-width: 86rem }
+.beside-map { display: grid; gap: 1.5rem; grid-template-columns: minmax(0, 1fr); align-items: start }
+@media (min-width: 60rem) {
+  .beside-map { grid-template-columns: 23rem minmax(0, 1fr); gap: 2rem }
+  .beside-map > figure { position: sticky; top: 4.5rem }
+}
+.map-frame { container-type: size; height: clamp(30rem, 100dvh - 9.5rem, 52rem) }

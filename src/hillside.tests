@@ -51,3 +51,24 @@ pub fn report(courier: TestClient, stops: Stops, minutes: Minutes) {
 pub fn trips_of(courier: TestClient) -> List<trips.Trip> {
   courier.send(Server.trips.mine(data_table.Query {})).rows.map(row => row.trip)
 }
+
+// Has the admin draw the map and walk it, and returns them. That gives these times:
+//
+//     depot  → bakery  none, and back 2
+//     bakery → chapel  7.5 (from 7 and 8), and back 3
+//     bakery → school  12, and back none
+//     chapel → school  3, and back none
+//     chapel → tank    6 (from 6 and 5 and 7), and back none
+pub fn walk_hillside() -> TestClient {
+  admin = draw_hillside()
+  report(admin, [depot, bakery], 4)
+  report(admin, [depot, bakery, chapel], 11)
+  report(admin, [depot, bakery, chapel], 12)
+  report(admin, [depot, bakery, school], 16)
+  report(admin, [school, chapel], 5)
+  report(admin, [school, chapel, school], 8)
+  report(admin, [school, chapel, bakery], 8)
+  report(admin, [school, chapel, bakery, depot], 10)
+  for minutes in [11, 10, 12] { report(admin, [school, chapel, tank], minutes) }
+  admin
+}

@@ -1,12 +1,10 @@
 // The first screen.
 import ../../src/map
+import ./hill_map { HillMap }
 import ./layout { Shell }
 
 view RouteScreen() at "/" in Shell {
   live network = await Server.map.show()
 
-  <h1>"Landmarks"</h1>
-  <ul class="list">
-    for landmark in @network.landmarks { <li>{landmark.name}</li> }
-  </ul>
+  <HillMap network={@network} on.pick={}/>
 }

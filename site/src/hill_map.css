@@ -1,0 +1,56 @@
+figure { margin: 0; display: grid; gap: .6rem; grid-template-columns: minmax(0, 1fr) }
+
+.hill {
+  position: relative; width: 100cqw; height: 100cqh; overflow: hidden;
+  border-radius: var(--radius); user-select: none;
+  background: light-dark(#e6f0f3, #161d24);
+}
+.hill > svg { position: absolute; inset: 0; width: 100%; height: 100%; pointer-events: none }
+
+.terraces path { stroke: light-dark(#0000000f, #ffffff0d); vector-effect: non-scaling-stroke }
+.terraces path:nth-child(1) { fill: light-dark(#dbe6c6, #232b1f) }
+.terraces path:nth-child(2) { fill: light-dark(#e5e9cd, #272c20) }
+.terraces path:nth-child(3) { fill: light-dark(#eeebd4, #2b2b21) }
+.terraces path:nth-child(4) { fill: light-dark(#f4ebd9, #2d2922) }
+.terraces path:nth-child(5) { fill: light-dark(#f7eadd, #2f2722) }
+
+.alley, .stairs { stroke: light-dark(#94826c, #8d806f) }
+.alley { stroke-width: 3.5 }
+.stairs { stroke-width: 10; stroke-dasharray: 2.5 3.5 }
+line.closed { opacity: .3 }
+.route { stroke: var(--primary); stroke-width: 8; stroke-linecap: round }
+.footsteps { stroke: #fff; stroke-width: 3; stroke-linecap: round; stroke-dasharray: 0 12 }
+@media (prefers-reduced-motion: no-preference) { .footsteps { animation: walk .9s linear infinite } }
+@keyframes walk { to { stroke-dashoffset: -12 } }
+
+.tag, .pin { position: absolute; translate: -50% -50%; white-space: nowrap }
+.tag {
+  padding: .2em .3em; border: 1px solid var(--border); border-radius: 1em; background: var(--card);
+  font-size: clamp(.62rem, 1.5cqw, .82rem); font-weight: 600; line-height: 1.25; text-decoration: none;
+}
+.tag > span { padding-inline: .2em; border-radius: 1em }
+.tag.closed { padding-inline: .6em; color: var(--destructive) }
+.uphill { color: var(--uphill) }
+.downhill { color: var(--downhill) }
+.rightward, .leftward { color: var(--foreground) }
+.tag > .untimed { color: var(--muted-foreground); font-weight: 400 }
+.tag > .taken { color: var(--primary-foreground); background: var(--primary) }
+
+/* The button is a finger wide, and the dot is drawn in the middle of it. */
+.pin { width: 2.25rem; height: 2.25rem; min-height: 0; padding: 0; border-radius: 50%; background: none; overflow: visible }
+.pin::before {
+  content: ""; position: absolute; inset: .6rem; border: 3px solid var(--foreground);
+  border-radius: 50%; background: var(--card); transition: inset .12s;
+}
+.pin:hover::before, .pin[aria-pressed=true]::before { inset: .45rem }
+.pin[aria-pressed=true]::before { border-color: var(--card); background: var(--primary); box-shadow: 0 0 0 2px var(--primary) }
+.pin > span {
+  position: absolute; top: 1.85rem; left: 50%; translate: -50%; width: max-content; max-width: 16cqw;
+  padding: 0 .25em; border-radius: .4em; white-space: normal; text-align: center;
+  font: 600 clamp(.68rem, 1.7cqw, .95rem)/1.15 var(--font-heading); color: var(--foreground);
+  background: light-dark(#f6f1e2cc, #24241dcc);
+}
+
+figcaption { display: flex; flex-wrap: wrap; gap: .25rem 1.25rem; font-size: .82rem; color: var(--muted-foreground) }
+figcaption span { display: flex; align-items: center; gap: .4rem }
+figcaption svg { width: 30px; height: 12px }

@@ -1,0 +1,130 @@
+// The drawing of the network. Paths are lines in an SVG, and landmarks and times are HTML on top of
+// it, so that they can be read and pressed at any size.
+import extra/zoomable { Zoomable }
+import ../../share/hill { LandmarkId, Leg, Spot }
+import ../../share/network { Landmark, Network, Stretch }
+import ./wording
+
+// A margin, in percent of the drawing, leaves room for the names of the outermost landmarks.
+const margin = 8.0
+const scale = (100.0 - 2.0 * margin) / 100.0
+
+fn left(spot: Spot) -> F64 { margin + F64(spot.across) * scale }
+fn top(spot: Spot) -> F64 { margin + F64(100 - spot.height) * scale }
+
+// The map in a frame that zooms, with its key. `marked` are the landmarks that stand out.
+pub view HillMap(
+  network: Network,
+  route: List<Leg> = [],
+  marked: List<LandmarkId> = [],
+  on.pick: LandmarkId,
+) {
+  <figure>
+    <div class="map-frame">
+      <Zoomable label="Map" most={4.0} fills={true}>
+        <Drawing network={network} route={route}>
+          for landmark in network.landmarks {
+            <Pin
+              landmark={landmark}
+              is_marked={marked.has(landmark.id)}
+              on.click={on.pick(landmark.id)}
+            />
+          }
+        </Drawing>
+      </Zoomable>
+    </div>
+    <Key/>
+  </figure>
+}
+
+// The hill and its paths. Its children are the landmarks.
+pub view Drawing(network: Network, route: List<Leg> = [], children: view(), ...div) {
+  live both_ways = network.paths.filter_map(path => network.both_ways(path.ends))
+
+  <div class="hill" ...>
+    <Terraces/>
+    <svg aria-hidden="true">
+      for (up, _) in @both_ways key up.path.ends {
+        <Line stretch={up} class={up.path.details.kind.name} class.closed={up.path.is_closed}/>
+      }
+      for i, stretch in route.filter_map(leg => network.stretch(leg)) key i {
+        <Line stretch={stretch} class="route"/>
+        <Line stretch={stretch} class="footsteps"/>
+      }
+    </svg>
+    for (up, down) in @both_ways key up.path.ends { <TimeTag up={up} down={down} route={route}/> }
+    children()
+  </div>
+}
+
+view Terraces() {
+  <svg class="terraces" viewBox="0 0 100 100" preserveAspectRatio="none" aria-hidden="true">
+    <path d="M0 24C14 21 20 3 42 2S74 8 84 12 96 17 100 18V100H0z"/>
+    <path d="M0 38C18 36 28 22 48 23S80 34 100 33V100H0z"/>
+    <path d="M0 52C20 54 32 42 52 43S82 54 100 50V100H0z"/>
+    <path d="M0 70C16 71 34 61 54 63S84 71 100 68V100H0z"/>
+    <path d="M0 86C22 88 36 80 56 82S86 88 100 85V100H0z"/>
+  </svg>
+}
+
+view Line(stretch: Stretch, ...line) {
+  live (from, to) = (stretch.from.spot, stretch.to.spot)
+
+  <line x1="{left(@from)}%" y1="{top(@from)}%" x2="{left(@to)}%" y2="{top(@to)}%" .../>
+}
+
+// A path's two times, halfway along it.
+view TimeTag(up: Stretch, down: Stretch, route: List<Leg>) {
+  <span
+    class="tag"
+    class.closed={up.path.is_closed}
+    style.left="{(left(up.from.spot) + left(up.to.spot)) / 2.0}%"
+    style.top="{(top(up.from.spot) + top(up.to.spot)) / 2.0}%"
+    title="{up.path.title()}, {up.from.name} to {up.to.name}"
+  >
+    if up.path.is_closed {
+      "Closed"
+    } else {
+      <TaggedTime stretch={up} route={route}/>
+      " "
+      <TaggedTime stretch={down} route={route}/>
+    }
+  </span>
+}
+
+view TaggedTime(stretch: Stretch, route: List<Leg>) {
+  <span
+    class={stretch.slope.name}
+    class.untimed={stretch.timing.time is none}
+    class.taken={route.has(Leg { from: stretch.from.id, to: stretch.to.id })}
+  >
+    "{stretch.slope.arrow}{stretch.timing.time.map(wording.number) else "?"}"
+  </span>
+}
+
+pub view Pin(landmark: Landmark, is_marked: Bool, ...button) {
+  <button
+    type="button"
+    class="plain pin"
+    aria-pressed={is_marked}
+    style.left="{left(landmark.spot)}%"
+    style.top="{top(landmark.spot)}%"
+    ...
+  >
+    <span>{landmark.name}</span>
+  </button>
+}
+
+pub view Key() {
+  <figcaption>
+    <span>
+      <svg aria-hidden="true"><line class="alley" x1="0" y1="6" x2="30" y2="6"/></svg>"Alley"
+    </span>
+    <span>
+      <svg aria-hidden="true"><line class="stairs" x1="0" y1="6" x2="30" y2="6"/></svg>"Stairs"
+    </span>
+    <span><b class="uphill">"↑"</b>"Minutes uphill"</span>
+    <span><b class="downhill">"↓"</b>"Minutes downhill"</span>
+    <span><b>"?"</b>"No time yet"</span>
+  </figcaption>
+}
