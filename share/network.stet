@@ -52,6 +52,15 @@ pub fn Network.stretch(self, leg: Leg) -> Stretch? {
   Stretch { from, to, path, slope: slope(from.spot, to.spot), timing }
 }
 
+pub fn Network.stretches(self, legs: [Leg]) -> List<Stretch> {
+  legs.filter_map(leg => @stretch(leg))
+}
+
+pub fn Network.timed_legs(self) -> Int {
+  @paths.count(path => path.forward.time is not none)
+    + @paths.count(path => path.back.time is not none)
+}
+
 // A path's two legs, with the uphill one first.
 pub fn Network.both_ways(self, ends: Ends) -> (Stretch, Stretch)? {
   forward = try @stretch(Leg { from: ends.0, to: ends.1 })

@@ -41,3 +41,25 @@ fieldset[name=code] { display: contents }
   .beside-map > figure { position: sticky; top: 4.5rem }
 }
 .map-frame { container-type: size; height: clamp(30rem, 100dvh - 9.5rem, 52rem) }
+
+/* Routes */
+.route-ends { display: grid; grid-template-columns: 1fr 1fr auto; gap: .5rem; align-items: end }
+.route-ends input { min-width: 0; width: 100% }
+.route-total { display: grid; gap: .25rem }
+.route-total strong { font: 600 2.5rem/1.1 var(--font-heading) }
+.route-total strong.untimed { font-size: 1.4rem }
+.profile { width: 100%; height: 4.5rem; overflow: visible }
+.profile polygon { fill: var(--primary); opacity: .12 }
+.profile polyline { fill: none; stroke: var(--primary); stroke-width: 2.5; stroke-linejoin: round; vector-effect: non-scaling-stroke }
+.legs > li { flex-wrap: nowrap }
+.legs b { white-space: nowrap }
+.legs b.untimed { font-weight: 400; color: var(--muted-foreground) }
+.slope { flex: none; display: inline-grid; place-items: center; width: 1.75rem; height: 1.75rem; border-radius: 50%; font-weight: 700; background: var(--muted) }
+.slope.uphill { color: var(--uphill) }
+.slope.downhill { color: var(--downhill) }
+
+/* A subtraction, set out as it would be on paper */
+.sum { display: grid; grid-template-columns: 1fr auto; font-variant-numeric: tabular-nums }
+.sum > * { padding-block: .2rem }
+.sum > b { text-align: end; padding-inline-start: 1rem; white-space: nowrap }
+.sum > :nth-last-child(-n + 2) { border-top: 1.5px solid var(--foreground); color: var(--primary-text) }

@@ -47,7 +47,7 @@ pub view Drawing(network: Network, route: List<Leg> = [], children: view(), ...d
       for (up, _) in @both_ways key up.path.ends {
         <Line stretch={up} class={up.path.details.kind.name} class.closed={up.path.is_closed}/>
       }
-      for i, stretch in route.filter_map(leg => network.stretch(leg)) key i {
+      for i, stretch in network.stretches(route) key i {
         <Line stretch={stretch} class="route"/>
         <Line stretch={stretch} class="footsteps"/>
       }

@@ -1,10 +1,116 @@
-// The first screen.
+// The first screen has the map, and finds the quickest known route between two landmarks.
+import icons { Icon }
+import ../../share/directions { Directions }
+import ../../share/hill { LandmarkId, Leg }
+import ../../share/network { Network }
 import ../../src/map
 import ./hill_map { HillMap }
+import ./landmark_picker { LandmarkPicker }
 import ./layout { Shell }
+import ./route_details { KnownRoute, UntimedRoute }
 
-view RouteScreen() at "/" in Shell {
+view RouteScreen(edit from: LandmarkId? = none, edit to: LandmarkId? = none) at "/" in Shell {
   live network = await Server.map.show()
 
-  <HillMap network={@network} on.pick={}/>
+  if @network.landmarks.is_empty() {
+    <p class="empty">
+      "There are no landmarks yet. They'll be here once a dispatcher has drawn the map."
+    </p>
+  } else {
+    <RouteFinder network={@network} from={edit @from} to={edit @to}/>
+  }
+}
+
+view RouteFinder(network: Network, edit from: LandmarkId?, edit to: LandmarkId?) {
+  // An old link may name a landmark that has since been removed.
+  live chosen = [@from, @to].filter_map(id => network.landmark(try id)?.id)
+  live found = directions_between(network, @chosen)
+
+  fn pick_on_map(id: LandmarkId) {
+    if @chosen.size == 1 {
+      if @from == @chosen[0] { @to = id } else { @from = id }
+    } else {
+      (@from, @to) = (id, none)
+    }
+  }
+
+  <div class="beside-map">
+    <div class="stack">
+      <h1>"Find a route"</h1>
+      <div class="route-ends">
+        <LandmarkPicker
+          label="From"
+          landmarks={network.landmarks}
+          chosen={@from}
+          on.pick={@from = value}
+        />
+        <LandmarkPicker
+          label="To"
+          landmarks={network.landmarks}
+          chosen={@to}
+          on.pick={@to = value}
+        />
+        <button
+          class="icon"
+          aria-label="The way back"
+          title="The way back"
+          on.click={(@from, @to) = (@to, @from)}
+        >
+          <Icon name={icons.arrow_left_right}/>
+        </button>
+      </div>
+      <div class="stack" role="status">
+        match @found {
+          some(:known(way)) => <KnownRoute network={network} way={way}/>
+          some(:untimed(legs)) => <UntimedRoute network={network} legs={legs}/>
+          some(:cut_off) => <p class="alert warning">"No open paths lead there."</p>
+          none => <Invitation network={network}/>
+        }
+      </div>
+    </div>
+    <HillMap
+      network={network}
+      route={legs_to_draw(@found)}
+      marked={@chosen}
+      on.pick={pick_on_map(value)}
+    />
+  </div>
+}
+
+fn directions_between(network: Network, chosen: [LandmarkId]) -> Directions? {
+  [start, end] = chosen else return none
+  if start == end { none } else { directions.between(network, start, end) }
+}
+
+fn legs_to_draw(found: Directions?) -> List<Leg> {
+  match found {
+    some(:known(way)) => way.legs()
+    some(:untimed(legs)) => legs
+    else => []
+  }
+}
+
+view Invitation(network: Network) {
+  live timed = network.timed_legs()
+  live total = 2 * network.paths.size
+
+  <p class="muted">"Choose two different landmarks, here or on the map."</p>
+  if @total > 0 {
+    <div class="card stack">
+      <h2>"{@timed} of {@total} legs have a time"</h2>
+      <progress aria-label="Legs that have a time" value={@timed} max={@total}></progress>
+      <p class="muted">
+        "Each path is two legs, one each way. When one trip is another plus a single leg, the difference times that leg."
+      </p>
+      <div
+        class="sum"
+        role="img"
+        aria-label="For example, 11 minutes from A by B to C, less 4 from A to B, leaves 7 from B to C."
+      >
+        <span>"A → B → C"</span><b>"11 min"</b>
+        <span>"A → B"</span><b>"− 4 min"</b>
+        <span>"B → C"</span><b>"7 min"</b>
+      </div>
+    </div>
+  }
 }

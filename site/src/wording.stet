@@ -1,5 +1,6 @@
-// How times are written.
+// How times and their evidence are written.
 import ../../share/hill { HalfMinutes }
+import ../../share/network { Timing }
 
 pub fn number(time: HalfMinutes) -> Text {
   if time % 2 == 0 { "{time / 2}" } else { "{time / 2}.5" }
@@ -7,6 +8,11 @@ pub fn number(time: HalfMinutes) -> Text {
 
 pub fn minutes(time: HalfMinutes?) -> Text {
   if time is some(known) { "{number(known)} min" } else { "No time yet" }
+}
+
+pub fn evidence(timing: Timing) -> Text {
+  if timing.differences == 0 { return "no evidence" }
+  timing.differences.with_noun("difference", "differences")
 }
 
 expect minutes(8) == "4 min" and minutes(9) == "4.5 min" and minutes(none) == "No time yet"
