@@ -3,7 +3,9 @@ import icons { Icon }
 import ../../share/directions { Directions }
 import ../../share/hill { LandmarkId, Leg }
 import ../../share/network { Network }
+import ../../src/account
 import ../../src/map
+import ./empty_map { EmptyMap }
 import ./hill_map { HillMap }
 import ./landmark_picker { LandmarkPicker }
 import ./layout { Shell }
@@ -11,11 +13,10 @@ import ./route_details { KnownRoute, UntimedRoute }
 
 view RouteScreen(edit from: LandmarkId? = none, edit to: LandmarkId? = none) at "/" in Shell {
   live network = await Server.map.show()
+  live is_dispatcher = await Server.account.is_dispatcher()
 
   if @network.landmarks.is_empty() {
-    <p class="empty">
-      "There are no landmarks yet. They'll be here once a dispatcher has drawn the map."
-    </p>
+    <EmptyMap is_dispatcher={@is_dispatcher}/>
   } else {
     <RouteFinder network={@network} from={edit @from} to={edit @to}/>
   }
