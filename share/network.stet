@@ -56,6 +56,16 @@ pub fn Network.stretches(self, legs: [Leg]) -> List<Stretch> {
   legs.filter_map(leg => @stretch(leg))
 }
 
+pub fn Network.name_of(self, id: LandmarkId) -> Text {
+  @landmark(id)?.name else "A removed landmark"
+}
+
+// The landmarks that a path joins to this one, even if it's closed.
+pub fn Network.neighbors(self, id: LandmarkId) -> List<Landmark> {
+  joined = @paths.filter(path => path.ends.0 == id or path.ends.1 == id)
+  joined.filter_map(path => @landmark(if path.ends.0 == id { path.ends.1 } else { path.ends.0 }))
+}
+
 pub fn Network.timed_legs(self) -> Int {
   @paths.count(path => path.forward.time is not none)
     + @paths.count(path => path.back.time is not none)

@@ -11,7 +11,6 @@
 }
 
 .brand { font-family: var(--font-heading) }
-.brand svg { color: var(--primary-text) }
 .account { color: inherit; text-decoration: none; flex-wrap: nowrap; --gap: .5rem }
 
 /* Signing in */
@@ -34,16 +33,16 @@
 fieldset[name=code] { display: contents }
 
 /* A map with a panel beside it, or under it on a phone */
-.shell > main { max-width: 86rem }
 .beside-map { display: grid; gap: 1.5rem; grid-template-columns: minmax(0, 1fr); align-items: start }
 @media (min-width: 60rem) {
-  .beside-map { grid-template-columns: 23rem minmax(0, 1fr); gap: 2rem }
-  .beside-map > figure { position: sticky; top: 4.5rem }
+  .beside-map { grid-template: auto 1fr / 22rem minmax(0, 1fr); column-gap: 2rem }
+  .beside-map > figure { grid-area: 1 / 2 / 3; position: sticky; top: 4.5rem }
 }
 .map-frame { container-type: size; height: clamp(30rem, 100dvh - 9.5rem, 52rem) }
 
 /* Routes */
 .route-ends { display: grid; grid-template-columns: 1fr 1fr auto; gap: .5rem; align-items: end }
+.route-ends label { display: grid; margin: 0 }
 .route-ends input { min-width: 0; width: 100% }
 .route-total { display: grid; gap: .25rem }
 .route-total strong { font: 600 2.5rem/1.1 var(--font-heading) }
@@ -63,3 +62,12 @@ fieldset[name=code] { display: contents }
 .sum > * { padding-block: .2rem }
 .sum > b { text-align: end; padding-inline-start: 1rem; white-space: nowrap }
 .sum > :nth-last-child(-n + 2) { border-top: 1.5px solid var(--foreground); color: var(--primary-text) }
+
+/* Reporting */
+.trail { display: grid; margin: 0; padding: 0; list-style: none }
+.trail li { position: relative; padding: .3rem 0 .3rem 1.6rem; font-weight: 600 }
+.trail li::before, .trail li + li::after { content: ""; position: absolute; background: var(--primary) }
+.trail li::before { left: 0; top: calc(50% - 6px); width: 12px; height: 12px; border-radius: 50% }
+.trail li + li::after { left: 4.5px; bottom: 50%; width: 3px; height: 100% }
+.choices { display: flex; flex-wrap: wrap; gap: .5rem }
+.choices button { min-height: 2.6rem }

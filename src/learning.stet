@@ -42,6 +42,34 @@ pub fn learn(tallies: [Tally]) -> Map<Leg, Evidence> {
   learned
 }
 
+// The legs for which this trip and some other have a positive difference.
+pub fn legs_taught(tallies: [Tally], stops: [LandmarkId], minutes: Int) -> List<Leg> {
+  var legs = List<Leg>()
+  for other in tallies {
+    leg = if other.minutes < minutes {
+      added_leg(stops, other.stops)
+    } else if other.minutes > minutes {
+      added_leg(other.stops, stops)
+    } else {
+      none
+    }
+
+    if leg is some(found) and not legs.has(found) { legs.push(found) }
+  }
+
+  legs
+}
+
+fn added_leg(longer: [LandmarkId], shorter: [LandmarkId]) -> Leg? {
+  claim if result is some(leg) { adds(longer, shorter, leg) }
+
+  last = shorter.size
+  if last == 0 or longer.size != last + 1 { return none }
+  if longer[1..] == shorter { return Leg { from: longer[0], to: longer[1] } }
+  if longer[..last] == shorter { return Leg { from: longer[last - 1], to: longer[last] } }
+  none
+}
+
 // A trip with one leg taken off.
 data Cut { leg: Leg, rest: List<LandmarkId> }
 

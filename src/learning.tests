@@ -34,6 +34,19 @@ test "every pair of trips counts, including trips that took equally long" {
   expect time_of([trip([1, 2], 8, trips: 3), trip([1, 2], 4), trip([1, 2, 3], 10)], 2, 3) == 4
 }
 
+test "a trip teaches the legs by which it's slower than a shorter trip, or quicker than a longer" {
+  tallies = [
+    trip([1, 2], 4),
+    trip([1, 2], 5),
+    trip([2, 3], 11),
+    trip([1, 2, 3, 4], 15),
+    trip([5, 1, 2, 3], 9),
+  ]
+  expect legs_taught(tallies, [1, 2, 3], 11) == hill.legs_of([2, 3, 4])
+  expect legs_taught(tallies, [2, 3], 5).is_empty()
+  expect legs_taught(tallies, [2, 3, 4], 11) == hill.legs_of([1, 2])
+}
+
 // ## Against a plain model
 
 type FewStops = List<Place> where 2 <= it.size <= 4

@@ -5,8 +5,9 @@ import text_search
 import extra/data_table { Query, ServerPage }
 import server/backend { Tx, User }
 import server/private_rows { Private }
-import ../share/hill { LandmarkId, Minutes, Stops }
+import ../share/hill { LandmarkId, Leg, Minutes, Stops }
 import ./access
+import ./learning
 import ./map
 import ./state { State }
 
@@ -37,23 +38,18 @@ export query mine(user: User, db: State, query: Query) -> ServerPage<ListedTrip>
   query.page_of(found)
 }
 
-export mutation report(
-  user: User,
-  edit db: State,
-  edit tx: Tx,
-  stops: Stops,
-  minutes: Minutes,
-) -> Text {
+// Returns the legs that the trip helps to time.
+export mutation report(edit db: State, edit tx: Tx, stops: Stops, minutes: Minutes) -> List<Leg> {
   if db.missing_leg(stops) is some(leg) {
     (from, to) = (map.name_of(db, leg.from), map.name_of(db, leg.to))
     fail calls.invalid("The map has no path from {from} to {to}.")
   }
 
-  id = tx.new_id()
   trip = state.Trip { stops, minutes, reported_at: tx.now }
   db.tally(trip, 1)
+  id = tx.new_id()
   db.trips.insert((tx.user_id, id), Private(tx.user_id, trip))
-  id
+  learning.legs_taught(db.tallies.all().values(), stops, minutes)
 }
 
 export mutation correct(user: User, edit db: State, id: Text, minutes: Edit<Minutes>) -> Minutes {

@@ -5,6 +5,7 @@ import ./layout { Doorway }
 import ./account_screen
 import ./route_screen
 import ./people_screen
+import ./report_screen
 import ./reset_screens
 import ./sign_in { SignInForm }
 

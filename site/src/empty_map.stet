@@ -10,7 +10,9 @@ pub view EmptyMap(is_dispatcher: Bool = false) {
     if is_dispatcher {
       <p>"List the landmarks that couriers know, and the alleys and stairs between them."</p>
       <div class="row">
-        <button on.click={if await confirm_sample() { sample.load() }}>"Try a sample"</button>
+        <button on.click={if await confirm_sample() { sample.load() }}>
+          "Try a sample"
+        </button>
       </div>
     } else {
       <p>"Landmarks will appear here as soon as a dispatcher adds them."</p>

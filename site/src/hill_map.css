@@ -1,3 +1,6 @@
+/* The zoom buttons go in the sky, where there are fewest landmarks. */
+.map-frame :global(.zoomable-buttons) { top: .5rem; bottom: auto }
+
 figure { margin: 0; display: grid; gap: .6rem; grid-template-columns: minmax(0, 1fr) }
 
 .hill {
@@ -18,7 +21,7 @@ figure { margin: 0; display: grid; gap: .6rem; grid-template-columns: minmax(0, 
 .alley { stroke-width: 3.5 }
 .stairs { stroke-width: 10; stroke-dasharray: 2.5 3.5 }
 line.closed { opacity: .3 }
-.route { stroke: var(--primary); stroke-width: 8; stroke-linecap: round }
+.route { stroke: var(--primary); stroke-width: 10; stroke-linecap: round }
 .footsteps { stroke: #fff; stroke-width: 3; stroke-linecap: round; stroke-dasharray: 0 12 }
 @media (prefers-reduced-motion: no-preference) { .footsteps { animation: walk .9s linear infinite } }
 @keyframes walk { to { stroke-dashoffset: -12 } }
@@ -45,7 +48,7 @@ line.closed { opacity: .3 }
 .pin:hover::before, .pin[aria-pressed=true]::before { inset: .45rem }
 .pin[aria-pressed=true]::before { border-color: var(--card); background: var(--primary); box-shadow: 0 0 0 2px var(--primary) }
 .pin > span {
-  position: absolute; top: 1.85rem; left: 50%; translate: -50%; width: max-content; max-width: 16cqw;
+  position: absolute; top: 1.85rem; left: 50%; translate: -50%; width: max-content; max-width: 24cqw;
   padding: 0 .25em; border-radius: .4em; white-space: normal; text-align: center;
   font: 600 clamp(.68rem, 1.7cqw, .95rem)/1.15 var(--font-heading); color: var(--foreground);
   background: light-dark(#f6f1e2cc, #24241dcc);

@@ -50,6 +50,7 @@ pub view Shell(children: view()) in Layout {
       <a class="brand" href="/"><Icon name={icons.mountain}/>{app_name}</a>
       <nav>
         <NavLink section=""><Icon name={icons.route}/>"Routes"</NavLink>
+        <NavLink section="report"><Icon name={icons.circle_plus}/>"Report"</NavLink>
         if @is_dispatcher {
           <NavLink section="people"><Icon name={icons.users}/>"People"</NavLink>
         }

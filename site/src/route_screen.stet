@@ -9,6 +9,7 @@ import ./empty_map { EmptyMap }
 import ./hill_map { HillMap }
 import ./landmark_picker { LandmarkPicker }
 import ./layout { Shell }
+import ./report_screen { report_link }
 import ./route_details { KnownRoute, UntimedRoute }
 
 view RouteScreen(edit from: LandmarkId? = none, edit to: LandmarkId? = none) at "/" in Shell {
@@ -65,9 +66,14 @@ view RouteFinder(network: Network, edit from: LandmarkId?, edit to: LandmarkId?)
           some(:known(way)) => <KnownRoute network={network} way={way}/>
           some(:untimed(legs)) => <UntimedRoute network={network} legs={legs}/>
           some(:cut_off) => <p class="alert warning">"No open paths lead there."</p>
-          none => <Invitation network={network}/>
+          none => <p class="muted">"Choose two different landmarks, here or on the map."</p>
         }
       </div>
+      if @found is some(:known(_) | :untimed(_)) {
+        <a class="button" href={report_link(stops_along(legs_to_draw(@found)))}>
+          "Report this trip"
+        </a>
+      }
     </div>
     <HillMap
       network={network}
@@ -75,6 +81,7 @@ view RouteFinder(network: Network, edit from: LandmarkId?, edit to: LandmarkId?)
       marked={@chosen}
       on.pick={pick_on_map(value)}
     />
+    if @found is none { <Progress network={network}/> }
   </div>
 }
 
@@ -91,13 +98,16 @@ fn legs_to_draw(found: Directions?) -> List<Leg> {
   }
 }
 
-view Invitation(network: Network) {
+fn stops_along(legs: [Leg]) -> List<LandmarkId> {
+  legs[..min(1, legs.size)].map(leg => leg.from) + legs.map(leg => leg.to)
+}
+
+view Progress(network: Network) {
   live timed = network.timed_legs()
   live total = 2 * network.paths.size
 
-  <p class="muted">"Choose two different landmarks, here or on the map."</p>
   if @total > 0 {
-    <div class="card stack">
+    <aside class="card stack">
       <h2>"{@timed} of {@total} legs have a time"</h2>
       <progress aria-label="Legs that have a time" value={@timed} max={@total}></progress>
       <p class="muted">
@@ -112,6 +122,6 @@ view Invitation(network: Network) {
         <span>"A → B"</span><b>"− 4 min"</b>
         <span>"B → C"</span><b>"7 min"</b>
       </div>
-    </div>
+    </aside>
   }
 }

@@ -65,7 +65,11 @@ pub action load() {
 
   var ids = List<LandmarkId>()
   for place in Place.all {
-    id = await Server.landmarks.add(place.title, Spot { across: place.across, height: place.height })
+    id = await Server.landmarks.add(place.title, Spot {
+      across: place.across,
+      height: place.height,
+    })
+
     ids.push(id)
   }
 

@@ -1,6 +1,6 @@
-// How times and their evidence are written.
-import ../../share/hill { HalfMinutes }
-import ../../share/network { Timing }
+// How times, evidence and trips are written.
+import ../../share/hill { HalfMinutes, LandmarkId }
+import ../../share/network { Network, Timing }
 
 pub fn number(time: HalfMinutes) -> Text {
   if time % 2 == 0 { "{time / 2}" } else { "{time / 2}.5" }
@@ -13,6 +13,10 @@ pub fn minutes(time: HalfMinutes?) -> Text {
 pub fn evidence(timing: Timing) -> Text {
   if timing.differences == 0 { return "no evidence" }
   timing.differences.with_noun("difference", "differences")
+}
+
+pub fn trail(network: Network, stops: [LandmarkId]) -> Text {
+  stops.map(id => network.name_of(id)).join(" → ")
 }
 
 expect minutes(8) == "4 min" and minutes(9) == "4.5 min" and minutes(none) == "No time yet"

@@ -1,0 +1,137 @@
+// A courier taps the landmarks that they passed, and enters the whole trip's minutes.
+import calls
+import icons { Icon }
+import locale
+import web
+import widgets/toasts
+import ../../share/hill { LandmarkId, Leg, Minutes, Stops, most_stops }
+import ../../share/network { Network }
+import ../../src/map
+import ../../src/trips
+import ./empty_map { EmptyMap }
+import ./hill_map { HillMap }
+import ./landmark_picker { LandmarkPicker }
+import ./layout { Field, Shell }
+import ./wording
+
+// The address of this screen, with these landmarks already entered.
+pub fn report_link(stops: List<LandmarkId>) -> Href {
+  var link: Href = "/report"
+  for id in stops { link = web.add_query_param(link, "via", "{id}") }
+  link
+}
+
+// The landmarks are kept in the address, so they last through a reload.
+view ReportScreen(edit via: List<LandmarkId> = []) at "/report" in Shell {
+  live network = await Server.map.show()
+
+  fn pass(id: LandmarkId) {
+    if @via.last() == id { return }
+    if @via.size >= most_stops {
+      toasts.show("A trip can pass up to {most_stops} landmarks.", kind: :warning)
+    } else if @via.last() is some(last) and @network.stretch(Leg { from: last, to: id }) is none {
+      (from, to) = (@network.name_of(last), @network.name_of(id))
+      toasts.show("No path joins {from} and {to}. Tap each landmark on the way.", kind: :warning)
+    } else {
+      @via.push(id)
+    }
+  }
+
+  <title>"Report a trip"</title>
+  if @network.landmarks.is_empty() {
+    <EmptyMap/>
+  } else {
+    <div class="beside-map">
+      <div class="stack">
+        <h1>"Report a trip"</h1>
+        <Trail network={@network} via={edit @via} on.pass={pass(value)}/>
+        <MinutesForm network={@network} via={edit @via}/>
+      </div>
+      <HillMap network={@network} route={hill.legs_of(@via)} marked={@via} on.pick={pass(value)}/>
+    </div>
+  }
+}
+
+// The landmarks so far, and those that could come next.
+view Trail(network: Network, edit via: List<LandmarkId>, on.pass: LandmarkId) {
+  <div class="stack" tabindex="-1">
+    if @via.last() is some(last) {
+      <ol class="trail" aria-label="Landmarks passed">
+        for i, id in @via key i { <li>{network.name_of(id)}</li> }
+      </ol>
+      <fieldset>
+        <legend>"Where next?"</legend>
+        <div class="choices">
+          for next in network.neighbors(last) {
+            <button aria-label="On to {next.name}" on.click={on.pass(next.id)}>
+              <Icon name={icons.plus}/>
+              {next.name}
+            </button>
+          }
+        </div>
+      </fieldset>
+      <div class="row">
+        <button class="ghost small" on.click={_ = @via.pop()}>
+          <Icon name={icons.undo_2}/>"Undo"
+        </button>
+        <button class="ghost small" on.click={@via.clear()}>
+          <Icon name={icons.x}/>"Start over"
+        </button>
+      </div>
+    } else {
+      <LandmarkPicker
+        label="Where did you start?"
+        landmarks={network.landmarks}
+        chosen={none}
+        on.pick={on.pass(value)}
+      />
+      <p class="muted">"Or tap the landmarks that you passed on the map, in order."</p>
+    }
+  </div>
+}
+
+view MinutesForm(network: Network, edit via: List<LandmarkId>) {
+  var taught: List<Leg>? = none  // what the trip that was last saved helps to time
+
+  fn save(minutes: Minutes) {
+    stops = Stops.of(@via) else fail calls.invalid("Choose from 2 to {most_stops} landmarks first.")
+    @taught = await Server.trips.report(stops, minutes)
+    @via.clear()
+  }
+
+  <form
+    class="card"
+    hidden={@via.size < 2}
+    on.submit={
+      await save(form)
+      form.reset()
+    }
+  >
+    <Field
+      label="Minutes for the whole trip"
+      name="minutes"
+      inputmode="numeric"
+      autocomplete="off"
+      required
+    />
+    <button class="primary">"Save trip"</button>
+    <small class="muted">
+      "Only you can see your trips. Everyone sees the times that they add up to."
+    </small>
+  </form>
+  <div role="status">
+    if @via.is_empty() and @taught is some(legs) { <Thanks network={network} legs={legs}/> }
+  </div>
+}
+
+view Thanks(network: Network, legs: List<Leg>) {
+  live names = network.stretches(legs).map(it => wording.trail(network, [it.from.id, it.to.id]))
+
+  <p class="alert success">
+    if @names.is_empty() {
+      "Trip saved. It will count once there's a slower trip with one leg more, or a quicker one with one leg less."
+    } else {
+      "Trip saved. It helps to time {locale.list(@names)}."
+    }
+  </p>
+}

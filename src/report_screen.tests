@@ -1,0 +1,92 @@
+// Reporting a trip, through the page.
+import calls { Seen }
+import test_tabs { BrowserTab, css, role }
+import server/scenarios { wait }
+import ../share/network { PathDetails }
+import ./account { joined }
+import ./hillside { bakery, chapel, depot, draw_hillside, report, school, trips_of, walk_hillside }
+import ./main { play }
+import ./paths
+
+with scenarios, test_tabs
+
+const minutes_field = "Minutes for the whole trip"
+
+fn trail(tab: BrowserTab) -> List<Text> { tab.texts(css(".trail li")) }
+
+fn save(tab: BrowserTab, minutes: Str) {
+  tab.type(minutes_field, minutes)
+  tab.click("Save trip")
+}
+
+test "a courier enters a trip a landmark at a time, and is told what it helps to time" {
+  play(() => {
+    report(draw_hillside(), [depot, bakery], 4)
+    ann = joined("ann")
+    tab = ann.open_tab("/report")
+    tab.type("Where did you start?", "dep")
+    tab.press("enter")
+    expect not tab.is_visible("Save trip")
+    tab.click("On to Bakery")
+    expect tab.texts(css(".choices button")) == ["Depot", "Chapel", "School"]
+    tab.click("On to School")
+    tab.click("Undo")
+    tab.click(role(:button, "Chapel"))
+    tab.reload()
+    expect trail(tab) == ["Depot", "Bakery", "Chapel"] and tab.count(css("line.route")) == 2
+
+    save(tab, "11")
+    expect tab.is_visible("Trip saved. It helps to time Bakery → Chapel.") and trail(tab).is_empty()
+    expect tab.texts(css(".tag"))[1] == "↑7 ↓?"
+    expect trips_of(ann).map(trip => (trip.stops, Int(trip.minutes)))
+      == [([depot, bakery, chapel], 11)]
+  })
+}
+
+test "a route that was looked up can be reported, and a trip with no match says so" {
+  play(() => {
+    tab = walk_hillside().open_tab("/?from={bakery}&to={school}")
+    tab.click("Report this trip")
+    expect trail(tab) == ["Bakery", "Chapel", "School"]
+    save(tab, "2")
+    expect tab.has_text(css(".alert"), "Trip saved. It will count once")
+  })
+}
+
+test "a skipped landmark and impossible minutes are explained, and nothing is lost" {
+  play(() => {
+    ann = draw_hillside()
+    tab = ann.open_tab("/report?via={depot}")
+    tab.click(role(:button, "Chapel"))
+    expect tab.is_visible("No path joins Depot and Chapel. Tap each landmark on the way.")
+    tab.click("On to Bakery")
+    save(tab, each("0", "601"))
+    expect tab.is_visible("Enter whole minutes, from 1 to 600.")
+    expect trail(tab) == ["Depot", "Bakery"] and trips_of(ann).is_empty()
+  })
+}
+
+test "a trip along a path that has just been removed is refused, and says which" {
+  play(() => {
+    dispatcher = draw_hillside()
+    tab = joined("ann").open_tab("/report?via={depot}&via={bakery}")
+    flour_lane = PathDetails { name: "Flour Lane", kind: :alley }
+    dispatcher.send(Server.paths.remove(Seen.of(((depot, bakery), flour_lane))))
+    wait(2s)
+    save(tab, "4")
+    expect tab.is_visible("The map has no path from Depot to Bakery.")
+    expect tab.value(minutes_field) == "4"
+  })
+}
+
+test "a trip is saved once, whatever the network does" {
+  play(() => {
+    ann = draw_hillside()
+    tab = ann.open_tab("/report?via={depot}&via={bakery}")
+    tab.type(minutes_field, "4")
+    tab.set_network(each(:lost_request(1), :lost_reply(1), :repeat(5s)))
+    tab.click("Save trip")
+    wait(45s)
+    expect trips_of(ann).size == 1 and trail(tab).is_empty()
+  })
+}
