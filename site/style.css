@@ -71,3 +71,4 @@ fieldset[name=code] { display: contents }
 .trail li + li::after { left: 4.5px; bottom: 50%; width: 3px; height: 100% }
 .choices { display: flex; flex-wrap: wrap; gap: .5rem }
 .choices button { min-height: 2.6rem }
+.lesson { margin: .1rem .3rem .1rem 0 }

@@ -9,12 +9,17 @@ import ../share/hill { LandmarkId, Leg, Minutes, Stops }
 import ./access
 import ./learning
 import ./map
-import ./state { State }
+import ./state { State, Tally }
 
 // A trip as its courier saw it when they chose to delete it.
 pub data Trip { key id: Text, stops: List<LandmarkId>, minutes: Minutes }
 
-pub data ListedTrip { trip: Trip, stop_names: List<Text>, reported_at: Moment }
+pub data ListedTrip {
+  trip: Trip,
+  stop_names: List<Text>,
+  reported_at: Moment,
+  helps_to_time: List<Text>,
+}
 
 pub ListedTrip is fields.Fields
 
@@ -24,18 +29,31 @@ fn shown(id: Str, saved: state.Trip) -> Trip {
 
 // One page of the user's trips that pass the landmarks that they searched for.
 export query mine(user: User, db: State, query: Query) -> ServerPage<ListedTrip> {
-  var found = access.own_trips(db, user).map(((id, saved)) => ListedTrip {
-    trip: shown(id, saved),
-    stop_names: saved.stops.map(stop => map.name_of(db, stop)),
-    reported_at: saved.reported_at,
-  })
-
+  var found = access.own_trips(db, user)
   for word in query.search_words() {
-    found.retain(listed => listed.stop_names.any(name => text_search.contains(name, word)))
+    named = Set.of(
+      db.landmarks.all().keys().filter(id => text_search.contains(map.name_of(db, id), word))
+    )
+    found.retain(((_, saved)) => saved.stops.any(stop => named.has(stop)))
   }
 
   if not query.order("-reported_at").is_descending { found.reverse() }
-  query.page_of(found)
+  page = query.page_of(found)
+  tallies = db.tallies.all().values()
+  rows = page.rows.map(((id, saved)) => listed(db, tallies, id, saved))
+  ServerPage { rows, total: page.total, query: page.query }
+}
+
+fn listed(db: State, tallies: [Tally], id: Str, saved: state.Trip) -> ListedTrip {
+  taught = learning.legs_taught(tallies, saved.stops, saved.minutes)
+  ListedTrip {
+    trip: shown(id, saved),
+    stop_names: saved.stops.map(stop => map.name_of(db, stop)),
+    reported_at: saved.reported_at,
+    helps_to_time: taught
+      .filter(leg => db.paths.has(hill.ends(leg.from, leg.to)))
+      .map(leg => "{map.name_of(db, leg.from)} → {map.name_of(db, leg.to)}"),
+  }
 }
 
 // Returns the legs that the trip helps to time.

@@ -51,6 +51,7 @@ pub view Shell(children: view()) in Layout {
       <nav>
         <NavLink section=""><Icon name={icons.route}/>"Routes"</NavLink>
         <NavLink section="report"><Icon name={icons.circle_plus}/>"Report"</NavLink>
+        <NavLink section="trips"><Icon name={icons.footprints}/>"My trips"</NavLink>
         if @is_dispatcher {
           <NavLink section="people"><Icon name={icons.users}/>"People"</NavLink>
         }
