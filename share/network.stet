@@ -56,6 +56,10 @@ pub fn Network.stretches(self, legs: [Leg]) -> List<Stretch> {
   legs.filter_map(leg => @stretch(leg))
 }
 
+pub fn Network.all_stretches(self) -> List<Stretch> {
+  @paths.flat_map(path => @stretches(hill.legs_of([path.ends.0, path.ends.1, path.ends.0])))
+}
+
 pub fn Network.name_of(self, id: LandmarkId) -> Text {
   @landmark(id)?.name else "A removed landmark"
 }

@@ -44,15 +44,16 @@ fieldset[name=code] { display: contents }
 .route-ends { display: grid; grid-template-columns: 1fr 1fr auto; gap: .5rem; align-items: end }
 .route-ends label { display: grid; margin: 0 }
 .route-ends input { min-width: 0; width: 100% }
-.route-total { display: grid; gap: .25rem }
-.route-total strong { font: 600 2.5rem/1.1 var(--font-heading) }
-.route-total strong.untimed { font-size: 1.4rem }
+.route-total, .leg-card { display: grid; gap: .25rem }
+.route-total strong, .leg-card strong { font: 600 2.5rem/1.1 var(--font-heading) }
+.leg-card h2 { display: flex; align-items: center; gap: .5rem }
+.card strong.untimed { font-size: 1.4rem }
 .profile { width: 100%; height: 4.5rem; overflow: visible }
 .profile polygon { fill: var(--primary); opacity: .12 }
 .profile polyline { fill: none; stroke: var(--primary); stroke-width: 2.5; stroke-linejoin: round; vector-effect: non-scaling-stroke }
 .legs > li { flex-wrap: nowrap }
 .legs b { white-space: nowrap }
-.legs b.untimed { font-weight: 400; color: var(--muted-foreground) }
+b.untimed { font-weight: 400; color: var(--muted-foreground) }
 .slope { flex: none; display: inline-grid; place-items: center; width: 1.75rem; height: 1.75rem; border-radius: 50%; font-weight: 700; background: var(--muted) }
 .slope.uphill { color: var(--uphill) }
 .slope.downhill { color: var(--downhill) }

@@ -4,10 +4,12 @@ import site
 import ./layout { Doorway }
 import ./account_screen
 import ./route_screen
+import ./path_screen
 import ./people_screen
 import ./report_screen
 import ./reset_screens
 import ./sign_in { SignInForm }
+import ./times_screen
 import ./trips_screen
 
 // The page's settings, which an ordinary app leaves as they are.

@@ -31,6 +31,7 @@ line.closed { opacity: .3 }
   padding: .2em .3em; border: 1px solid var(--border); border-radius: 1em; background: var(--card);
   font-size: clamp(.62rem, 1.5cqw, .82rem); font-weight: 600; line-height: 1.25; text-decoration: none;
 }
+.tag:hover { border-color: var(--primary) }
 .tag > span { padding-inline: .2em; border-radius: 1em }
 .tag.closed { padding-inline: .6em; color: var(--destructive) }
 .uphill { color: var(--uphill) }

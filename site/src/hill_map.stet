@@ -73,9 +73,11 @@ view Line(stretch: Stretch, ...line) {
   <line x1="{left(@from)}%" y1="{top(@from)}%" x2="{left(@to)}%" y2="{top(@to)}%" .../>
 }
 
-// A path's two times, halfway along it.
+// A path's two times, halfway along it. They link to the evidence.
 view TimeTag(up: Stretch, down: Stretch, route: List<Leg>) {
-  <span
+  <a
+    href="/paths/{up.from.id}/{up.to.id}"
+    draggable="false"
     class="tag"
     class.closed={up.path.is_closed}
     style.left="{(left(up.from.spot) + left(up.to.spot)) / 2.0}%"
@@ -89,7 +91,7 @@ view TimeTag(up: Stretch, down: Stretch, route: List<Leg>) {
       " "
       <TaggedTime stretch={down} route={route}/>
     }
-  </span>
+  </a>
 }
 
 view TaggedTime(stretch: Stretch, route: List<Leg>) {

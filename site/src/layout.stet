@@ -52,6 +52,7 @@ pub view Shell(children: view()) in Layout {
         <NavLink section=""><Icon name={icons.route}/>"Routes"</NavLink>
         <NavLink section="report"><Icon name={icons.circle_plus}/>"Report"</NavLink>
         <NavLink section="trips"><Icon name={icons.footprints}/>"My trips"</NavLink>
+        <NavLink section="times"><Icon name={icons.timer}/>"Times"</NavLink>
         if @is_dispatcher {
           <NavLink section="people"><Icon name={icons.users}/>"People"</NavLink>
         }

@@ -125,7 +125,7 @@ view MinutesForm(network: Network, edit via: List<LandmarkId>) {
 }
 
 view Thanks(network: Network, legs: List<Leg>) {
-  live names = network.stretches(legs).map(it => wording.trail(network, [it.from.id, it.to.id]))
+  live names = network.stretches(legs).map(wording.leg)
 
   <p class="alert success">
     if @names.is_empty() {

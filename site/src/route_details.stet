@@ -36,7 +36,7 @@ view Legs(stretches: List<Stretch>) {
           {stretch.slope.arrow}
         </span>
         <div>
-          <span>"{stretch.from.name} → {stretch.to.name}"</span>
+          <span>{wording.leg(stretch)}</span>
           <small>"{stretch.path.title()} · {wording.evidence(stretch.timing)}"</small>
         </div>
         <b class.untimed={stretch.timing.time is none}>{wording.minutes(stretch.timing.time)}</b>

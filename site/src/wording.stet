@@ -1,6 +1,6 @@
-// How times, evidence and trips are written.
-import ../../share/hill { HalfMinutes, LandmarkId }
-import ../../share/network { Network, Timing }
+// How times, evidence and legs are written.
+import ../../share/hill { HalfMinutes }
+import ../../share/network { Stretch, Timing }
 
 pub fn number(time: HalfMinutes) -> Text {
   if time % 2 == 0 { "{time / 2}" } else { "{time / 2}.5" }
@@ -15,8 +15,6 @@ pub fn evidence(timing: Timing) -> Text {
   timing.differences.with_noun("difference", "differences")
 }
 
-pub fn trail(network: Network, stops: [LandmarkId]) -> Text {
-  stops.map(id => network.name_of(id)).join(" → ")
-}
+pub fn leg(stretch: Stretch) -> Text { "{stretch.from.name} → {stretch.to.name}" }
 
 expect minutes(8) == "4 min" and minutes(9) == "4.5 min" and minutes(none) == "No time yet"
