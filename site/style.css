@@ -34,6 +34,7 @@ fieldset[name=code] { display: contents }
 
 /* A map with a panel beside it, or under it on a phone */
 .beside-map { display: grid; gap: 1.5rem; grid-template-columns: minmax(0, 1fr); align-items: start }
+.beside-map > figure { margin: 0; display: grid; gap: .6rem; grid-template-columns: minmax(0, 1fr) }
 @media (min-width: 60rem) {
   .beside-map { grid-template: auto 1fr / 22rem minmax(0, 1fr); column-gap: 2rem }
   .beside-map > figure { grid-area: 1 / 2 / 3; position: sticky; top: 4.5rem }
@@ -73,3 +74,9 @@ b.untimed { font-weight: 400; color: var(--muted-foreground) }
 .choices { display: flex; flex-wrap: wrap; gap: .5rem }
 .choices button { min-height: 2.6rem }
 .lesson { margin: .1rem .3rem .1rem 0 }
+
+/* Editing the map */
+.editing .hill { cursor: crosshair }
+.editing .pin { cursor: grab; touch-action: none }
+.sliders { display: grid; grid-template-columns: 1fr 1fr; gap: 1rem }
+.rename { display: grid; grid-template-columns: 1fr auto; gap: .5rem; align-items: end }

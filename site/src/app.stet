@@ -4,6 +4,7 @@ import site
 import ./layout { Doorway }
 import ./account_screen
 import ./route_screen
+import ./edit_screen
 import ./path_screen
 import ./people_screen
 import ./report_screen

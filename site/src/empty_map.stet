@@ -10,6 +10,7 @@ pub view EmptyMap(is_dispatcher: Bool = false) {
     if is_dispatcher {
       <p>"List the landmarks that couriers know, and the alleys and stairs between them."</p>
       <div class="row">
+        <a class="button primary" href="/edit">"Draw the map"</a>
         <button on.click={if await confirm_sample() { sample.load() }}>
           "Try a sample"
         </button>

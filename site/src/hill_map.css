@@ -1,8 +1,6 @@
 /* The zoom buttons go in the sky, where there are fewest landmarks. */
 .map-frame :global(.zoomable-buttons) { top: .5rem; bottom: auto }
 
-figure { margin: 0; display: grid; gap: .6rem; grid-template-columns: minmax(0, 1fr) }
-
 .hill {
   position: relative; width: 100cqw; height: 100cqh; overflow: hidden;
   border-radius: var(--radius); user-select: none;
@@ -48,6 +46,8 @@ line.closed { opacity: .3 }
 }
 .pin:hover::before, .pin[aria-pressed=true]::before { inset: .45rem }
 .pin[aria-pressed=true]::before { border-color: var(--card); background: var(--primary); box-shadow: 0 0 0 2px var(--primary) }
+.pin.new { pointer-events: none }
+.pin.new::before { inset: .35rem; border: 2px dashed var(--primary) }
 .pin > span {
   position: absolute; top: 1.85rem; left: 50%; translate: -50%; width: max-content; max-width: 24cqw;
   padding: 0 .25em; border-radius: .4em; white-space: normal; text-align: center;

@@ -54,6 +54,7 @@ pub view Shell(children: view()) in Layout {
         <NavLink section="trips"><Icon name={icons.footprints}/>"My trips"</NavLink>
         <NavLink section="times"><Icon name={icons.timer}/>"Times"</NavLink>
         if @is_dispatcher {
+          <NavLink section="edit"><Icon name={icons.map_pin_pen}/>"Edit map"</NavLink>
           <NavLink section="people"><Icon name={icons.users}/>"People"</NavLink>
         }
       </nav>

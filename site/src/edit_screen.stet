@@ -1,0 +1,113 @@
+// A dispatcher places landmarks on the hill, and drags them about.
+import ../../share/hill { LandmarkId, Spot }
+import ../../share/network { Landmark, Network }
+import ../../src/account
+import ../../src/landmarks
+import ../../src/map
+import ./hill_map { Drawing, Key, Pin }
+import ./landmark_forms { LandmarkEditor, NewLandmarkForm }
+import ./layout { Shell }
+
+view EditScreen(edit landmark: LandmarkId? = none) at "/edit" in Shell {
+  live network = await Server.map.show()
+  live is_dispatcher = await Server.account.is_dispatcher()
+
+  <title>"Edit the map"</title>
+  if @is_dispatcher {
+    <MapEditor saved={@network} selected={edit @landmark}/>
+  } else {
+    <h1>"Only a dispatcher can edit the map."</h1>
+  }
+}
+
+// A landmark that's being dragged. The pointer has gone `dx` and `dy` pixels since it was pressed.
+data Drag { id: LandmarkId, start: Spot, spot: Spot, dx: F64 = 0.0, dy: F64 = 0.0 }
+
+const click_slack = 6.0  // A press that wanders by fewer pixels than this is only a click.
+
+fn Drag.follow(edit self, event: PointerEvent) {
+  @dx += event.dx
+  @dy += event.dy
+  is_click = @dx.abs() < click_slack and @dy.abs() < click_slack
+  @spot = if is_click {
+    @start
+  } else {
+    hill_map.shifted(@start, @dx / event.width, @dy / event.height)
+  }
+}
+
+view MapEditor(saved: Network, edit selected: LandmarkId?) {
+  var new_spot = Spot { across: 50, height: 50 }
+  var drag: Drag? = none
+
+  // A landmark stays where it was dropped while that's being saved.
+  live network = Network {
+    ..saved,
+    landmarks: saved.landmarks.map(landmark => Landmark {
+      ..landmark,
+      spot: if @drag is some(held) and held.id == landmark.id {
+        held.spot
+      } else {
+        Server.landmarks.move.pending_for(landmark.id)?.spot else landmark.spot
+      },
+    }),
+  }
+
+  live editing = @network.landmarks.first_where(landmark => landmark.id == @selected)
+
+  fn drop() {
+    held = @drag.take() else return
+    if held.spot != held.start { Server.landmarks.move(held.id, held.spot) }
+  }
+
+  <div class="beside-map">
+    <div class="stack">
+      <h1>"Edit the map"</h1>
+      if @editing is some(landmark) {
+        <LandmarkEditor
+          key={landmark.id}
+          network={@network}
+          landmark={landmark}
+          on.close={@selected = none}
+        />
+      } else {
+        <NewLandmarkForm spot={edit @new_spot} on.add={@selected = value}/>
+        <p class="muted">
+          "Drag a landmark to move it, or press it to rename it and add its paths. Press a path's times to change or close that path."
+        </p>
+      }
+    </div>
+    <figure>
+      <div class="map-frame editing">
+        <Drawing
+          network={@network}
+          on.click={
+            if event.target_is_self {
+              @selected = none
+              @new_spot = hill_map.spot_at(event.x / event.width, event.y / event.height)
+            }
+          }
+          on.pointermove={if edit @drag is some(held) { held.follow(event) }}
+          on.pointerup={drop()}
+          on.pointercancel={@drag = none}
+        >
+          for landmark in @network.landmarks {
+            <Pin
+              landmark={landmark}
+              is_marked={landmark.id == @selected}
+              on.pointerdown={
+                if event.button == 0 {
+                  @drag = Drag { id: landmark.id, start: landmark.spot, spot: landmark.spot }
+                }
+              }
+              on.pointermove={}
+              on.click={@selected = landmark.id}
+            />
+          }
+          if @editing is none { <hill_map.NewPin spot={@new_spot}/> }
+        </Drawing>
+      </div>
+      <Key/>
+    </figure>
+  </div>
+}
