@@ -78,5 +78,7 @@ b.untimed { font-weight: 400; color: var(--muted-foreground) }
 /* Editing the map */
 .editing .hill { cursor: crosshair }
 .editing .pin { cursor: grab; touch-action: none }
+.rename button { margin-top: 1.6rem }
 .sliders { display: grid; grid-template-columns: 1fr 1fr; gap: 1rem }
-.rename { display: grid; grid-template-columns: 1fr auto; gap: .5rem; align-items: end }
+.rename { display: grid; grid-template-columns: 1fr auto; gap: .5rem; align-items: start }
+.path-fields { display: grid; grid-template-columns: 6.5rem minmax(0, 1fr); gap: .5rem }

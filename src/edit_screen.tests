@@ -3,7 +3,7 @@ import test_tabs { css, role }
 import server/scenarios { TestClient, wait }
 import ../share/hill { Spot }
 import ./account { joined, signed_in }
-import ./hillside { chapel, draw_hillside }
+import ./hillside { bakery, chapel, depot, draw_hillside }
 import ./main { play }
 import ./map
 
@@ -57,6 +57,35 @@ test "a landmark is moved by dragging it, but not by pressing it" {
   })
 }
 
+test "a dispatcher adds a path, and then renames, closes, opens and removes it" {
+  play(() => {
+    tab = draw_hillside().open_tab("/edit?landmark={depot}")
+    tab.click("Add path")
+    expect tab.is_visible("Choose the landmark at its other end.")
+    tab.type("New path to", "school")
+    tab.press("enter")
+    tab.type("Kind", "stairs")
+    tab.click("Add path")
+    expect tab.texts(css(".choices a")) == ["To Bakery", "To School"]
+      and tab.value("New path to") == ""
+
+    tab.click("To School")
+    expect tab.is_visible("Stairs between Depot and School") and tab.is_visible("Change this path")
+    tab.type("Its name, if any", "Short Cut")
+    tab.click("Save")
+    expect tab.texts(css("h1")) == ["Short Cut"]
+    tab.click("Close it for now")
+    expect tab.is_visible("This path is closed, so routes avoid it.")
+    wait(1s)
+    tab.click("Open it again")
+    expect not tab.is_visible("This path is closed, so routes avoid it.")
+
+    tab.click("Remove path")
+    tab.click("Remove")
+    expect tab.address() == "/edit" and tab.count(css(".tag")) == 6
+  })
+}
+
 test "a name that's taken is explained" {
   play(() => {
     tab = draw_hillside().open_tab("/edit")
@@ -71,5 +100,7 @@ test "a courier isn't offered the editor" {
     expect draw_hillside().open_tab("/").is_visible("Edit map")
     tab = joined("ann").open_tab("/edit")
     expect tab.is_visible("Only a dispatcher can edit the map.") and not tab.is_visible("Edit map")
+    tab.visit("/paths/{depot}/{bakery}")
+    expect tab.is_visible("Flour Lane") and not tab.is_visible("Change this path")
   })
 }

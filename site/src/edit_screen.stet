@@ -7,6 +7,7 @@ import ../../src/map
 import ./hill_map { Drawing, Key, Pin }
 import ./landmark_forms { LandmarkEditor, NewLandmarkForm }
 import ./layout { Shell }
+import ./path_forms { PathsFrom }
 
 view EditScreen(edit landmark: LandmarkId? = none) at "/edit" in Shell {
   live network = await Server.map.show()
@@ -70,6 +71,7 @@ view MapEditor(saved: Network, edit selected: LandmarkId?) {
           landmark={landmark}
           on.close={@selected = none}
         />
+        <PathsFrom key={landmark.id} network={@network} landmark={landmark}/>
       } else {
         <NewLandmarkForm spot={edit @new_spot} on.add={@selected = value}/>
         <p class="muted">

@@ -58,6 +58,8 @@ pub view LandmarkEditor(network: Network, landmark: Landmark, on.close) {
     <SpotSliders spot={landmark.spot} on.move={Server.landmarks.move(landmark.id, value)}/>
     if network.neighbors(landmark.id).is_empty() {
       <button class="danger" on.click={await remove()}>"Remove this landmark"</button>
+    } else {
+      <small class="muted">"To remove this landmark, first remove its paths."</small>
     }
   </div>
 }

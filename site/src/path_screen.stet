@@ -2,13 +2,16 @@
 import router
 import ../../share/hill { LandmarkId }
 import ../../share/network { Network, Stretch }
+import ../../src/account
 import ../../src/map
 import ./hill_map { HillMap }
 import ./layout { Shell }
+import ./path_forms { PathEditor }
 import ./wording
 
 view PathScreen(one: LandmarkId, other: LandmarkId) at "/paths/{one}/{other}" in Shell {
   live network = await Server.map.show()
+  live is_dispatcher = await Server.account.is_dispatcher()
 
   if @network.both_ways(hill.ends(one, other)) is some((up, down)) {
     <title>{up.path.title()}</title>
@@ -25,6 +28,7 @@ view PathScreen(one: LandmarkId, other: LandmarkId) at "/paths/{one}/{other}" in
         <LegCard stretch={down}/>
       </div>
       <HillMap network={@network} marked={[one, other]} on.pick={router.push("/?from={value}")}/>
+      if @is_dispatcher { <PathEditor path={up.path}/> }
     </div>
   } else {
     <div class="empty">
