@@ -74,6 +74,10 @@ b.untimed { font-weight: 400; color: var(--muted-foreground) }
 .choices { display: flex; flex-wrap: wrap; gap: .5rem }
 .choices button { min-height: 2.6rem }
 .lesson { margin: .1rem .3rem .1rem 0 }
+.ideas { display: grid; gap: .4rem }
+.ideas button { display: grid; justify-content: start; padding: .55rem .75rem; border: 1px solid var(--border); border-radius: var(--radius); background: var(--card); text-align: start; white-space: normal }
+.ideas button:hover { border-color: var(--primary) }
+.ideas small { color: var(--muted-foreground) }
 
 /* Editing the map */
 .editing .hill { cursor: crosshair }

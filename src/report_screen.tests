@@ -1,7 +1,7 @@
 // Reporting a trip, through the page.
 import calls { Seen }
 import test_tabs { BrowserTab, css, role }
-import server/scenarios { wait }
+import server/scenarios { becomes_true, wait }
 import ../share/network { PathDetails }
 import ./account { joined }
 import ./hillside { bakery, chapel, depot, draw_hillside, report, school, trips_of, walk_hillside }
@@ -88,5 +88,27 @@ test "a trip is saved once, whatever the network does" {
     tab.click("Save trip")
     wait(45s)
     expect trips_of(ann).size == 1 and trail(tab).is_empty()
+  })
+}
+
+test "a courier is offered their own recent routes, and trips that would time a new leg" {
+  play(() => {
+    (dispatcher, ann) = (walk_hillside(), joined("ann"))
+    report(ann, [depot, bakery, chapel], 11)
+    for minutes in [7, 8] { report(ann, [bakery, chapel], minutes + 9) }
+    dispatcher.send(Server.paths.set_closed((chapel, school), true))
+    tab = ann.open_tab("/report")
+    expect tab.texts(css(".recent button")) == ["Bakery → Chapel", "Depot → Bakery → Chapel"]
+    expect tab.texts(css(".helpful span"))
+      == ["Depot → Bakery → Chapel", "School → Bakery → Chapel"]
+
+    tab.click(css(".helpful span", text: "School → Bakery → Chapel"))
+    save(tab, "25")
+    expect tab.is_visible("Trip saved. It helps to time School → Bakery.")
+    expect tab.texts(css(".helpful small"))
+      == ["Could give Depot → Bakery its first time", "Could give Tank → School its first time"]
+
+    dispatcher.send(Server.paths.set_closed((bakery, chapel), true))
+    expect becomes_true(5s, () => tab.count(css(".helpful")) == 0)
   })
 }

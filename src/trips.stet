@@ -56,6 +56,19 @@ fn listed(db: State, tallies: [Tally], id: Str, saved: state.Trip) -> ListedTrip
   }
 }
 
+const most_recent_routes = 50
+
+// The different routes that the user has taken, latest first.
+export query recent_routes(user: User, db: State) -> List<List<LandmarkId>> {
+  var routes = List<List<LandmarkId>>()
+  for (_, saved) in access.own_trips(db, user) {
+    if not routes.has(saved.stops) { routes.push(saved.stops) }
+    if routes.size == most_recent_routes { break }
+  }
+
+  routes
+}
+
 // Returns the legs that the trip helps to time.
 export mutation report(edit db: State, edit tx: Tx, stops: Stops, minutes: Minutes) -> List<Leg> {
   if db.missing_leg(stops) is some(leg) {

@@ -12,6 +12,7 @@ import ./empty_map { EmptyMap }
 import ./hill_map { HillMap }
 import ./landmark_picker { LandmarkPicker }
 import ./layout { Field, Shell }
+import ./trip_ideas { TripIdeas }
 import ./wording
 
 // The address of this screen, with these landmarks already entered.
@@ -24,6 +25,7 @@ pub fn report_link(stops: List<LandmarkId>) -> Href {
 // The landmarks are kept in the address, so they last through a reload.
 view ReportScreen(edit via: List<LandmarkId> = []) at "/report" in Shell {
   live network = await Server.map.show()
+  live routes = await Server.trips.recent_routes()
 
   fn pass(id: LandmarkId) {
     if @via.last() == id { return }
@@ -46,6 +48,7 @@ view ReportScreen(edit via: List<LandmarkId> = []) at "/report" in Shell {
         <h1>"Report a trip"</h1>
         <Trail network={@network} via={edit @via} on.pass={pass(value)}/>
         <MinutesForm network={@network} via={edit @via}/>
+        if @via.is_empty() { <TripIdeas network={@network} routes={@routes} on.choose={@via = value}/> }
       </div>
       <HillMap network={@network} route={hill.legs_of(@via)} marked={@via} on.pick={pass(value)}/>
     </div>
@@ -116,7 +119,7 @@ view MinutesForm(network: Network, edit via: List<LandmarkId>) {
     />
     <button class="primary">"Save trip"</button>
     <small class="muted">
-      "Only you can see your trips. Everyone sees the times that they add up to."
+      "Only you can see your trips. Everyone sees the times that are learned from them."
     </small>
   </form>
   <div role="status">
