@@ -12,6 +12,7 @@
 
 .brand { font-family: var(--font-heading) }
 .account { color: inherit; text-decoration: none; flex-wrap: nowrap; --gap: .5rem }
+.empty { gap: .75rem }
 
 /* Signing in */
 .doorway {
@@ -41,9 +42,12 @@ fieldset[name=code] { display: contents }
 }
 .map-frame { container-type: size; height: clamp(30rem, 100dvh - 9.5rem, 52rem) }
 
+/* A label is a grid, and the closed list under this field would otherwise take a row of it. */
+.picker { row-gap: 0 }
+.picker input { margin-top: .35rem }
+
 /* Routes */
 .route-ends { display: grid; grid-template-columns: 1fr 1fr auto; gap: .5rem; align-items: end }
-.route-ends label { display: grid; margin: 0 }
 .route-ends input { min-width: 0; width: 100% }
 .route-total, .leg-card { display: grid; gap: .25rem }
 .route-total strong, .leg-card strong { font: 600 2.5rem/1.1 var(--font-heading) }
@@ -86,3 +90,9 @@ b.untimed { font-weight: 400; color: var(--muted-foreground) }
 .sliders { display: grid; grid-template-columns: 1fr 1fr; gap: 1rem }
 .rename { display: grid; grid-template-columns: 1fr auto; gap: .5rem; align-items: start }
 .path-fields { display: grid; grid-template-columns: 6.5rem minmax(0, 1fr); gap: .5rem }
+
+/* People */
+.people { display: grid; gap: 2rem; align-items: start }
+.people li { align-items: center; gap: .25rem .75rem }
+.people li > .row { gap: 0 }
+@media (min-width: 60rem) { .people { grid-template-columns: minmax(0, 1fr) 22rem } }

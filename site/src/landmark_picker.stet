@@ -11,18 +11,19 @@ pub view LandmarkPicker(
   chosen: LandmarkId?,
   on.pick: LandmarkId,
 ) {
-  var typed: Text? = none  // Until something is typed, the field shows the chosen landmark.
+  var typed: Text? = none  // This is none unless the person is choosing.
   live chosen_name = landmarks.first_where(landmark => landmark.id == chosen)?.name else ""
 
-  <label>
+  <label class="picker">
     {label}
     <Combobox
       text={@typed else @chosen_name}
       options={matching(landmarks, @typed else "")}
       mode={:auto_highlight}
       no_options="No landmark has that name"
-      placeholder="Choose a landmark"
+      placeholder={if @chosen_name.is_empty() { "Choose a landmark" } else { @chosen_name }}
       data-never-store=""
+      on.focus={@typed = ""}
       on.input={@typed = value}
       on.blur={@typed = none}
       on.pick={

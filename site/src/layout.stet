@@ -22,7 +22,10 @@ pub view Layout(children: view()) {
 }
 
 // Goes around the screens that a visitor can see.
-pub view Doorway(children: view()) in Layout {
+pub view VisitorLayout(children: view()) in Layout { <Doorway>children()</Doorway> }
+
+// The app's name and purpose, beside a form.
+pub view Doorway(children: view()) {
   <div class="doorway">
     <header>
       <svg viewBox="0 0 240 90" aria-hidden="true">

@@ -13,7 +13,8 @@ import ./layout { Field }
 // A landmark's paths, and a form for adding another.
 pub view PathsFrom(network: Network, landmark: Landmark) {
   live neighbors = network.neighbors(landmark.id)
-  live unjoined = network.landmarks.filter(other => other.id != landmark.id and not @neighbors.has(other))
+  live unjoined =
+    network.landmarks.filter(other => other.id != landmark.id and not @neighbors.has(other))
   var to: LandmarkId? = none
   var draft = Draft.of(PathDetails { name: "", kind: :alley })
 
@@ -52,7 +53,12 @@ pub view PathEditor(path: Path) {
 
   fn remove() {
     detail = "Nobody will be able to report a trip along it. If it's only blocked for now, close it instead."
-    if await dialog.confirm("Remove this path?", detail: detail, accept: "Remove", is_destructive: true) {
+    if await dialog.confirm(
+      "Remove this path?",
+      detail: detail,
+      accept: "Remove",
+      is_destructive: true,
+    ) {
       await Server.paths.remove(@decision.seen)
       router.replace("/edit")
     }
@@ -71,7 +77,10 @@ pub view PathEditor(path: Path) {
       <PathFields draft={edit @draft}/>
       <div class="row">
         <button class="primary">"Save"</button>
-        <button type="button" on.click={await Server.paths.set_closed(path.ends, not path.is_closed)}>
+        <button
+          type="button"
+          on.click={await Server.paths.set_closed(path.ends, not path.is_closed)}
+        >
           if path.is_closed { "Open it again" } else { "Close it for now" }
         </button>
         <button type="button" class="ghost danger" on.click={await remove()}>"Remove path"</button>

@@ -1,5 +1,7 @@
 // The dispatchers' list of accounts. For anyone else the query is refused, and they get the error
 // page.
+import avatar { Avatar }
+import widgets/toasts
 import ../../src/account
 import ../../src/people { Person }
 import ../../src/roles { Role }
@@ -11,28 +13,35 @@ view PeopleScreen() at "/people" in Shell {
 
   <title>"People"</title>
   <h1>"People"</h1>
-  <ul class="list">
-    for person in @everyone { <PersonRow person={person} is_admin={@is_admin}/> }
-  </ul>
-  <h2>"Invite someone"</h2>
+  <div class="people">
+    <ul class="list">
+      for person in @everyone { <PersonRow person={person} is_admin={@is_admin}/> }
+    </ul>
+    <InviteForm is_admin={@is_admin}/>
+  </div>
+}
+
+view InviteForm(is_admin: Bool) {
   <form
     class="card"
     on.submit={
       await Server.people.invite(form)
       form.reset()
+      toasts.show("An invitation is on its way.", kind: :success)
     }
   >
+    <h2>"Invite someone"</h2>
     <Field label="Their name" name="name" required autocomplete="off"/>
     <Field label="Their email" name="email" type="email" required autocomplete="off"/>
     <label>
       "Their role"
       <select name="role">
-        for role in Role.all.filter(it => @is_admin or it is :courier) key role {
+        for role in Role.all.filter(it => is_admin or it is :courier) key role {
           <option value={role}>{role.name}</option>
         }
       </select>
     </label>
-    if @is_admin {
+    if is_admin {
       <p class="muted">"An admin can demote or disable any other admin, including you."</p>
     }
     <button class="primary">"Invite"</button>
@@ -41,37 +50,47 @@ view PeopleScreen() at "/people" in Shell {
 
 view PersonRow(person: Person, is_admin: Bool) {
   <li tabindex="-1">
+    <Avatar name={person.name}/>
     <div>
-      "{person.name} ({person.email})"
-      <small>
-        {person.role.name}
-        if person.is_invited { ", invited" }
-      </small>
+      <span>
+        "{person.name} "
+        <span class="badge">{person.role.name}</span>
+        if person.is_invited { " " <span class="badge warning">"invited"</span> }
+        if person.is_disabled { " " <span class="badge danger">"disabled"</span> }
+      </span>
+      <small>{person.email}</small>
     </div>
-    if person.may_change {
-      for role in Role.all.filter(it => is_admin and it != person.role) key role {
-        <button
-          aria-label="Make {person.email} {role.name}"
-          on.click={await Server.people.set_role(person.id, role)}
-        >
-          "Make {role.name}"
-        </button>
-      }
-      verb = if person.is_disabled { "Enable" } else { "Disable" }
-      <button
-        aria-label="{verb} {person.email}"
-        on.click={await Server.people.set_disabled(person.id, not person.is_disabled)}
-      >
-        {verb}
-      </button>
-      if person.is_invited {
-        <button
-          aria-label="Delete {person.email}"
-          on.click={await Server.people.withdraw(person.id)}
-        >
-          "Delete"
-        </button>
-      }
-    }
+    if person.may_change { <PersonButtons person={person} is_admin={is_admin}/> }
   </li>
+}
+
+view PersonButtons(person: Person, is_admin: Bool) {
+  <span class="row">
+    for role in Role.all.filter(it => is_admin and it != person.role) key role {
+      <button
+        class="ghost small"
+        aria-label="Make {person.email} {role.name}"
+        on.click={await Server.people.set_role(person.id, role)}
+      >
+        "Make {role.name}"
+      </button>
+    }
+    verb = if person.is_disabled { "Enable" } else { "Disable" }
+    <button
+      class="ghost small"
+      aria-label="{verb} {person.email}"
+      on.click={await Server.people.set_disabled(person.id, not person.is_disabled)}
+    >
+      {verb}
+    </button>
+    if person.is_invited {
+      <button
+        class="ghost small"
+        aria-label="Delete {person.email}"
+        on.click={await Server.people.withdraw(person.id)}
+      >
+        "Delete"
+      </button>
+    }
+  </span>
 }

@@ -48,7 +48,9 @@ view ReportScreen(edit via: List<LandmarkId> = []) at "/report" in Shell {
         <h1>"Report a trip"</h1>
         <Trail network={@network} via={edit @via} on.pass={pass(value)}/>
         <MinutesForm network={@network} via={edit @via}/>
-        if @via.is_empty() { <TripIdeas network={@network} routes={@routes} on.choose={@via = value}/> }
+        if @via.is_empty() {
+          <TripIdeas network={@network} routes={@routes} on.choose={@via = value}/>
+        }
       </div>
       <HillMap network={@network} route={hill.legs_of(@via)} marked={@via} on.pick={pass(value)}/>
     </div>

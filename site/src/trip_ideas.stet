@@ -1,4 +1,5 @@
-// Trips that a courier can enter with one tap: those they've made lately, and those that would help.
+// Trips that a courier can enter with one tap: those they've made lately, and those that would
+// help.
 import ../../share/hill { LandmarkId }
 import ../../share/network { Network }
 import ../../share/suggestions
@@ -7,7 +8,8 @@ import ./wording
 const most_listed = 3
 
 pub view TripIdeas(network: Network, routes: List<List<LandmarkId>>, on.choose: List<LandmarkId>) {
-  live recent = routes.filter(route => network.stretches(hill.legs_of(route)).size == route.size - 1)
+  live recent =
+    routes.filter(route => network.stretches(hill.legs_of(route)).size == route.size - 1)
   live helpful = suggestions.for_routes(network, routes)
 
   <aside class="stack">

@@ -1,0 +1,36 @@
+// Couriers use phones.
+import test_tabs { css }
+import server/scenarios
+import ./hillside { bakery, chapel, school, walk_hillside }
+import ./main { play }
+
+with scenarios, test_tabs
+
+test "every screen fits a phone" {
+  play(() => {
+    tab = walk_hillside().open_tab("/")
+    tab.resize(360, 740)
+    route = "/?from={bakery}&to={school}"
+    for address in [
+      route,
+      "/report",
+      "/trips",
+      "/times",
+      "/paths/{bakery}/{chapel}",
+      "/edit",
+      "/people",
+    ] {
+      tab.visit(address)
+      expect tab.count(css("h1")) == 1 and not tab.overflows_horizontally(css("html"))
+    }
+  })
+}
+
+test "a finger can enter a trip on the map" {
+  play(() => {
+    tab = walk_hillside().open_tab("/report")
+    tab.resize(360, 740)
+    for name in ["Depot", "Bakery", "Chapel"] { tab.tap(css(".pin", text: name)) }
+    expect tab.texts(css(".trail li")) == ["Depot", "Bakery", "Chapel"]
+  })
+}
