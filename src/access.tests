@@ -84,8 +84,8 @@ fn set_up_users(name: Str) -> Customer {
 // Gives the access test a working example of each call about trips. The map is everyone's, so
 // the landmarks don't have the courier's name, which would mark them as private.
 fn use_the_map(name: Str, admin: TestClient, courier: TestClient) {
-  foot = admin.send(Server.landmarks.add("Gate {name.size}", Spot { across: 0, height: 0 }))
-  top = admin.send(Server.landmarks.add("Well {name.size}", Spot { across: 9, height: 9 }))
+  foot = admin.send(Server.landmarks.add("Gate {name.size}", Spot { across: name.size, height: 0 }))
+  top = admin.send(Server.landmarks.add("Well {name.size}", Spot { across: name.size, height: 9 }))
   admin.send(Server.paths.add(foot, top, PathDetails { name: "", kind: :alley }))
   report(courier, [foot, top], 7)
   report(courier, [top, foot], 5)

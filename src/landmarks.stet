@@ -8,7 +8,9 @@ import ./state { Landmark, State }
 
 export mutation add(_: Staff, edit db: State, name: LandmarkName, spot: Spot) -> LandmarkId {
   id = db.landmarks.size() + 1
-  db.landmarks.insert(id, Landmark { name: free_name(db, id, name), spot })
+  landmark = Landmark { name: free_name(db, id, name), spot }
+  check_spot_is_free(db, id, spot)
+  db.landmarks.insert(id, landmark)
   id
 }
 
@@ -25,7 +27,9 @@ export mutation rename(
 }
 
 export mutation move(_: Staff, edit db: State, id: LandmarkId, spot: Spot) {
-  db.landmarks.put(id, Landmark { ..access.landmark(db, id), spot })
+  saved = access.landmark(db, id)
+  check_spot_is_free(db, id, spot)
+  db.landmarks.put(id, Landmark { ..saved, spot })
 }
 
 // `seen` has the landmark's id, and its name as the dispatcher saw it.
@@ -50,4 +54,13 @@ fn free_name(db: State, id: LandmarkId, typed: Str) -> LandmarkName {
   }
 
   name
+}
+
+// A landmark that was drawn exactly under another couldn't be seen or pressed.
+fn check_spot_is_free(db: State, id: LandmarkId, spot: Spot) {
+  for (other_id, other) in db.landmarks.all().to_list() {
+    if other_id != id and not other.is_removed and other.spot == spot {
+      fail calls.invalid("{other.name} is already at that spot. Choose another on the map.")
+    }
+  }
 }

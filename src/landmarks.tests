@@ -6,6 +6,7 @@ import ./map
 with scenarios
 
 const middle = Spot { across: 50, height: 50 }
+const corner = Spot { across: 0, height: 0 }
 
 fn names_on_map(user: TestClient) -> List<Text> {
   user.send(Server.map.show()).landmarks.map(landmark => Text(landmark.name))
@@ -28,7 +29,7 @@ test "two landmarks can't share a name, however it's typed" {
   play(() => {
     dispatcher = signed_in("admin")
     cafe = dispatcher.send(Server.landmarks.add("Café", middle))
-    well = dispatcher.send(Server.landmarks.add("Well", middle))
+    well = dispatcher.send(Server.landmarks.add("Well", corner))
     expect dispatcher.send(Server.landmarks.add(" CAFÉ", middle)) fails e
       and e.message == "Café is already on the map."
     expect dispatcher.send(Server.landmarks.rename(well, Edit.of("Well", "café"))) fails e
@@ -36,6 +37,18 @@ test "two landmarks can't share a name, however it's typed" {
 
     _ = dispatcher.send(Server.landmarks.rename(cafe, Edit.of("Café", "CAFÉ")))
     expect names_on_map(dispatcher) == ["CAFÉ", "Well"]
+  })
+}
+
+test "a landmark can't be put exactly on top of another" {
+  play(() => {
+    dispatcher = signed_in("admin")
+    _ = dispatcher.send(Server.landmarks.add("Café", middle))
+    well = dispatcher.send(Server.landmarks.add("Well", corner))
+    refusal = "Café is already at that spot. Choose another on the map."
+    expect dispatcher.send(Server.landmarks.add("Gate", middle)) fails e and e.message == refusal
+    expect dispatcher.send(Server.landmarks.move(well, middle)) fails e and e.message == refusal
+    dispatcher.send(Server.landmarks.move(well, corner))
   })
 }
 
