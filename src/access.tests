@@ -71,7 +71,7 @@ fn set_up_users(name: Str) -> Customer {
   expect signed_out.post("/_calls/sign_out", "").status() == 204
   ((clerk, _), (leaver, leaver_id)) =
     (invited("clerk-{name}", :dispatcher), invited("left-{name}", :dispatcher))
-  use_the_map(name, admin, user)
+  use_the_map(name, admin, [copy user, copy leaver])
   Customer {
     people: [user],
     staff: [copy admin, copy clerk],  // They may see every user's data.
@@ -83,13 +83,15 @@ fn set_up_users(name: Str) -> Customer {
 
 // Gives the access test a working example of each call about trips. The map is everyone's, so
 // the landmarks don't have the courier's name, which would mark them as private.
-fn use_the_map(name: Str, admin: TestClient, courier: TestClient) {
+fn use_the_map(name: Str, admin: TestClient, couriers: [TestClient]) {
   foot = admin.send(Server.landmarks.add("Gate {name.size}", Spot { across: name.size, height: 0 }))
   top = admin.send(Server.landmarks.add("Well {name.size}", Spot { across: name.size, height: 9 }))
   admin.send(Server.paths.add(foot, top, PathDetails { name: "", kind: :alley }))
-  report(courier, [foot, top], 7)
-  report(courier, [top, foot], 5)
-  [latest, first] = trips_of(courier) else never
-  _ = courier.send(Server.trips.correct(first.id, Edit.of(7, 8)))
-  courier.send(Server.trips.delete(Seen.of(latest)))
+  for courier in couriers {
+    report(courier, [foot, top], 7)
+    report(courier, [top, foot], 5)
+    [latest, first] = trips_of(courier) else never
+    _ = courier.send(Server.trips.correct(first.id, Edit.of(7, 8)))
+    courier.send(Server.trips.delete(Seen.of(latest)))
+  }
 }
