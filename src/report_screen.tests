@@ -50,6 +50,11 @@ test "a route that was looked up can be reported, and a trip with no match says 
     expect trail(tab) == ["Bakery", "Chapel", "School"]
     save(tab, "2")
     expect tab.has_text(css(".alert"), "Trip saved. It will count once")
+
+    // Giving up on the next trip mustn't look like saving it.
+    tab.click(role(:button, "Tank"))
+    tab.click("Start over")
+    expect not tab.has_text(css("body"), "Trip saved.")
   })
 }
 

@@ -98,6 +98,12 @@ view Trail(network: Network, edit via: List<LandmarkId>, on.pass: LandmarkId) {
 view MinutesForm(network: Network, edit via: List<LandmarkId>) {
   var taught: List<Leg>? = none  // what the trip that was last saved helps to time
 
+  task forget_last_trip {
+    run while not @via.is_empty()
+
+    @taught = none
+  }
+
   fn save(minutes: Minutes) {
     stops = Stops.of(@via) else fail calls.invalid("Choose from 2 to {most_stops} landmarks first.")
     @taught = await Server.trips.report(stops, minutes)
@@ -125,7 +131,7 @@ view MinutesForm(network: Network, edit via: List<LandmarkId>) {
     </small>
   </form>
   <div role="status">
-    if @via.is_empty() and @taught is some(legs) { <Thanks network={network} legs={legs}/> }
+    if @taught is some(legs) { <Thanks network={network} legs={legs}/> }
   </div>
 }
 

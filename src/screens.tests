@@ -1,4 +1,4 @@
-// Couriers use phones.
+// Tests that go across the screens. Couriers use phones, often in a hurry.
 import test_tabs { css }
 import server/scenarios
 import ./hillside { bakery, chapel, school, walk_hillside }
@@ -32,5 +32,13 @@ test "a finger can enter a trip on the map" {
     tab.resize(360, 740)
     for name in ["Depot", "Bakery", "Chapel"] { tab.tap(css(".pin", text: name)) }
     expect tab.texts(css(".trail li")) == ["Depot", "Bakery", "Chapel"]
+  })
+}
+
+test "pressing things at random never breaks a screen" {
+  set_time_limit(3m)
+  play(() => {
+    tab = walk_hillside().open_tab(each("/", "/report", "/trips", "/edit"))
+    tab.run_random_steps(40)
   })
 }
