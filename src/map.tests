@@ -6,6 +6,7 @@ import ./account { joined }
 import ./hillside { bakery, chapel, depot, draw_hillside, report, trips_of }
 import ./main { play }
 import ./paths
+import ./people { invited }
 import ./trips
 
 with scenarios
@@ -58,5 +59,19 @@ test "a path that's removed by mistake has its times again when it's put back" {
     dispatcher.send(Server.paths.remove(Seen.of(((bakery, chapel), details))))
     dispatcher.send(Server.paths.add(chapel, bakery, details))
     expect bell_steps(dispatcher).forward.time == 14
+  })
+}
+
+test "a courier who has left can't report or delete trips, and those that they made still count" {
+  play(() => {
+    (dispatcher, (ann, ann_id)) = (draw_hillside(), invited("ann"))
+    report(ann, [depot, bakery], 4)
+    report(ann, [depot, bakery, chapel], 11)
+    deletion = Server.trips.delete(Seen.of(trips_of(ann)[0]))
+    dispatcher.send(Server.people.set_disabled(ann_id, true))
+
+    expect ann.send(deletion) fails e and e.kind is :signed_out
+    expect report(ann, [depot, bakery], 1) fails e and e.kind is :signed_out
+    expect bell_steps(dispatcher).forward == Timing { time: 14, differences: 1 }
   })
 }
