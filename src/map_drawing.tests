@@ -32,6 +32,22 @@ test "a landmark is drawn at its spot, and a time halfway along its path" {
   })
 }
 
+test "a path's line joins its landmarks, and a route's runs the way that it's walked" {
+  play(() => {
+    tab = walk_hillside().open_tab("/?from={bakery}&to={depot}")
+    expect line_ends(tab, ".hill line:first-child") == [16, 92, 33, 67]
+    expect line_ends(tab, "line.route") == [33, 67, 16, 92]
+  })
+}
+
+// In whole percent of the drawing, from its top left corner.
+fn line_ends(tab: BrowserTab, selector: Str) -> List<Int> {
+  ["x1", "y1", "x2", "y2"].map(name => {
+    written = tab.attribute(css(selector), name) else never
+    (written.replace("%", "").to_float() else never).round().to_int_clamped(0, 100)
+  })
+}
+
 fn center(tab: BrowserTab, target: Str) -> (F64, F64) {
   box = tab.bounding_box(target)
   (box.x + box.width / 2.0, box.y + box.height / 2.0)
