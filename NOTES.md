@@ -37,3 +37,17 @@ A *path* is an alley or a stairway between two landmarks. A *leg* is a path walk
 - A path joins two different landmarks that are on the map, and no two paths join the same pair, since a report couldn't tell them apart.
 - No two landmarks on the map have the same name.
 - Changing the map never changes or deletes anyone's trip.
+
+## Other rules that people will notice
+- A trip passes 2 to 60 landmarks, may pass one twice, and takes 1 to 600 whole minutes.
+- Every two trips that differ by a leg give one difference, whether one courier made them or two. Three trips with a leg and two without it give six.
+- With an even number of differences, the median is halfway between the middle two, so a time can end in .5.
+- A courier can correct a trip's minutes. To change its landmarks, they delete it and report it again.
+- The trips of someone who has been disabled still count.
+- Higher on the map means higher up the hill. A path whose ends are at the same height is level, and still has a time for each direction. Moving a landmark changes no time.
+- If every way has a leg with no time, the one with the fewest such legs is shown, with no total.
+- A closed path keeps its times, and a trip along it can still be reported.
+- A removed path has its old times again if it's put back. A landmark can only be removed once it has no paths, and one that's added again starts with no times.
+- A landmark can't be put at exactly the same spot as another.
+- The recent routes and the suggested trips on the Report screen come only from the courier's own trips.
+- The sample is offered to a dispatcher while the map is empty. It's saved like a real map, and its trips are that dispatcher's own.
