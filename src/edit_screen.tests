@@ -35,7 +35,9 @@ test "a dispatcher places a landmark, renames it, slides it and removes it" {
 
     tab.click("Remove this landmark")
     tab.click("Remove")
-    expect spots(dispatcher).is_empty() and tab.is_visible("Add landmark")
+    expect spots(dispatcher).is_empty()
+      and tab.is_visible("Add landmark")
+      and tab.value("Name") == ""
   })
 }
 

@@ -21,7 +21,7 @@
 line.closed { opacity: .3 }
 .route { stroke: var(--primary); stroke-width: 10; stroke-linecap: round }
 .footsteps { stroke: #fff; stroke-width: 3; stroke-linecap: round; stroke-dasharray: 0 12 }
-@media (prefers-reduced-motion: no-preference) { .footsteps { animation: walk .9s linear infinite } }
+@media (prefers-reduced-motion: no-preference) { .footsteps { animation: walk .9s linear 5 } }
 @keyframes walk { to { stroke-dashoffset: -12 } }
 
 .tag, .pin { position: absolute; translate: -50% -50%; white-space: nowrap }

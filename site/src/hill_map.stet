@@ -55,7 +55,7 @@ pub view HillMap(
 pub view Drawing(network: Network, route: List<Leg> = [], children: view(), ...div) {
   live both_ways = network.paths.filter_map(path => network.both_ways(path.ends))
 
-  <div class="hill" ...>
+  <div class="hill" role="presentation" ...>
     <Terraces/>
     <svg aria-hidden="true">
       for (up, _) in @both_ways key up.path.ends {

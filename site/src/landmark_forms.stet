@@ -14,6 +14,7 @@ pub view NewLandmarkForm(edit spot: Spot, on.add: LandmarkId) {
     await on.add(id)
   }
 
+  // allow(unchecked-edit): The sliders hold a new landmark's spot, so nothing saved is replaced.
   <form class="card" on.submit={await add(form)}>
     <h2>"New landmark"</h2>
     <p class="muted">"Press the map where it goes. Higher on the map means higher up the hill."</p>
