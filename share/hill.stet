@@ -23,7 +23,12 @@ pub table PathKind | label: Str {
 // A path is known by the landmarks at its ends, with the lower number first.
 pub type Ends = (LandmarkId, LandmarkId)
 
-pub fn ends(one: LandmarkId, other: LandmarkId) -> Ends { (min(one, other), max(one, other)) }
+pub fn ends(one: LandmarkId, other: LandmarkId) -> Ends {
+  // The rules and the code both call this, so only this claim would notice a mistake in it.
+  claim result.0 <= result.1 and (result == (one, other) or result == (other, one))
+
+  (min(one, other), max(one, other))
+}
 
 pub const most_stops = 60
 pub const most_minutes = 600
@@ -41,5 +46,8 @@ pub type HalfMinutes = Size
 pub data Leg { from: LandmarkId, to: LandmarkId }
 
 pub fn legs_of(stops: [LandmarkId]) -> List<Leg> {
+  claim result.size == max(stops.size - 1, 0)
+  claim every i, leg in result { leg.from == stops[i] and leg.to == stops[i + 1] }
+
   List.filled_by(max(stops.size - 1, 0), i => Leg { from: stops[i], to: stops[i + 1] })
 }

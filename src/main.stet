@@ -17,8 +17,10 @@ import ./people
 import ./routes
 import ./state { database }
 
-// Only these can look inside a saved trip. `own` opens the caller's, and the others return nothing.
-claim never uses private_rows.read_as except [access.own, state.State.rules, state.State.invariants]
+// Only `own` opens a saved trip for an export, and it opens only the caller's. The rules open them
+// too, but return nothing.
+claim never uses private_rows.read_as except [access.own, state.State.rules, state.saved_tally_key]
+claim never uses state.saved_tally_key except [state.State.invariants]
 
 fn main() {
   system.private_file_modes()  // so that this machine's other users can't read what it saves

@@ -47,7 +47,50 @@ pub type TripKey = (Text, Text)
 pub data Tally { stops: Stops, minutes: Minutes, trips: Size }
 
 fn tally_key(stops: Stops, minutes: Minutes) -> (Text, Int) {
-  (stops.map(id => "{id}").join(" "), minutes)
+  claim never panics
+  claim result.0 == spelled(stops) and result.1 == minutes
+
+  // With `join`, the prover couldn't tell that this always returns, which the rules' proofs need.
+  var text = "{stops[0]}"
+  for i in 1..stops.size {
+    invariant text == spelled(stops[..i]) and text.size <= 21 * i
+
+    text.add(" {stops[i]}")
+  }
+
+  (text, minutes)
+}
+
+// This opens anyone's trip, so a claim in main.stet lets only `invariants` call it.
+fn saved_tally_key(stored: Private<Trip>) -> (Text, Int) {
+  claim never panics
+
+  trip = stored.read(private_rows.read_as(stored.owner)) else panic("its owner may read it")
+  tally_key(trip.stops, trip.minutes)
+}
+
+spec fn spelled(stops: [LandmarkId]) -> [u8] { stops.map(id => signed_decimal(id)).join(" ") }
+
+proof fn spelling_splits(stops: [LandmarkId]) {
+  require stops.size > 0
+  claim spelled(stops).parts(' ') == stops.map(id => signed_decimal(id))
+
+  last = stops.size - 1
+  prove not signed_decimal(stops[last]).has(' ')
+  if last > 0 {
+    spelling_splits(stops[..last])
+    prove spelled(stops) == spelled(stops[..last]) + [' '] + signed_decimal(stops[last])
+    parts_join(spelled(stops[..last]), ' ', signed_decimal(stops[last]))
+  }
+}
+
+// The rules and the code both call `tally_key`, so only this would notice if it mixed up two trips.
+pub proof fn only_like_trips_share_a_tally(one: Trip, other: Trip) {
+  claim (tally_key(one.stops, one.minutes) == tally_key(other.stops, other.minutes))
+    == (one.stops == other.stops and one.minutes == other.minutes)
+
+  spelling_splits(one.stops)
+  spelling_splits(other.stops)
 }
 
 pub type State {
@@ -133,16 +176,14 @@ pub State is saved_state.Stored {
 
     add_up = trips.totals_match(
       before.trips,
-      key: stored => {
-        trip = stored.read(private_rows.read_as(stored.owner)) else panic("its owner may read it")
-        tally_key(trip.stops, trip.minutes)
-      },
+      key: stored => saved_tally_key(stored),
       amount: _ => 1,
       totals: tallies,
       totals_before: before.tallies,
       total: tally => tally.trips,
     )
-    checks.guard_rule("each trip is tallied exactly once", add_up)
+    kept_totals = checks.keeps_rule("each trip is tallied exactly once", add_up)
+    proved require kept_totals
 
     match_keys = tallies.all_changes(before.tallies, (key, _, new_tally) => {
       tally = new_tally else return true
@@ -151,10 +192,18 @@ pub State is saved_state.Stored {
 
     kept_keys = checks.keeps_rule("a tally has its trips' stops and minutes", match_keys)
     proved require kept_keys
+
+    // An empty tally would let a deleted trip go on showing in what other trips "help to time".
+    none_empty = tallies.all_changes(before.tallies, (_, _, tally) => tally?.trips != 0)
+    kept_none_empty = checks.keeps_rule("a tally goes when its last trip does", none_empty)
+    proved require kept_none_empty
   }
 }
 
 fn State.is_on_map(self, id: LandmarkId) -> Bool {
+  // The rules about paths rest on this, so it has to agree with the map that people are sent.
+  claim result == (@landmarks.row(id)?.is_removed == false)
+
   @landmarks.get(id) is some(landmark) and not landmark.is_removed
 }
 

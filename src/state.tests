@@ -98,6 +98,18 @@ test "each trip is tallied exactly once" {
   expect broken_rule("ann", :courier, db => db.trips.remove(("ann", "first"))) == rule
 }
 
+test "a tally goes when its last trip does" {
+  empty = Tally { stops: [2, 1], minutes: 5, trips: 0 }
+  expect broken_rule("ann", :courier, db => db.tallies.put(tally_key([2, 1], 5), empty))
+    == "a tally goes when its last trip does"
+}
+
+// Saved tallies are found by these keys, so spelling them another way would take a migration.
+test tally_key {
+  [1, 23], 5    => ("1 23", 5)
+  [12, 3, 1], 9 => ("12 3 1", 9)
+}
+
 test "a tally has its trips' stops and minutes" {
   reversed = Tally { stops: [2, 1], minutes: 5, trips: 1 }
   expect broken_rule("ann", :courier, db => db.tallies.put(tally_key([1, 2], 5), reversed))
