@@ -1,45 +1,96 @@
 // Subtracts overlapping trips to find evidence for each leg.
 import ../share/hill { LandmarkId, Leg }
-import ./evidence { Evidence }
+import ./differences { adds, pairs, pairs_of, pairs_with }
+import ./evidence { Bound, Evidence }
 import ./state { Tally }
-
-// Whether `longer` is `shorter` with this leg added at its end or its start.
-spec fn adds(longer: [LandmarkId], shorter: [LandmarkId], leg: Leg) -> Bool {
-  (shorter.last() == leg.from and longer == shorter + [leg.to])
-    or (shorter.first() == leg.to and longer == [leg.from] + shorter)
-}
-
-// Whether some trip that adds this leg to another took longer than it.
-pub spec fn has_evidence(tallies: [Tally], leg: Leg) -> Bool {
-  any longer in tallies {
-    any shorter in tallies { is_evidence(longer, shorter, leg) }
-  }
-}
-
-spec fn is_evidence(longer: Tally, shorter: Tally, leg: Leg) -> Bool {
-  adds(longer.stops, shorter.stops, leg) and longer.minutes > shorter.minutes
-}
 
 // Each pair of trips that differ by one added leg gives that leg one difference.
 pub fn learn(tallies: [Tally]) -> Map<Leg, Evidence> {
+  claim every leg: Leg, most: Bound {
+    if leg.from != leg.to { recorded(result, leg, most) == pairs(tallies, leg, most) }
+  }
+
   claim every leg, evidence in result {
-    if evidence.size() > 0 { has_evidence(tallies, leg) }
+    if leg.from != leg.to {
+      (evidence.size() > 0) == differences.has_evidence(tallies, leg)
+    }
+  } by {
+    differences.evidence_is_counted(tallies, leg)
+    prove recorded(result, leg, 0) == evidence.set_aside
+    prove recorded(result, leg, hill.most_minutes - 1) == evidence.set_aside + evidence.size()
   }
 
   by_stops = grouped_by_stops(tallies)
   var learned = Map<Leg, Evidence>()
-  for longer in tallies {
-    for cut in cuts(longer.stops) {
-      matching = by_stops.get(cut.rest) else continue
-      if not learned.has(cut.leg) { learned[cut.leg] = Evidence() }
-      edit evidence = learned[cut.leg]
-      for shorter in matching {
-        evidence.add(longer.minutes - shorter.minutes, longer.trips * shorter.trips)
+  for at, longer in tallies {
+    invariant every leg: Leg, most: Bound {
+      if leg.from != leg.to {
+        recorded(learned, leg, most)
+          == tallies[..at].sum(done => pairs_with(done, tallies, leg, most))
       }
+    }
+
+    spec before = learned
+    (first, last) = cuts(longer.stops)
+    subtract(edit learned, longer, first, by_stops)
+    subtract(edit learned, longer, last, by_stops)
+    prove every leg: Leg, most: Bound {
+      if leg.from != leg.to {
+        recorded(learned, leg, most)
+          == recorded(before, leg, most) + pairs_with(longer, tallies, leg, most)
+      }
+    } by {
+      pairs_by_cut(longer, tallies, first, last, leg, most)
+      prove group(by_stops, first.rest) == tallies.filter(it => it.stops == first.rest)
+      prove group(by_stops, last.rest) == tallies.filter(it => it.stops == last.rest)
     }
   }
 
   learned
+}
+
+type ByStops = Map<List<LandmarkId>, List<Tally>>
+
+spec fn group(by_stops: ByStops, stops: List<LandmarkId>) -> [Tally] { by_stops.get(stops) else [] }
+
+fn grouped_by_stops(tallies: [Tally]) -> ByStops {
+  claim every stops: List<LandmarkId> {
+    group(result, stops) == tallies.filter(it => it.stops == stops)
+  }
+
+  var groups = ByStops()
+  for tally in tallies { groups.get_or_insert(tally.stops, []).push(tally) }
+  groups
+}
+
+// The number of a leg's differences that are at most this many minutes.
+pub spec fn recorded(learned: Map<Leg, Evidence>, leg: Leg, most: Bound) -> Int {
+  if learned.get(leg) is some(evidence) { evidence.up_to(most) } else { 0 }
+}
+
+// Records the difference between `longer` and each trip that's the rest of this cut.
+fn subtract(edit learned: Map<Leg, Evidence>, longer: Tally, cut: Cut, by_stops: ByStops) {
+  claim every leg: Leg, most: Bound {
+    recorded(learned, leg, most)
+      == recorded(old learned, leg, most)
+        + (if leg == cut.leg { pairs_among(longer, group(by_stops, cut.rest), most) } else { 0 })
+  }
+
+  matching = by_stops.get(cut.rest) else return
+  if not learned.has(cut.leg) { learned[cut.leg] = Evidence() }
+  edit evidence = learned[cut.leg]
+  for at, shorter in matching {
+    invariant every most: Bound {
+      evidence.up_to(most)
+        == recorded(old learned, cut.leg, most) + pairs_among(longer, matching[..at], most)
+    }
+
+    evidence.add(longer.minutes - shorter.minutes, longer.trips * shorter.trips)
+  }
+}
+
+spec fn pairs_among(longer: Tally, matching: [Tally], most: Int) -> Int {
+  matching.sum(shorter => pairs_of(longer, shorter, most))
 }
 
 // The legs for which this trip and some other have a positive difference.
@@ -74,23 +125,38 @@ fn added_leg(longer: [LandmarkId], shorter: [LandmarkId]) -> Leg? {
 data Cut { leg: Leg, rest: List<LandmarkId> }
 
 // Taking a leg from the middle would leave two trips, so it can only come off an end.
-fn cuts(stops: [LandmarkId]) -> List<Cut> {
+fn cuts(stops: [LandmarkId]) -> (Cut, Cut) {
   require stops.size >= 2
-  claim every cut in result { adds(stops, cut.rest, cut.leg) }
+  claim are_cuts(stops, result.0, result.1)
 
   last = stops.size - 1
-  [
+  (
     Cut { leg: Leg { from: stops[0], to: stops[1] }, rest: stops[1..] },
     Cut { leg: Leg { from: stops[last - 1], to: stops[last] }, rest: stops[..last] },
-  ]
+  )
 }
 
-fn grouped_by_stops(tallies: [Tally]) -> Map<List<LandmarkId>, List<Tally>> {
-  claim every stops, group in result {
-    every tally in group { tally.stops == stops and tallies.has(tally) }
-  }
+// Whether these are the only ways to take a leg off, and don't give the same pair twice.
+spec fn are_cuts(stops: [LandmarkId], first: Cut, last: Cut) -> Bool {
+  (first.leg != last.leg or first.rest != last.rest or first.leg.from == first.leg.to)
+    and every shorter: List<LandmarkId>, leg: Leg {
+      adds(stops, shorter, leg)
+        == ((leg == first.leg and shorter == first.rest)
+          or (leg == last.leg and shorter == last.rest))
+    }
+}
 
-  var groups = Map<List<LandmarkId>, List<Tally>>()
-  for tally in tallies { groups.get_or_insert(tally.stops, []).push(tally) }
-  groups
+spec fn pairs_from(longer: Tally, tallies: [Tally], cut: Cut, leg: Leg, most: Int) -> Int {
+  if cut.leg != leg { return 0 }
+  pairs_among(longer, tallies.filter(it => it.stops == cut.rest), most)
+}
+
+proof fn pairs_by_cut(longer: Tally, tallies: [Tally], first: Cut, last: Cut, leg: Leg, most: Int) {
+  require are_cuts(longer.stops, first, last), leg.from != leg.to
+  claim pairs_with(longer, tallies, leg, most)
+    == pairs_from(longer, tallies, first, leg, most) + pairs_from(longer, tallies, last, leg, most)
+
+  if tallies.size > 0 {
+    pairs_by_cut(longer, tallies[..tallies.size - 1], first, last, leg, most)
+  }
 }
