@@ -1,6 +1,7 @@
 // What the brief says a leg's time is, in words that claims can use. Nothing here runs, and none of
 // it is shared with the code that it judges.
-import ../share/hill { LandmarkId, Leg, most_minutes }
+import ../share/hill { HalfMinutes, LandmarkId, Leg, most_minutes }
+import ../share/network { Timing }
 import ./state { Tally }
 
 // Whether `longer` is `shorter` with this leg added at its end or its start.
@@ -75,4 +76,48 @@ proof fn counted_with(longer: Tally, tallies: [Tally], leg: Leg) {
   claim (gain > 0) == any shorter in tallies { is_evidence(longer, shorter, leg) }
 
   if tallies.size > 0 { counted_with(longer, tallies[..tallies.size - 1], leg) }
+}
+
+// Whether this is what the trips say about this leg, in this direction.
+pub spec fn is_timing(tallies: [Tally], leg: Leg, timing: Timing) -> Bool {
+  timing.differences == positive(tallies, leg)
+    and timing.set_aside == pairs(tallies, leg, 0)
+    and if timing.time is some(time) {
+      is_median(tallies, leg, time)
+    } else {
+      timing.differences == 0
+    }
+}
+
+// The sum of the middle two positive differences is their mean in half minutes. If there's a single
+// middle one, it's both of them.
+spec fn is_median(tallies: [Tally], leg: Leg, time: HalfMinutes) -> Bool {
+  count = positive(tallies, leg)
+  any low in 1..most_minutes {
+    is_at_rank(tallies, leg, low, (count - 1) / 2)
+      and is_at_rank(tallies, leg, time - low, count / 2)
+  }
+}
+
+// Whether this difference would be at this index if the positive ones were listed in order.
+spec fn is_at_rank(tallies: [Tally], leg: Leg, minutes: Int, rank: Int) -> Bool {
+  1 <= minutes < most_minutes
+    and positive_up_to(tallies, leg, minutes - 1) <= rank < positive_up_to(tallies, leg, minutes)
+}
+
+// Whether the leg has a time just when it has evidence, and only if someone walked it this way.
+pub spec fn is_earned(tallies: [Tally], leg: Leg, timing: Timing) -> Bool {
+  (timing.time is not none) == has_evidence(tallies, leg)
+    and (timing.time is none
+      or any tally in tallies { tally.trips > 0 and walks(tally.stops, leg) })
+}
+
+spec fn walks(stops: [LandmarkId], leg: Leg) -> Bool {
+  any i in 1..stops.size { stops[i - 1] == leg.from and stops[i] == leg.to }
+}
+
+pub proof fn times_are_earned(tallies: [Tally], leg: Leg, timing: Timing) {
+  claim if is_timing(tallies, leg, timing) { is_earned(tallies, leg, timing) }
+
+  evidence_is_counted(tallies, leg)
 }

@@ -2,12 +2,46 @@
 import server/backend { User }
 import ../share/hill { LandmarkId, Leg }
 import ../share/network { Landmark, Network, Path, Timing }
-import ./evidence { Evidence }
+import ./differences { is_earned, is_timing, pairs }
+import ./evidence { Bound, Evidence }
 import ./learning
-import ./state { State }
+import ./state { State, Tally }
 
 export query show(_: User, db: State) -> Network {
-  learned = learning.learn(db.tallies.all().values())
+  spec tallies = db.tallies.entries().map(entry => entry.1)
+
+  // Every path is sent as it's saved.
+  claim succeeds and result.paths.size == db.paths.entries().size
+  claim succeeds and every i, path in result.paths {
+    (ends, saved) = db.paths.entries()[i]
+    path.ends == ends
+      and path.is_closed == saved.is_closed
+      and path.details.name == saved.name
+      and path.details.kind == saved.kind
+  }
+
+  // Each direction has the median of its own positive differences.
+  claim succeeds and every path in result.paths {
+    (first, second) = path.ends
+    first == second
+      or (is_timing(tallies, Leg { from: first, to: second }, path.forward)
+        and is_timing(tallies, Leg { from: second, to: first }, path.back))
+  }
+
+  // A leg has a time just when there's evidence for it, so never if nobody has walked it that way.
+  claim succeeds and every path in result.paths {
+    (first, second) = path.ends
+    first == second
+      or (is_earned(tallies, Leg { from: first, to: second }, path.forward)
+        and is_earned(tallies, Leg { from: second, to: first }, path.back))
+  } by {
+    differences.times_are_earned(tallies, Leg { from: path.ends.0, to: path.ends.1 }, path.forward)
+    differences.times_are_earned(tallies, Leg { from: path.ends.1, to: path.ends.0 }, path.back)
+  }
+
+  all_tallies = db.tallies.all().values()
+  prove identical(all_tallies, tallies)
+  learned = learning.learn(all_tallies)
   paths = db.paths.all().to_list().map(((ends, saved)) => Path {
     ends,
     details: saved.details(),
@@ -20,6 +54,14 @@ export query show(_: User, db: State) -> Network {
 }
 
 fn timing(learned: Map<Leg, Evidence>, leg: Leg) -> Timing {
+  claim every tallies: List<Tally> {
+    if every most: Bound {
+      learning.recorded(learned, leg, most) == pairs(tallies, leg, most)
+    } {
+      is_timing(tallies, leg, result)
+    }
+  }
+
   evidence = learned.get(leg) else return Timing {}
   Timing { time: evidence.median(), differences: evidence.size(), set_aside: evidence.set_aside }
 }
