@@ -20,6 +20,20 @@ pub data Path {
 
 pub data Network { landmarks: List<Landmark>, paths: List<Path> }
 
+// Whether each path joins two different landmarks that are on the map, and no other path does.
+pub spec fn Network.is_sound(self) -> Bool {
+  every i, path in @paths {
+    path.ends.0 < path.ends.1
+      and @has_landmark(path.ends.0)
+      and @has_landmark(path.ends.1)
+      and every j, other in @paths { i == j or other.ends != path.ends }
+  }
+}
+
+pub spec fn Network.has_landmark(self, id: LandmarkId) -> Bool {
+  any landmark in @landmarks { landmark.id == id }
+}
+
 pub fn Path.title(self) -> Text {
   if @details.name.is_blank() { Text(@details.kind.label) } else { Text(@details.name) }
 }

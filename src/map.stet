@@ -20,6 +20,9 @@ export query show(_: User, db: State) -> Network {
       and path.details.kind == saved.kind
   }
 
+  // This is what the page's claims about routes take for granted.
+  claim succeeds and if db.is_valid() { result.is_sound() }
+
   // Each direction has the median of its own positive differences.
   claim succeeds and every path in result.paths {
     (first, second) = path.ends
@@ -67,6 +70,16 @@ fn timing(learned: Map<Leg, Evidence>, leg: Leg) -> Timing {
 }
 
 fn landmarks_on_map(db: State) -> List<Landmark> {
+  claim every id: LandmarkId {
+    (any shown in result { shown.id == id }) == (db.landmarks.row(id)?.is_removed == false)
+  }
+
+  claim every shown in result {
+    db.landmarks.row(shown.id) is some(saved)
+      and shown.name == saved.name
+      and shown.spot == saved.spot
+  }
+
   db.landmarks.all().to_list().filter_map(((id, saved)) => {
     if saved.is_removed { none } else { Landmark { id, name: saved.name, spot: saved.spot } }
   })

@@ -197,8 +197,23 @@ pub State is saved_state.Stored {
     none_empty = tallies.all_changes(before.tallies, (_, _, tally) => tally?.trips != 0)
     kept_none_empty = checks.keeps_rule("a tally goes when its last trip does", none_empty)
     proved require kept_none_empty
+
+    proved require if before.is_valid() and checks.have_passed() { after.is_valid() }
   }
 }
+
+// Whether every path, however old, joins two different landmarks that are on the map.
+pub spec fn State.is_valid(self) -> Bool {
+  every ends: Ends {
+    if @paths.row(ends) is not none {
+      ends.0 < ends.1
+        and @landmarks.row(ends.0)?.is_removed == false
+        and @landmarks.row(ends.1)?.is_removed == false
+    }
+  }
+}
+
+pub proof fn new_state_is_valid() { claim State {}.is_valid() }
 
 fn State.is_on_map(self, id: LandmarkId) -> Bool {
   // The rules about paths rest on this, so it has to agree with the map that people are sent.
