@@ -1,6 +1,6 @@
 // How to get from one landmark to another, as far as the learned times can say.
 import ./hill { LandmarkId, Leg, most_minutes }
-import ./network { Network, Path }
+import ./network { Network, Path, Stretch }
 import ./quickest { Link, Way }
 
 pub type Directions =
@@ -24,6 +24,27 @@ pub fn between(network: Network, start: LandmarkId, end: LandmarkId) -> Directio
 
   way = quickest.find(hopeful_links(network.paths), start, end) else return :cut_off
   :untimed(way.legs())
+}
+
+// The page lists a known route's legs beside its total. Each is open, and has the time of the
+// direction that's walked, and together they make the total. Nothing calls this.
+pub fn listed_legs_add_up(network: Network, start: LandmarkId, end: LandmarkId) -> ProofOnly<Bool> {
+  claim result
+
+  :known(way) = between(network, start, end) else return proof_only(true)
+  listed = network.stretches(way.legs())
+  proof_only(not network.is_sound() or adds_up(network, listed, way))
+}
+
+spec fn adds_up(network: Network, listed: [Stretch], way: Way) -> Bool {
+  listed.size == way.links.size
+    and listed.sum(stretch => stretch.timing.time else 0) == way.cost
+    and every i, stretch in listed {
+      link = way.links[i]
+      network.is_stretch_of(stretch, Leg { from: link.from, to: link.to })
+        and not stretch.path.is_closed
+        and stretch.timing.time == link.cost
+    }
 }
 
 spec fn is_known_route(paths: [Path], way: [Link], start: LandmarkId, end: LandmarkId) -> Bool {

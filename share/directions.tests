@@ -52,3 +52,53 @@ test "a landmark behind a closed path is cut off" {
   expect ask([path((1, 2), 4, 4, is_closed: true)], 1, 2) == :cut_off
   expect ask([], 1, 2) == :cut_off
 }
+
+// ## Against a plain model
+
+type Place = Int where 1 <= it <= 4
+type AnyTime = Int where 2 <= it <= 1198
+data DrawnPath { is_there: Bool, is_closed: Bool, forward: AnyTime?, back: AnyTime? }
+
+const every_pair: [hill.Ends; 6] = [(1, 2), (1, 3), (1, 4), (2, 3), (2, 4), (3, 4)]
+
+// A way's number of untimed legs, and then the time of the rest. It's none if a leg isn't open.
+fn score(paths: [Path], legs: [Leg]) -> (Int, Int)? {
+  var untimed = 0, total = 0
+  for leg in legs {
+    walked =
+      try paths.first_where(it => it.ends == (leg.from, leg.to) or it.ends == (leg.to, leg.from))
+    if walked.is_closed { return none }
+    timing = if leg.from < leg.to { walked.forward } else { walked.back }
+    if timing.time is some(time) { total += time } else { untimed += 1 }
+  }
+
+  (untimed, total)
+}
+
+test "directions agree with trying every way round a small map" (
+  drawn: [DrawnPath; 6],
+  start: Place,
+  end: Place,
+) {
+  if start == end { return }
+  var paths = List<Path>()
+  for i, it in drawn {
+    if it.is_there {
+      paths.push(path(every_pair[i], it.forward.map(t => t), it.back.map(t => t), it.is_closed))
+    }
+  }
+
+  [one, other] = [1, 2, 3, 4].filter(id => id != start and id != end) else never
+  detours: List<List<LandmarkId>> = [[], [one], [other], [one, other], [other, one]]
+  (first, last): (List<LandmarkId>, List<LandmarkId>) = ([start], [end])
+  best = detours.filter_map(via => score(paths, hill.legs_of(first + via + last))).min()
+
+  match ask(paths, start, end) {
+    :known(way) => expect best == (0, way.cost) and score(paths, way.legs()) == best
+    :untimed(legs) => {
+      expect best is some((untimed, _)) and untimed > 0 and score(paths, legs) == best
+      expect legs == hill.legs_of(first + legs.map(leg => leg.to)) and legs.last()?.to == end
+    }
+    :cut_off => expect best is none
+  }
+}

@@ -54,12 +54,35 @@ fn slope(from: Spot, to: Spot) -> Slope {
 // A leg, with all that a screen shows about it.
 pub data Stretch { from: Landmark, to: Landmark, path: Path, slope: Slope, timing: Timing }
 
+// Whether the stretch shows this leg, with the time and the slope of the direction that's walked.
+pub spec fn Network.is_stretch_of(self, stretch: Stretch, leg: Leg) -> Bool {
+  Stretch { from, to, path, slope: shown_slope, timing } = stretch
+  from.id == leg.from
+    and to.id == leg.to
+    and @landmarks.has(from)
+    and @landmarks.has(to)
+    and @paths.has(path)
+    and ((path.ends == (leg.from, leg.to) and timing == path.forward)
+      or (path.ends == (leg.to, leg.from) and timing == path.back))
+    and (shown_slope is :uphill) == (to.spot.height > from.spot.height)
+    and (shown_slope is :downhill) == (to.spot.height < from.spot.height)
+}
+
+pub spec fn Network.has_leg(self, leg: Leg) -> Bool {
+  any path in @paths {
+    path.ends == (leg.from, leg.to) or path.ends == (leg.to, leg.from)
+  }
+}
+
 pub fn Network.landmark(self, id: LandmarkId) -> Landmark? {
   @landmarks.first_where(landmark => landmark.id == id)
 }
 
 // Returns none if no path makes this leg.
 pub fn Network.stretch(self, leg: Leg) -> Stretch? {
+  claim if result is some(stretch) { @is_stretch_of(stretch, leg) }
+  claim if @is_sound() { (result is not none) == @has_leg(leg) }
+
   path = try @paths.first_where(it => it.ends == hill.ends(leg.from, leg.to))
   (from, to) = (try @landmark(leg.from), try @landmark(leg.to))
   timing = if leg.from == path.ends.0 { path.forward } else { path.back }
@@ -67,10 +90,18 @@ pub fn Network.stretch(self, leg: Leg) -> Stretch? {
 }
 
 pub fn Network.stretches(self, legs: [Leg]) -> List<Stretch> {
+  claim if @is_sound() and every leg in legs { @has_leg(leg) } {
+    result.size == legs.size and every i, stretch in result { @is_stretch_of(stretch, legs[i]) }
+  }
+
   legs.filter_map(leg => @stretch(leg))
 }
 
 pub fn Network.all_stretches(self) -> List<Stretch> {
+  claim every stretch in result {
+    @is_stretch_of(stretch, Leg { from: stretch.from.id, to: stretch.to.id })
+  }
+
   @paths.flat_map(path => @stretches(hill.legs_of([path.ends.0, path.ends.1, path.ends.0])))
 }
 
@@ -91,6 +122,13 @@ pub fn Network.timed_legs(self) -> Int {
 
 // A path's two legs, with the uphill one first.
 pub fn Network.both_ways(self, ends: Ends) -> (Stretch, Stretch)? {
+  claim if result is some((up, down)) {
+    up.to.spot.height >= up.from.spot.height
+      and hill.ends(up.from.id, up.to.id) == hill.ends(ends.0, ends.1)
+      and @is_stretch_of(up, Leg { from: up.from.id, to: up.to.id })
+      and @is_stretch_of(down, Leg { from: up.to.id, to: up.from.id })
+  }
+
   forward = try @stretch(Leg { from: ends.0, to: ends.1 })
   back = try @stretch(Leg { from: ends.1, to: ends.0 })
   if forward.slope is :uphill | :rightward { (forward, back) } else { (back, forward) }

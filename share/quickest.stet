@@ -5,7 +5,12 @@ pub data Link { from: LandmarkId, to: LandmarkId, cost: Size }
 
 pub data Way { links: List<Link>, cost: Int }
 
-pub fn Way.legs(self) -> List<Leg> { @links.map(link => Leg { from: link.from, to: link.to }) }
+pub fn Way.legs(self) -> List<Leg> {
+  claim result.size == @links.size
+  claim every i, leg in result { leg.from == @links[i].from and leg.to == @links[i].to }
+
+  @links.map(link => Leg { from: link.from, to: link.to })
+}
 
 // Whether the first link begins at `start`, each other begins where the one before it ends, and the
 // last ends at `end`.
