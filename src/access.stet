@@ -26,6 +26,8 @@ pub fn own(user: User, stored: Private<Trip>) -> read Trip? {
 
 // Someone else's trip gets the same refusal as one that doesn't exist.
 pub fn own_trip(db: State, user: User, id: Str) -> Trip {
+  claim succeeds == (db.trips.row((user.id, id))?.owner == user.id)
+
   if db.trips.get((user.id, id)) is some(stored) and own(user, stored) is some(trip) { return trip }
   fail calls.not_found("That trip has been deleted.")
 }

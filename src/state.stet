@@ -143,6 +143,11 @@ pub State is saved_state.Stored {
     kept_trips = tx.keeps_rule("only its courier saves or deletes a trip", only_own_trips)
     proved require kept_trips
 
+    // Without this, removing a path could take the dispatcher's own trips with it.
+    are_same_trips = trips.all_changes(before.trips, (_, _, _) => false)
+    kept_apart = tx.keeps_rule("changing the map changes no trip", is_same_map or are_same_trips)
+    proved require kept_apart
+
     // The map may change later, so this is only asked of a trip as it's reported.
     reader = private_rows.read_as(tx.user_id)
     follow_paths = trips.all_new_values(

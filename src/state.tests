@@ -85,6 +85,20 @@ test "only its courier saves or deletes a trip" {
   ])))) == rule
 }
 
+test "changing the map changes no trip" {
+  rule = "changing the map changes no trip"
+  expect broken_rule("ann", :dispatcher, db => db.paths.remove((1, 2))) is none
+  expect broken_rule("ann", :dispatcher, db => {
+    db.paths.remove((1, 2))
+    delete_first_trip(edit db)
+  }) == rule
+
+  expect broken_rule("ann", :dispatcher, db => {
+    db.landmarks.put(9, landmark("Gate"))
+    save_trip(edit db, "ann", "next", [2, 1])
+  }) == rule
+}
+
 test "a trip follows the paths on the map" {
   expect broken_rule("bo", :courier, db => save_trip(edit db, "bo", "next", [2, 1, 2])) is none
   stops: Stops = each([1, 3], [3, 2, 1], [1, 2, 3], [1, 1])

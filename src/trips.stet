@@ -71,6 +71,18 @@ export query recent_routes(user: User, db: State) -> List<List<LandmarkId>> {
 
 // Returns the legs that the trip helps to time.
 export mutation report(edit db: State, edit tx: Tx, stops: Stops, minutes: Minutes) -> List<Leg> {
+  // A trip that follows the paths is never refused, and it's saved as it was reported.
+  claim succeeds == ((old db).missing_leg(stops) is none)
+  claim if succeeds {
+    any id: Text {
+      key = (tx.user_id, id)
+      (old db).trips.row(key) is none
+        and db.trips.differs_only_at((old db).trips, key)
+        and db.trips.row(key)
+          == Private(tx.user_id, state.Trip { stops, minutes, reported_at: tx.now })
+    }
+  }
+
   if db.missing_leg(stops) is some(leg) {
     (from, to) = (map.name_of(db, leg.from), map.name_of(db, leg.to))
     fail calls.invalid("The map has no path from {from} to {to}.")
@@ -84,6 +96,14 @@ export mutation report(edit db: State, edit tx: Tx, stops: Stops, minutes: Minut
 }
 
 export mutation correct(user: User, edit db: State, id: Text, minutes: Edit<Minutes>) -> Minutes {
+  // Only that trip changes, and only its minutes.
+  claim if succeeds {
+    was = access.own_trip(old db, user, id)
+    result == minutes.over(was.minutes)
+      and db.trips.differs_only_at((old db).trips, (user.id, id))
+      and db.trips.row((user.id, id)) == Private(user.id, state.Trip { ..was, minutes: result })
+  }
+
   saved = access.own_trip(db, user, id)
   corrected = state.Trip { ..saved, minutes: minutes.over(saved.minutes) }
   db.tally(saved, -1)
@@ -93,6 +113,11 @@ export mutation correct(user: User, edit db: State, id: Text, minutes: Edit<Minu
 }
 
 export mutation delete(user: User, edit db: State, seen: Seen<Trip>) {
+  claim if succeeds {
+    key = (user.id, seen.value.id)
+    db.trips.row(key) is none and db.trips.differs_only_at((old db).trips, key)
+  }
+
   id = seen.value.id
   saved = access.own_trip(db, user, id)
   seen.check_unchanged(shown(id, saved))
