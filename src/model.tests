@@ -1,0 +1,122 @@
+// The whole server against a plain list of trips. The proofs go from trips to tallies, and from
+// tallies to times. This goes all the way, through the routes, the store and restarts.
+import calls { Edit, Seen }
+import server/scenarios { TestClient, kill, start }
+import ../share/hill { LandmarkId, Leg, Stops }
+import ../share/network { PathDetails, Timing }
+import ./account { joined }
+import ./hillside { bakery, chapel, depot, draw_hillside, trips_of }
+import ./main { play }
+import ./map
+import ./paths
+import ./trips
+
+type Courier = ann | bo
+
+// These overlap in every way that's possible on Flour Lane and Bell Steps.
+type Route = lane | steps | both | steps_down | both_down | there_and_back | twice_up
+
+table Route.stops(self) -> Stops {
+  :lane           => [depot, bakery]
+  :steps          => [bakery, chapel]
+  :both           => [depot, bakery, chapel]
+  :steps_down     => [chapel, bakery]
+  :both_down      => [chapel, bakery, depot]
+  :there_and_back => [bakery, chapel, bakery]
+  :twice_up       => [bakery, chapel, bakery, chapel]
+}
+
+type FewMinutes = Int where 1 <= it <= 6
+
+type Action =
+  | report(Courier, Route, FewMinutes)
+  | correct_latest(Courier, FewMinutes)
+  | delete_oldest(Courier)
+  | redraw_steps
+  | crash
+
+type Actions = List<Action> where it.size <= 14
+
+data ModelTrip { courier: Courier, stops: List<LandmarkId>, minutes: Int }
+
+fn timing_by_hand(model: [ModelTrip], leg: Leg) -> Timing {
+  var all = List<Int>()
+  for longer in model {
+    for shorter in model {
+      (more, size) = (longer.stops, longer.stops.size)
+      is_first = more[1..] == shorter.stops and Leg { from: more[0], to: more[1] } == leg
+      is_last = more[..size - 1] == shorter.stops
+        and Leg { from: more[size - 2], to: more[size - 1] } == leg
+      if is_first or is_last { all.push(longer.minutes - shorter.minutes) }
+    }
+  }
+
+  positive = all.filter(difference => difference > 0).sorted()
+  (differences, set_aside) = (positive.size, all.size - positive.size)
+  if differences == 0 { return Timing { set_aside } }
+  Timing {
+    time: positive[(differences - 1) / 2] + positive[differences / 2],
+    differences,
+    set_aside,
+  }
+}
+
+fn act(action: Action, dispatcher: TestClient, clients: [TestClient], edit model: List<ModelTrip>) {
+  match action {
+    :report(courier, route, minutes) => {
+      hillside.report(clients[Int(courier)], route.stops(), minutes)
+      model.push(ModelTrip { courier, stops: route.stops(), minutes })
+    }
+    :correct_latest(courier, minutes) => {
+      at = model.find_last_where(trip => trip.courier == courier) else return
+      latest = copy trips_of(clients[Int(courier)])[0]
+      _ = clients[Int(courier)].send(
+        Server.trips.correct(latest.id, Edit.of(latest.minutes, minutes))
+      )
+      model[at].minutes = minutes
+    }
+    :delete_oldest(courier) => {
+      at = model.find_where(trip => trip.courier == courier) else return
+      oldest = copy (trips_of(clients[Int(courier)]).last() else never)
+      clients[Int(courier)].send(Server.trips.delete(Seen.of(oldest)))
+      model.remove(at)
+    }
+    :redraw_steps => {
+      details = PathDetails { name: "Bell Steps", kind: :stairs }
+      dispatcher.send(Server.paths.remove(Seen.of(((bakery, chapel), details))))
+      dispatcher.send(Server.paths.add(chapel, bakery, details))
+    }
+    :crash => {
+      kill()
+      start([])
+    }
+  }
+}
+
+// Every run begins with these, so that even a short one has pairs to change.
+const opening: List<Action> = [
+  :report(:ann, :lane, 2), :report(:bo, :both, 5), :report(:bo, :steps, 3),
+]
+
+test "the times, and each courier's trips, agree with a plain list" (actions: Actions)
+    with scenarios {
+  set_time_limit(3m)
+  play(() => {
+    (dispatcher, clients) = (draw_hillside(), [joined("ann"), joined("bo")])
+    var model = List<ModelTrip>()
+    for action in opening + actions {
+      act(action, dispatcher, clients, edit model)
+
+      for path in dispatcher.send(Server.map.show()).paths {
+        expect path.forward == timing_by_hand(model, Leg { from: path.ends.0, to: path.ends.1 })
+        expect path.back == timing_by_hand(model, Leg { from: path.ends.1, to: path.ends.0 })
+      }
+
+      for courier in Courier.all {
+        listed = trips_of(clients[Int(courier)])
+          .map(it => ModelTrip { courier, stops: it.stops, minutes: it.minutes })
+        expect listed.reversed() == model.filter(trip => trip.courier == courier)
+      }
+    }
+  })
+}
