@@ -95,6 +95,13 @@ spec fn pairs_among(longer: Tally, matching: [Tally], most: Int) -> Int {
 
 // The legs for which this trip and some other have a positive difference.
 pub fn legs_taught(tallies: [Tally], stops: [LandmarkId], minutes: Int) -> List<Leg> {
+  claim every leg: Leg {
+    result.has(leg) == any other in tallies {
+      (adds(stops, other.stops, leg) and minutes > other.minutes)
+        or (adds(other.stops, stops, leg) and other.minutes > minutes)
+    }
+  }
+
   var legs = List<Leg>()
   for other in tallies {
     leg = if other.minutes < minutes {
@@ -112,10 +119,16 @@ pub fn legs_taught(tallies: [Tally], stops: [LandmarkId], minutes: Int) -> List<
 }
 
 fn added_leg(longer: [LandmarkId], shorter: [LandmarkId]) -> Leg? {
-  claim if result is some(leg) { adds(longer, shorter, leg) }
+  claim every leg: Leg { (result == leg) == adds(longer, shorter, leg) }
 
   last = shorter.size
   if last == 0 or longer.size != last + 1 { return none }
+
+  // A trip can only add a leg at both ends at once by standing still, and then it's the same leg.
+  prove if longer[1..] == shorter and longer[..last] == shorter {
+    every i in 0..=last { longer[i] == longer[0] }
+  }
+
   if longer[1..] == shorter { return Leg { from: longer[0], to: longer[1] } }
   if longer[..last] == shorter { return Leg { from: longer[last - 1], to: longer[last] } }
   none
