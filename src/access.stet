@@ -5,7 +5,7 @@ import calls
 import server/backend { User }
 import server/private_rows { Private }
 import ../share/hill { Ends, LandmarkId }
-import ./state { Landmark, Path, State, Trip }
+import ./state { Landmark, Path, State, Trip, TripKey }
 
 pub fn landmark(db: State, id: LandmarkId) -> Landmark {
   if db.landmarks.get(id) is some(saved) and not saved.is_removed { return saved }
@@ -32,8 +32,26 @@ pub fn own_trip(db: State, user: User, id: Str) -> Trip {
   fail calls.not_found("That trip has been deleted.")
 }
 
+// The rows that are saved under the user's id, oldest first.
+pub spec fn rows_of(db: State, user: User) -> [(TripKey, Private<Trip>)] {
+  db.trips.entries().filter(entry => entry.0.0 == user.id)
+}
+
+fn own_rows(db: State, user: User) -> List<(TripKey, Private<Trip>)> {
+  claim identical(result, rows_of(db, user))
+
+  rows = db.trips.all().under(user.id).to_list()
+  prove every i in 1..rows.size { rows[i - 1].0 < rows[i].0 }
+  prove every row in rows { rows_of(db, user).has(row) }
+  prove every row in rows_of(db, user) { rows.has(row) }
+  proof same_members_sorted(rows, rows_of(db, user), (a, b) => a.0 < b.0)
+  rows
+}
+
 // The user's trips and their ids, newest first.
-pub fn own_trips(db: State, user: User) -> List<(Text, Trip)> {
-  rows = db.trips.all().under(user.id).reversed().to_list()
+pub fn own_trips(db: State, user: User) -> List<(Text, Trip)> { opened(user, own_rows(db, user)) }
+
+fn opened(user: User, take rows: List<(TripKey, Private<Trip>)>) -> List<(Text, Trip)> {
+  rows.reverse()
   rows.filter_map(((key, stored)) => own(user, stored).map(trip => (key.1, copy trip)))
 }

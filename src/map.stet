@@ -5,7 +5,7 @@ import ../share/network { Landmark, Network, Path, Timing }
 import ./differences { is_earned, is_timing, pairs }
 import ./evidence { Bound, Evidence }
 import ./learning
-import ./state { State, Tally }
+import ./state { Landmarks, State, Tally }
 
 export query show(_: User, db: State) -> Network {
   spec tallies = db.tallies.entries().map(entry => entry.1)
@@ -86,6 +86,6 @@ fn landmarks_on_map(db: State) -> List<Landmark> {
 }
 
 // A landmark has its name even after it's been removed.
-pub fn name_of(db: State, id: LandmarkId) -> Text {
-  db.landmarks.get(id)?.name else "an unknown landmark"
+pub fn name_of(landmarks: Landmarks, id: LandmarkId) -> Text {
+  landmarks.get(id)?.name else "an unknown landmark"
 }

@@ -93,11 +93,15 @@ pub proof fn only_like_trips_share_a_tally(one: Trip, other: Trip) {
   spelling_splits(other.stops)
 }
 
+pub type Landmarks = store.Table<LandmarkId, Landmark, store.InMemory, LandmarkIndexes>
+pub type Paths = store.Table<Ends, Path, store.InMemory, PathIndexes>
+pub type Trips = store.Table<TripKey, Private<Trip>>
+
 pub type State {
   pub names: store.Table<Text, UserName> = store.Table(),  // by user id
-  pub landmarks: store.Table<LandmarkId, Landmark, store.InMemory, LandmarkIndexes> = store.Table(),
-  pub paths: store.Table<Ends, Path, store.InMemory, PathIndexes> = store.Table(),
-  pub trips: store.Table<TripKey, Private<Trip>> = store.Table(),
+  pub landmarks: Landmarks = store.Table(),
+  pub paths: Paths = store.Table(),
+  pub trips: Trips = store.Table(),
   pub tallies: store.Table<(Text, Int), Tally> = store.Table(),
 }
 

@@ -9,7 +9,7 @@ import ../share/hill { LandmarkId, Leg, Minutes, Stops }
 import ./access
 import ./learning
 import ./map
-import ./state { State, Tally }
+import ./state { Landmarks, Paths, State, Tally }
 
 // A trip as its courier saw it when they chose to delete it.
 pub data Trip { key id: Text, stops: List<LandmarkId>, minutes: Minutes }
@@ -29,30 +29,46 @@ fn shown(id: Str, saved: state.Trip) -> Trip {
 
 // One page of the user's trips that pass the landmarks that they searched for.
 export query mine(user: User, db: State, query: Query) -> ServerPage<ListedTrip> {
-  var found = access.own_trips(db, user)
+  page_of(access.own_trips(db, user), db.landmarks, db.paths, db.tallies.all().values(), query)
+}
+
+// This isn't given the State, so that nothing on the page can come from someone else's trip.
+fn page_of(
+  take own: List<(Text, state.Trip)>,
+  landmarks: Landmarks,
+  paths: Paths,
+  tallies: [Tally],
+  query: Query,
+) -> ServerPage<ListedTrip> {
+  var found = own
   for word in query.search_words() {
     named = Set.of(
-      db.landmarks.all().keys().filter(id => text_search.contains(map.name_of(db, id), word))
+      landmarks.all().keys().filter(id => text_search.contains(map.name_of(landmarks, id), word))
     )
     found.retain(((_, saved)) => saved.stops.any(stop => named.has(stop)))
   }
 
   if not query.order("-reported_at").is_descending { found.reverse() }
   page = query.page_of(found)
-  tallies = db.tallies.all().values()
-  rows = page.rows.map(((id, saved)) => listed(db, tallies, id, saved))
+  rows = page.rows.map(((id, saved)) => listed(landmarks, paths, tallies, id, saved))
   ServerPage { rows, total: page.total, query: page.query }
 }
 
-fn listed(db: State, tallies: [Tally], id: Str, saved: state.Trip) -> ListedTrip {
+fn listed(
+  landmarks: Landmarks,
+  paths: Paths,
+  tallies: [Tally],
+  id: Str,
+  saved: state.Trip,
+) -> ListedTrip {
   taught = learning.legs_taught(tallies, saved.stops, saved.minutes)
   ListedTrip {
     trip: shown(id, saved),
-    stop_names: saved.stops.map(stop => map.name_of(db, stop)),
+    stop_names: saved.stops.map(stop => map.name_of(landmarks, stop)),
     reported_at: saved.reported_at,
     helps_to_time: taught
-      .filter(leg => db.paths.has(hill.ends(leg.from, leg.to)))
-      .map(leg => "{map.name_of(db, leg.from)} → {map.name_of(db, leg.to)}"),
+      .filter(leg => paths.has(hill.ends(leg.from, leg.to)))
+      .map(leg => "{map.name_of(landmarks, leg.from)} → {map.name_of(landmarks, leg.to)}"),
   }
 }
 
@@ -60,8 +76,12 @@ const most_recent_routes = 50
 
 // The different routes that the user has taken, latest first.
 export query recent_routes(user: User, db: State) -> List<List<LandmarkId>> {
+  different_routes(access.own_trips(db, user))
+}
+
+fn different_routes(own: [(Text, state.Trip)]) -> List<List<LandmarkId>> {
   var routes = List<List<LandmarkId>>()
-  for (_, saved) in access.own_trips(db, user) {
+  for (_, saved) in own {
     if not routes.has(saved.stops) { routes.push(saved.stops) }
     if routes.size == most_recent_routes { break }
   }
@@ -84,7 +104,7 @@ export mutation report(edit db: State, edit tx: Tx, stops: Stops, minutes: Minut
   }
 
   if db.missing_leg(stops) is some(leg) {
-    (from, to) = (map.name_of(db, leg.from), map.name_of(db, leg.to))
+    (from, to) = (map.name_of(db.landmarks, leg.from), map.name_of(db.landmarks, leg.to))
     fail calls.invalid("The map has no path from {from} to {to}.")
   }
 
