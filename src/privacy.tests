@@ -2,7 +2,6 @@
 // server, and fail if any route then sends an outsider something different.
 import server/scenarios { Reply, TestClient, anonymous, wait }
 import server/two_worlds
-import ../share/hill { LandmarkId }
 import ../share/network { Timing }
 import ./account { joined }
 import ./hillside { bakery, chapel, depot, draw_hillside, report, trips_of }

@@ -129,7 +129,9 @@ pub State is saved_state.Stored {
     is_dispatcher = tx.role >= Role.dispatcher.rank()
 
     only_own_name = names.all_changes(before.names, (member_id, _, _) => member_id == tx.user_id)
-    tx.guard_rule("only a dispatcher sets someone else's name", only_own_name or is_dispatcher)
+    kept_names =
+      tx.keeps_rule("only a dispatcher sets someone else's name", only_own_name or is_dispatcher)
+    proved require kept_names
 
     is_same_map = landmarks.all_changes(before.landmarks, (_, _, _) => false)
       and paths.all_changes(before.paths, (_, _, _) => false)
