@@ -33,13 +33,14 @@ pub fn own_trip(db: State, user: User, id: Str) -> Trip {
 }
 
 // The rows that are saved under the user's id, oldest first.
-pub spec fn rows_of(db: State, user: User) -> [(TripKey, Private<Trip>)] {
+spec fn rows_of(db: State, user: User) -> [(TripKey, Private<Trip>)] {
   db.trips.entries().filter(entry => entry.0.0 == user.id)
 }
 
 fn own_rows(db: State, user: User) -> List<(TripKey, Private<Trip>)> {
   claim identical(result, rows_of(db, user))
 
+  // The privacy proofs need the rows' order too, which is only known of a walk that goes forward.
   rows = db.trips.all().under(user.id).to_list()
   prove every i in 1..rows.size { rows[i - 1].0 < rows[i].0 }
   prove every row in rows { rows_of(db, user).has(row) }

@@ -1,5 +1,5 @@
-// What the brief says a leg's time is, in words that claims can use. Nothing here runs, and none of
-// it is shared with the code that it judges.
+// What the brief says a leg's time is, in words that claims can use. Nothing here runs, and it
+// calls none of the code that it judges.
 import ../share/hill { HalfMinutes, LandmarkId, Leg, most_minutes }
 import ../share/network { Timing }
 import ./state { Tally }

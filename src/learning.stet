@@ -6,6 +6,8 @@ import ./state { Tally }
 
 // Each pair of trips that differ by one added leg gives that leg one difference.
 pub fn learn(tallies: [Tally]) -> Map<Leg, Evidence> {
+  // For each number of minutes, it records just as many differences as the trips have. No path
+  // joins a landmark to itself, so the claims leave out such a leg.
   claim every leg: Leg, most: Bound {
     if leg.from != leg.to { recorded(result, leg, most) == pairs(tallies, leg, most) }
   }

@@ -105,15 +105,22 @@ pub fn deletion_hides_who_and_when(
   user: User,
   other_user: User,
   seen: Seen<trips.Trip>,
+  other_seen: Seen<trips.Trip>,
 ) -> ProofOnly<Bool> fails nothing {
   claim result
 
-  id = seen.value.id
-  spec were_alike =
-    differ_only_in_trips(one, other) and walked(one, user, id) == walked(other, other_user, id)
+  spec were_alike = differ_only_in_trips(one, other)
+    and walked(one, user, seen.value.id) == walked(other, other_user, other_seen.value.id)
   reply = outcome(() => trips.delete(user, edit one, seen))
-  other_reply = outcome(() => trips.delete(other_user, edit other, seen))
-  proof_only(not were_alike or (identical(reply, other_reply) and differ_only_in_trips(one, other)))
+  other_reply = outcome(() => trips.delete(other_user, edit other, other_seen))
+
+  // An id shows when its trip was reported, so like trips with different ids are compared too.
+  spec is_same_call =
+    identical(seen, other_seen) or (reply is :replied(_) and other_reply is :replied(_))
+  proof_only(
+    not (were_alike and is_same_call)
+      or (identical(reply, other_reply) and differ_only_in_trips(one, other))
+  )
 }
 
 spec fn differ_only_in_trips(one: State, other: State) -> Bool {
