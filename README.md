@@ -9,29 +9,58 @@ Open http://127.0.0.1:8081 and sign in with those. Draw the map, or press "Try a
 [NOTES.md](NOTES.md) has the rules, who may do what, and the open questions.
 
 ## What's proved
-`stet prove --thorough` proves these for every input.
-- **No leg gets a time without evidence:** a trip that adds that leg, in that direction, to another trip and took longer. That every such pair is found, and counted once, is only tested.
-- **A time is a median.** It's at least a minute, at most half of the leg's positive differences are below it, and at most half are above. That it's halfway between the middle two, when there's no single middle one, is only tested.
-- **The quickest known route is the quickest.** It's a chain of open legs that each have a time in that direction, its total is their sum, and no other such chain is quicker. If there is such a chain, one is found.
-- **No query can look inside someone else's trip.** The one function that opens a trip for a query opens only the caller's.
-- **No change can break these:** only its courier saves or deletes a trip, a new trip follows the paths on the map, only a dispatcher or an admin changes the map, and a path joins two different landmarks that are on it, with no second path between them.
+`stet prove --thorough` proves these for every input. The proofs trust Stet's store and its sign-in, and say nothing about a call that panics.
 
-Times are learned from tallies of trips, which have no names or dates. That each trip is tallied exactly once is checked on every save, and isn't proved. The same goes for no two landmarks having the same name.
+**Trips and the map,** whichever code makes the change, even code that's added later:
+- Only its courier saves, corrects or deletes a trip, and a new trip follows the paths on the map.
+- Each saved trip is tallied exactly once, and a deleted one isn't. A tally counts the trips that have just the same landmarks and minutes.
+- Only a dispatcher or an admin changes the map or someone else's name, and changing the map changes no trip.
+- A path joins two different landmarks that are on the map, with no second path between them.
+
+A report that follows the paths is accepted, and saved as it was sent. A correction changes only that trip's minutes, and a deletion removes only that trip. That a fair correction, deletion or change to the map is accepted is only tested.
+
+**Times,** in the map that the server sends:
+- A leg's time is exactly the median of its positive differences, and is halfway between the middle two when there's no single middle one. Every pair of tallied trips in which one adds that leg to the other counts once, and nothing else counts. The numbers of differences, and of pairs left out, are right too.
+- A leg has a time if there's such a pair in which the longer trip was slower, and never otherwise.
+- Uphill and downhill are learned separately. Each direction has only its own pairs, so one that nobody has walked has no time.
+
+**Routes,** which the page finds from that map:
+- The quickest known route is a chain of open legs that each have a time in that direction, and no other such chain is quicker. If there is such a chain, one is found.
+- Its list of legs leaves none out. Each has the time and the slope of the direction that's walked, and the times add up to the route's total.
+
+These stop at the values that the screens are given. Sending them to the page, and writing and drawing them, are only tested.
+
+**Privacy:**
+- No export can look inside someone else's trip.
+- Who made other people's trips, and when, makes no difference to the map, to a courier's trips and recent routes, or to the reply to a report, a correction or a deletion, even if it's a refusal. Nor do those three changes leave who or when anywhere in the app's tables but in the trip itself.
+
+The second covers just those six exports, which src/privacy.stet names. It takes the tallies as public, and says nothing of how long a reply takes.
+
+## What's checked as it runs
+That no two landmarks have the same name is checked on every save, and isn't proved. The proved rules about trips and the map are checked on every save too.
 
 ## What's only tested
 `stet test --thorough --scripts` runs the tests.
-- Learning is compared with a model that subtracts every two trips, and the built server's times with Python's medians for 10,000 trips on 100 landmarks.
-- No reply tells a courier, a dispatcher or an admin who made someone else's trip.
-- Everything that the page shows, including that each learned time reaches the right leg of the map, the way that's offered when no route is known, the suggested trips, and what a trip "helps to time".
+- The whole server is compared with a plain list of trips, through reports, corrections, deletions and crashes. The built server's times are compared with Python's medians for 10,000 trips on 100 landmarks.
+- No reply of any kind tells a courier, a dispatcher or an admin who reported, corrected or deleted someone else's trip, or tells them afterward when that was.
+- Nobody joins without an invitation, a visitor sees nothing, and only the right roles invite and disable people or give roles.
+- Everything that the page shows, including the way that's offered when no route is known, and the suggested trips. No test looks for a screen that ranks people, but the page is never sent whose trip is whose.
 - Screens that are out of date, people acting at once, lost replies, crashes and restarts.
 
-The times come from trips, so they do say something about them. While a leg has few differences, a courier who made one trip of a pair can work out the other's minutes, and in a small team may guess whose it was. Whoever can read the server's disk can read every trip. Any admin can demote or disable any other.
+## What can be learned of other people's trips
+The app never shows someone else's trip. But anyone who is signed in and tries can work out which trips have been made, though not whose they are.
+- **Their landmarks and their exact minutes, however many trips there are.** A courier reports a trip that's one leg shorter or longer than the route that they wonder about, and corrects it a minute at a time. The leg's count of differences then changes by the number of trips that took each number of minutes. src/privacy.tests gets all of 50 trips' minutes in this way. What a trip "helps to time" also shows which trips have been made with a leg more or less.
+- **When, if they're watching.** The map follows each report, correction and deletion at once, so someone who keeps looking sees when each one happens. Someone who looks only afterward can't tell when, or that a trip was ever corrected or deleted.
+- **Who, only by guessing.** That may be easy in a small team, or for someone who knows who has just come back, or who works which streets.
+
+Whoever can read the server's disk can read every trip, and its log says who reported, corrected or deleted one, and when. Any admin can demote or disable any other.
 
 ## Where things are
 | | |
 |-|-|
 | src/state.stet, src/access.stet | What's saved, its rules, and who may see it |
 | src/learning.stet, src/evidence.stet | Subtracting trips, and taking the median |
+| src/differences.stet, src/privacy.stet | What a time has to be, and what stays hidden. Only proofs use these |
 | share/directions.stet, share/quickest.stet | Finding a route, which the page does from the times that the server sends |
 | src/map, landmarks, paths and trips.stet | What the page calls |
 | site/src/ | The page, with a file for each screen |
