@@ -50,6 +50,30 @@ test "couriers who report the same trip at once are each counted, and still are 
   })
 }
 
+test "a trip that's corrected and deleted at once, while another is reported, counts once or not at all" {
+  play(() => {
+    (admin, ann, bo) = (draw_hillside(), joined("ann"), joined("bo"))
+    report(admin, [depot, bakery], 4)
+    report(ann, [depot, bakery, chapel], 9)
+    [trip] = trips_of(ann) else never
+    replies = simulate(only: [], () => tasks.map_index(3, i => match i {
+      0 => ann.post_call(Server.trips.correct(trip.id, Edit.of(9, 11)))
+      1 => ann.post_call(Server.trips.delete(Seen.of(trip)))
+      else => bo.post_call(Server.trips.report([depot, bakery, chapel], 9))
+    }))
+
+    [is_corrected, is_deleted, is_reported] = replies.map(reply => reply.status() == 200) else never
+    expect is_corrected != is_deleted and is_reported
+    expect trips_of(ann).size == if is_corrected { 1 } else { 0 }
+    expect bell_steps(admin).forward
+      == if is_corrected {
+        Timing { time: 12, differences: 2 }
+      } else {
+        Timing { time: 10, differences: 1 }
+      }
+  })
+}
+
 test "a path that's removed by mistake has its times again when it's put back" {
   play(() => {
     dispatcher = draw_hillside()
