@@ -81,6 +81,15 @@ test "trips are searched by landmark, and come in pages, newest first" {
   })
 }
 
+test "a search or an order of thousands of words is refused, and not worked through" {
+  play(() => {
+    (_, ann) = (draw_hillside(), joined("ann"))
+    words = List.filled_by(3000, i => "w{i}")
+    query = each(Query { search: words.join(" ") }, Query { sort: words.join(",") })
+    expect ann.send(Server.trips.mine(query)) fails e and e.kind is :invalid
+  })
+}
+
 test "a trip is saved once, even if it's sent again after a crash or a failing disk" {
   play(() => {
     (_, ann) = (draw_hillside(), joined("ann"))
