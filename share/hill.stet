@@ -39,6 +39,9 @@ pub type Stops = List<LandmarkId>
 
 pub type Minutes = Int where 1 <= it <= most_minutes, "Enter whole minutes, from 1 to 600."
 
+// The most characters in a search of someone's trips.
+pub const longest_search = 200
+
 // A median of whole minutes can end in a half, so learned times are counted in halves.
 pub type HalfMinutes = Size
 

@@ -5,7 +5,7 @@ import text_search
 import extra/data_table { Query, ServerPage }
 import server/backend { Tx, User }
 import server/private_rows { Private }
-import ../share/hill { LandmarkId, Leg, Minutes, Stops }
+import ../share/hill { LandmarkId, Leg, Minutes, Stops, longest_search }
 import ./access
 import ./learning
 import ./map
@@ -27,6 +27,10 @@ fn shown(id: Str, saved: state.Trip) -> Trip {
   Trip { id, stops: saved.stops, minutes: saved.minutes }
 }
 
+// Reading one of a query's texts takes time that grows with the square of its length.
+type ShortQuery = Query
+  where [it.search, it.filter, it.sort].all(text => text.char_count() <= longest_search)
+
 // One page of the user's trips that pass the landmarks that they searched for.
 export query mine(user: User, db: State, query: Query) -> ServerPage<ListedTrip> {
   page_of(access.own_trips(db, user), db.landmarks, db.paths, db.tallies.all().values(), query)
@@ -38,7 +42,7 @@ fn page_of(
   landmarks: Landmarks,
   paths: Paths,
   tallies: [Tally],
-  query: Query,
+  query: ShortQuery,
 ) -> ServerPage<ListedTrip> {
   var found = own
   for word in query.search_words() {
