@@ -33,7 +33,8 @@ type ShortQuery = Query
 
 // One page of the user's trips that pass the landmarks that they searched for.
 export query mine(user: User, db: State, query: Query) -> ServerPage<ListedTrip> {
-  page_of(access.own_trips(db, user), db.landmarks, db.paths, db.tallies.all().values(), query)
+  short = ShortQuery.of(query) else fail calls.invalid("That search is too long.")
+  page_of(access.own_trips(db, user), db.landmarks, db.paths, db.tallies.all().values(), short)
 }
 
 // This isn't given the State, so that nothing on the page can come from someone else's trip.

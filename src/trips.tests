@@ -90,6 +90,17 @@ test "a search or an order of thousands of words is refused, and not worked thro
   })
 }
 
+test "a search may have 200 characters, however many bytes they take" {
+  play(() => {
+    (_, ann) = (draw_hillside(), joined("ann"))
+    report(ann, [depot, bakery], 4)
+    longest = "é ".repeat(100)
+    expect ann.send(Server.trips.mine(Query { search: longest })).total == 1
+    expect ann.send(Server.trips.mine(Query { search: longest + "e" })) fails e
+      and e.message == "That search is too long."
+  })
+}
+
 test "a trip is saved once, even if it's sent again after a crash or a failing disk" {
   play(() => {
     (_, ann) = (draw_hillside(), joined("ann"))

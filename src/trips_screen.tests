@@ -29,6 +29,7 @@ test "the list has just the courier's own trips, newest first, with what each he
 
     tab.visit("/trips?search=chap")
     expect column(tab, 2) == ["11"]
+    expect tab.attribute(css("input[type=search]"), "maxlength") == "200"
     expect joined("cy").open_tab("/trips").is_visible("You haven't reported a trip yet.")
   })
 }

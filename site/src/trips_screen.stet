@@ -6,6 +6,7 @@ import locale
 import extra/data_table { Query }
 import widgets/dialog
 import widgets/menus
+import ../../share/hill { longest_search }
 import ../../src/trips { ListedTrip }
 import ./layout { Field, Shell }
 import ./report_screen { report_link }
@@ -58,7 +59,7 @@ view TripsScreen(
     </hgroup>
     <a class="button primary" href="/report">"Report a trip"</a>
   </header>
-  <data_table.Search table={@table}/>
+  <data_table.Search table={@table} maxlength={longest_search}/>
   <data_table.Table table={@table} label="My trips" empty="You haven't reported a trip yet.">
     view cell(row, field) {
       match field {
