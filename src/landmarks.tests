@@ -40,6 +40,23 @@ test "two landmarks can't share a name, however it's typed" {
   })
 }
 
+test "a stray space or an invisible character doesn't make a name a different one" {
+  play(() => {
+    dispatcher = signed_in("admin")
+    _ = dispatcher.send(Server.landmarks.add("Bus Stop", middle))
+    name: LandmarkName = each("Bus  Stop", "Bus\u{a0}Stop", "\u{200e}Bus Stop")
+    expect dispatcher.send(Server.landmarks.add(name, corner)) fails e
+      and e.message == "Bus Stop is already on the map."
+  })
+}
+
+test "a landmark can't have a name that shows as nothing" {
+  play(() => {
+    expect signed_in("admin").send(Server.landmarks.add("\u{200e}", corner)) fails e
+      and e.message == "Enter a name."
+  })
+}
+
 test "a landmark can't be put exactly on top of another" {
   play(() => {
     dispatcher = signed_in("admin")
