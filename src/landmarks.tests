@@ -50,6 +50,53 @@ test "a stray space or an invisible character doesn't make a name a different on
   })
 }
 
+// A browser draws any run of these as one gap, and draws nothing for the marks.
+const gaps: List<Text> = [" ", "\t", "\n", "\u{a0}", "\u{2009}", "\u{2028}", "\u{3000}"]
+
+const marks: List<Text> = [
+  "\u{1}",
+  "\u{ad}",
+  "\u{200b}",
+  "\u{200d}",
+  "\u{200f}",
+  "\u{2060}",
+  "\u{fe0f}",
+  "\u{feff}",
+]
+
+type Disguise = gap(at: u8, which: u8) | mark(at: u8, which: u8) | capital(at: u8)
+type Disguises = List<Disguise> where it.size <= 12
+
+// Returns a name that a courier would read as "café bus stop".
+fn disguised(disguises: Disguises) -> LandmarkName {
+  var parts: List<Text> = ["", "c", "a", "f", "e", "\u{301}", " ", "b", "us", " ", "st", "op", ""]
+  for disguise in disguises {
+    match disguise {
+      :gap(at, which) => parts[[0, 6, 9, 12][at % 4]] += gaps[Int(which) % gaps.size]
+      :mark(at, which) => parts[Int(at) % parts.size] += marks[Int(which) % marks.size]
+      :capital(at) => parts[Int(at) % parts.size] = parts[Int(at) % parts.size].upper_ascii()
+    }
+  }
+
+  parts.join("")
+}
+
+test "a name is refused just when it reads like another" (one: Disguises, other: Disguises) {
+  set_time_limit(2m)
+  play(() => {
+    dispatcher = signed_in("admin")
+    _ = dispatcher.send(Server.landmarks.add(disguised(one), middle))
+    expect dispatcher.send(Server.landmarks.add(disguised(other), corner)) fails e
+      and e.message.ends_with("is already on the map.")
+
+    id = dispatcher.send(Server.landmarks.add("café busstop", corner))
+    expect dispatcher.send(
+      Server.landmarks.rename(id, Edit.of("café busstop", disguised(other)))
+    ) fails e and e.message.ends_with("is already on the map.")
+    _ = dispatcher.send(Server.landmarks.rename(id, Edit.of("café busstop", "cafe bus stop")))
+  })
+}
+
 test "a landmark can't have a name that shows as nothing" {
   play(() => {
     expect signed_in("admin").send(Server.landmarks.add("\u{200e}", corner)) fails e
