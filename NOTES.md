@@ -37,7 +37,7 @@ A *path* is an alley or a stairway between two landmarks. A *leg* is a path walk
 ### The map
 - Only a dispatcher or an admin changes the map.
 - A path joins two different landmarks that are on the map, and no two paths join the same pair, since a report couldn't tell them apart.
-- No two landmarks on the map have the same name.
+- No landmark is given a name that reads the same as another's on the map. Capitals, extra spaces and invisible characters make no difference.
 - Changing the map never changes or deletes anyone's trip.
 
 ## Other rules that people will notice

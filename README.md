@@ -37,7 +37,7 @@ These stop at the values that the screens are given. Sending them to the page, a
 The second covers just those six exports, which src/privacy.stet names. It takes the tallies as public, and says nothing of how long a reply takes.
 
 ## What's checked as it runs
-That no two landmarks have the same name is checked on every save, and isn't proved. The proved rules about trips and the map are checked on every save too.
+That a landmark isn't given a name that reads like another's is checked on every save, and isn't proved. The proved rules about trips and the map are checked on every save too.
 
 ## What's only tested
 `stet test --thorough --scripts` runs the tests.

@@ -44,16 +44,17 @@ export mutation remove(_: Staff, edit db: State, seen: Seen<(LandmarkId, Text)>)
   db.landmarks.put(id, Landmark { ..saved, is_removed: true })
 }
 
-// Returns the name without its outer spaces, unless another landmark has it.
-fn free_name(db: State, id: LandmarkId, typed: Str) -> LandmarkName {
-  name =
-    LandmarkName.of(unicode.trim(typed)) else fail calls.invalid("Enter a name.", field: "name")
-  if db.landmarks.find(it => it.name, unicode.name_key(name)) is some((other_id, other))
-      and other_id != id {
-    fail calls.invalid("{other.name} is already on the map.", field: "name")
+// Returns the name without its outer spaces, unless another landmark's reads the same.
+fn free_name(db: State, id: LandmarkId, typed: LandmarkName) -> LandmarkName {
+  key = state.as_read(typed)
+  if key.is_empty() { fail calls.invalid("Enter a name.", field: "name") }
+  for (other_id, other) in db.landmarks.all_with_key(it => it.name, key).to_list() {
+    if other_id != id {
+      fail calls.invalid("{other.name} is already on the map.", field: "name")
+    }
   }
 
-  name
+  LandmarkName.of(unicode.trim(typed)) else panic("a name that shows isn't blank once it's trimmed")
 }
 
 // A landmark that was drawn exactly under another couldn't be seen or pressed.

@@ -20,8 +20,26 @@ pub data LandmarkIndexes { name: store.Index<Text> }
 
 pub LandmarkIndexes is store.Indexes<LandmarkId, Landmark> {
   fn add_keys(edit self, _id: LandmarkId, landmark: Landmark) {
-    if not landmark.is_removed { @name.add_unique(unicode.name_key(landmark.name)) }
+    if not landmark.is_removed { @name.add(as_read(landmark.name)) }
   }
+}
+
+// A name as a courier reads it, with no capitals, nothing invisible, and one space for each gap.
+pub fn as_read(name: Str) -> Text {
+  var visible = ""
+  for character in name.chars {
+    if character.is_space() {
+      if not visible.ends_with(" ") { visible.push(' ') }
+    } else if not is_invisible(character) {
+      visible.push_char(character)
+    }
+  }
+
+  unicode.name_key(visible)
+}
+
+fn is_invisible(character: Char) -> Bool {
+  unicode.is_default_ignorable(character) or unicode.category(character) is :control
 }
 
 pub data Path { name: PathName, kind: PathKind, is_closed: Bool = false }
@@ -141,6 +159,14 @@ pub State is saved_state.Stored {
     stay_saved = landmarks.all_changes(before.landmarks, (_, _, landmark) => landmark is not none)
     kept_landmarks = tx.keeps_rule("a landmark is never forgotten", stay_saved)
     proved require kept_landmarks
+
+    // This isn't a unique index, or the server wouldn't start on a map that has two such names.
+    names_differ = landmarks.all_new_values(
+      before.landmarks,
+      landmark => (as_read(landmark.name), landmark.is_removed),
+      ((name, is_removed)) => is_removed or landmarks.count_by(it => it.name, name) <= 1,
+    )
+    tx.guard_rule("no two landmarks have names that read the same", names_differ)
 
     only_own_trips = trips.all_changes(before.trips, (key, _, trip) => {
       key.0 == tx.user_id and (trip is none or trip?.owner == tx.user_id)

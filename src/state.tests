@@ -62,6 +62,18 @@ test "a landmark is never forgotten" {
   expect broken_rule("di", :admin, db => db.landmarks.remove(3)) == "a landmark is never forgotten"
 }
 
+test "no two landmarks have names that read the same" {
+  rule = "no two landmarks have names that read the same"
+  id = each(3, 4, 9)
+  expect broken_rule("di", :dispatcher, db => db.landmarks.put(id, landmark("Kiosk"))) is none
+  expect broken_rule("di", :dispatcher, db => db.landmarks.put(id, removed("Depot"))) is none
+  expect broken_rule("di", :dispatcher, db => db.landmarks.put(id, landmark("de\u{ad}pot"))) == rule
+  expect broken_rule("di", :dispatcher, db => {
+    db.landmarks.put(9, landmark("Kiosk"))
+    db.landmarks.put(4, landmark("Kiosk"))
+  }) == rule
+}
+
 test "a path joins two landmarks on the map" {
   expect broken_rule("di", :dispatcher, db => db.paths.put((2, 3), alley)) is none
   ends = each((2, 1), (3, 3), (3, 4), (3, 9))
