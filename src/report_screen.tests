@@ -96,6 +96,20 @@ test "a trip is saved once, whatever the network does" {
   })
 }
 
+test "a landmark that's tapped during a slow save isn't shown and then lost" {
+  play(() => {
+    ann = draw_hillside()
+    tab = ann.open_tab("/report?via={depot}&via={bakery}")
+    tab.set_network(:late_request(5s))
+    save(tab, "4")
+    tab.click(role(:button, "Chapel"))
+    shown = trail(tab)
+    wait(45s)
+    expect trips_of(ann).map(trip => trip.stops) == [[depot, bakery]]
+    expect shown == ["Depot", "Bakery"] or trail(tab) == shown
+  })
+}
+
 test "a courier is offered their own recent routes, and trips that would time a new leg" {
   play(() => {
     (dispatcher, ann) = (walk_hillside(), joined("ann"))
