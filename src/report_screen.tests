@@ -1,12 +1,14 @@
 // Reporting a trip, through the page.
 import calls { Seen }
 import test_tabs { BrowserTab, css, role }
+import extra/data_table { Query }
 import server/scenarios { becomes_true, wait }
 import ../share/network { PathDetails }
 import ./account { joined }
 import ./hillside { bakery, chapel, depot, draw_hillside, report, school, trips_of, walk_hillside }
 import ./main { play }
 import ./paths
+import ./trips
 
 with scenarios, test_tabs
 
@@ -107,6 +109,39 @@ test "a landmark that's tapped during a slow save isn't shown and then lost" {
     wait(45s)
     expect trips_of(ann).map(trip => trip.stops) == [[depot, bakery]]
     expect shown == ["Depot", "Bakery"] or trail(tab) == shown
+  })
+}
+
+// Every way to change the landmarks that have been entered.
+type Press = pin | next_button | undo | start_over
+type Presses = List<Press> where it.size <= 3
+
+fn press_if_offered(tab: BrowserTab, press: Press) {
+  target: Text = match press {
+    :pin => css(".pin", text: "Chapel")
+    :next_button => css(".choices button:last-child")
+    :undo => css("button", text: "Undo")
+    :start_over => css("button", text: "Start over")
+  }
+
+  if tab.count(target) == 1 and not tab.is_disabled(target) { tab.click(target) }
+}
+
+test "whatever is pressed during a save, the trip that's shown is saved or stays" (
+  presses: Presses,
+) {
+  set_time_limit(3m)
+  play(() => {
+    ann = draw_hillside()
+    tab = ann.open_tab("/report?via={depot}&via={bakery}")
+    tab.set_network(:late_request(20s))
+    save(tab, "4")
+    for press in presses { press_if_offered(tab, press) }
+    shown = trail(tab)
+    wait(45s)
+    [saved] = ann.send(Server.trips.mine(Query {})).rows else never
+    expect saved.stop_names == ["Depot", "Bakery"]
+    expect shown == saved.stop_names or trail(tab) == shown
   })
 }
 
