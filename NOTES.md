@@ -45,6 +45,7 @@ A *path* is an alley or a stairway between two landmarks. A *leg* is a path walk
 - Every two trips that differ by a leg give one difference, whether one courier made them or two. Three trips with a leg and two without it give six.
 - With an even number of differences, the median is halfway between the middle two, so a time can end in .5.
 - A courier can correct a trip's minutes. To change its landmarks, they delete it and report it again.
+- A trip's landmarks can't be changed on the Report screen while it's being saved.
 - A search of one's trips may have up to 200 characters.
 - The trips of someone who has been disabled still count.
 - Higher on the map means higher up the hill. A path whose ends are at the same height is level, and still has a time for each direction. Moving a landmark changes no time.

@@ -145,6 +145,23 @@ test "whatever is pressed during a save, the trip that's shown is saved or stays
   })
 }
 
+test "the landmarks are locked while a trip is being saved, and not once that has failed" {
+  play(() => {
+    tab = draw_hillside().open_tab("/report?via={depot}&via={bakery}")
+    tab.set_network(:offline)
+    save(tab, "4")
+    wait(10s)
+    tab.click(role(:button, "Chapel"))
+    expect tab.is_visible("Wait until this trip has been saved.") and tab.is_disabled("Undo")
+
+    wait(45s)
+    tab.set_network(:ok)
+    wait(15s)
+    tab.click("On to Chapel")
+    expect trail(tab) == ["Depot", "Bakery", "Chapel"]
+  })
+}
+
 test "a courier is offered their own recent routes, and trips that would time a new leg" {
   play(() => {
     (dispatcher, ann) = (walk_hillside(), joined("ann"))

@@ -27,9 +27,14 @@ view ReportScreen(edit via: List<LandmarkId> = []) at "/report" in Shell {
   live network = await Server.map.show()
   live routes = await Server.trips.recent_routes()
 
+  // The landmarks are cleared once they're saved, so a change to them before then would be lost.
+  live is_saving = not Server.trips.report.pending.is_empty()
+
   fn pass(id: LandmarkId) {
     if @via.last() == id { return }
-    if @via.size >= most_stops {
+    if @is_saving {
+      toasts.show("Wait until this trip has been saved.", kind: :warning)
+    } else if @via.size >= most_stops {
       toasts.show("A trip can pass up to {most_stops} landmarks.", kind: :warning)
     } else if @via.last() is some(last) and @network.stretch(Leg { from: last, to: id }) is none {
       (from, to) = (@network.name_of(last), @network.name_of(id))
@@ -46,7 +51,7 @@ view ReportScreen(edit via: List<LandmarkId> = []) at "/report" in Shell {
     <div class="beside-map">
       <div class="stack">
         <h1>"Report a trip"</h1>
-        <Trail network={@network} via={edit @via} on.pass={pass(value)}/>
+        <Trail network={@network} via={edit @via} is_locked={@is_saving} on.pass={pass(value)}/>
         <MinutesForm network={@network} via={edit @via}/>
         if @via.is_empty() {
           <TripIdeas network={@network} routes={@routes} on.choose={@via = value}/>
@@ -58,13 +63,13 @@ view ReportScreen(edit via: List<LandmarkId> = []) at "/report" in Shell {
 }
 
 // The landmarks so far, and those that could come next.
-view Trail(network: Network, edit via: List<LandmarkId>, on.pass: LandmarkId) {
+view Trail(network: Network, edit via: List<LandmarkId>, is_locked: Bool, on.pass: LandmarkId) {
   <div class="stack" tabindex="-1">
     if @via.last() is some(last) {
       <ol class="trail" aria-label="Landmarks passed">
         for i, id in @via key i { <li>{network.name_of(id)}</li> }
       </ol>
-      <fieldset>
+      <fieldset disabled={is_locked}>
         <legend>"Where next?"</legend>
         <div class="choices">
           for next in network.neighbors(last) {
@@ -76,10 +81,10 @@ view Trail(network: Network, edit via: List<LandmarkId>, on.pass: LandmarkId) {
         </div>
       </fieldset>
       <div class="row">
-        <button class="ghost small" on.click={_ = @via.pop()}>
+        <button class="ghost small" disabled={is_locked} on.click={_ = @via.pop()}>
           <Icon name={icons.undo_2}/>"Undo"
         </button>
-        <button class="ghost small" on.click={@via.clear()}>
+        <button class="ghost small" disabled={is_locked} on.click={@via.clear()}>
           <Icon name={icons.x}/>"Start over"
         </button>
       </div>
