@@ -31,10 +31,10 @@ A report that follows the paths is accepted, and saved as it was sent. A correct
 These stop at the values that the screens are given. Sending them to the page, and writing and drawing them, are only tested.
 
 **Privacy:**
-- No export can look inside someone else's trip.
+- No export can open someone else's saved trip, and no index is keyed by what's in one. Only a report or a correction can make a row to compare one with.
 - Who made other people's trips, and when, makes no difference to the map, to a courier's trips and recent routes, or to the reply to a report, a correction or a deletion, even if it's a refusal. Nor do those three changes leave who or when anywhere in the app's tables but in the trip itself.
 
-The second covers just those six exports, which src/privacy.stet names. It takes the tallies as public, and says nothing of how long a reply takes.
+The second covers just those six exports, which src/privacy.stet names, and says nothing of how long a reply takes. Both let any export read the tallies, which have every trip's landmarks and minutes, and the trips' keys, which say who reported one and when. That no export sends those is only tested.
 
 ## What's checked as it runs
 That a landmark isn't given a name that reads like another's is checked on every save, and isn't proved. The proved rules about trips and the map are checked on every save too.

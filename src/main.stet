@@ -17,11 +17,17 @@ import ./people
 import ./privacy
 import ./routes
 import ./state { database }
+import ./trips
 
 // Only `own` opens a saved trip for an export, and it opens only the caller's. The rules open them
 // too, but return nothing.
 claim never uses private_rows.read_as except [access.own, state.State.rules, state.saved_tally_key]
 claim never uses state.saved_tally_key except [state.State.invariants]
+
+// These need no Reader. An index would show what it's keyed by, and a row that's made up could be
+// compared with a saved one, to test a guess at it.
+claim never uses private_rows.Private.read_for_index
+claim never uses private_rows.Private.new except [trips.report, trips.correct]
 
 fn main() {
   system.private_file_modes()  // so that this machine's other users can't read what it saves
