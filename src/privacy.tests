@@ -4,7 +4,7 @@ import server/scenarios { Reply, TestClient, anonymous, wait }
 import server/two_worlds
 import ../share/network { Timing }
 import ./account { joined }
-import ./hillside { bakery, chapel, depot, draw_hillside, report, trips_of }
+import ./hillside { bakery, chapel, depot, draw_hillside, report, school, tank, trips_of }
 import ./main { play }
 import ./people { invited }
 
@@ -82,6 +82,32 @@ test "nobody can tell afterward when trips were reported, or that any was correc
       },
     )
     probe([admin, dispatcher, cy])
+  })
+}
+
+// Any export can read the tallies, which have every trip's landmarks and minutes. The proofs allow
+// that, the scenes above have the same tallies in both worlds, and the access test lets the map
+// send anything. A new report may pair with a hidden trip, so the outsiders don't try one.
+test "someone who has no trip to pair with them learns only the differences of other people's trips" {
+  set_time_limit(5m)
+  two_worlds.run(play, except: ["POST /_calls/trips/report"], worlds => {
+    (admin, ann, cy) = (draw_hillside(), joined("ann"), joined("cy"))
+    (dispatcher, _) = invited("di", :dispatcher)
+    for outsider in [copy admin, copy dispatcher, copy cy] { report(outsider, [depot, bakery], 4) }
+
+    _ = worlds.secretly_either(
+      owner: ann,
+      outsiders: [admin, dispatcher, cy, anonymous()],
+      () => {
+        report(ann, [tank, school], 3)
+        report(ann, [school, chapel], 5)
+        accepted(ann.post_call(Server.trips.report([school, chapel, tank], 11)))
+      },
+      () => {
+        report(ann, [bakery, chapel], 20)
+        accepted(ann.post_call(Server.trips.report([bakery, chapel, tank], 26)))
+      },
+    )
   })
 }
 
