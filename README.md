@@ -17,9 +17,9 @@ Open http://127.0.0.1:8081 and sign in with those. Draw the map, or press "Try a
 - Only a dispatcher or an admin changes the map or someone else's name, and changing the map changes no trip.
 - A path joins two different landmarks that are on the map, with no second path between them.
 
-A report that follows the paths is accepted, and saved as it was sent. A correction changes only that trip's minutes, and a deletion removes only that trip. That a fair correction, deletion or change to the map is accepted is only tested.
+A report that follows the paths is accepted, and saved as it was sent. A correction changes only that trip's minutes, and a deletion removes only that trip. Neither is refused to a courier who has seen their trip as it now is. That a fair change to the map is accepted is only tested.
 
-**Times,** in the map that the server sends:
+**Times,** in the map that the server sends, which has every landmark and path as it's saved:
 - A leg's time is exactly the median of its positive differences, and is halfway between the middle two when there's no single middle one. Every pair of tallied trips in which one adds that leg to the other counts once, and nothing else counts. The numbers of differences, and of pairs left out, are right too.
 - A leg has a time if there's such a pair in which the longer trip was slower, and never otherwise.
 - Uphill and downhill are learned separately. Each direction has only its own pairs, so one that nobody has walked has no time.

@@ -98,6 +98,14 @@ pub fn Network.stretches(self, legs: [Leg]) -> List<Stretch> {
 }
 
 pub fn Network.all_stretches(self) -> List<Stretch> {
+  // Each leg is listed once.
+  claim if @is_sound() {
+    result.size == 2 * @paths.size and every path in @paths {
+      (any it in result { (it.from.id, it.to.id) == path.ends })
+        and (any it in result { (it.to.id, it.from.id) == path.ends })
+    }
+  }
+
   claim every stretch in result {
     @is_stretch_of(stretch, Leg { from: stretch.from.id, to: stretch.to.id })
   }
@@ -122,6 +130,10 @@ pub fn Network.timed_legs(self) -> Int {
 
 // A path's two legs, with the uphill one first.
 pub fn Network.both_ways(self, ends: Ends) -> (Stretch, Stretch)? {
+  claim if @is_sound() {
+    (result is not none) == @has_leg(Leg { from: ends.0, to: ends.1 })
+  }
+
   claim if result is some((up, down)) {
     up.to.spot.height >= up.from.spot.height
       and hill.ends(up.from.id, up.to.id) == hill.ends(ends.0, ends.1)

@@ -20,6 +20,9 @@ export query show(_: User, db: State) -> Network {
       and path.details.kind == saved.kind
   }
 
+  // So is every landmark that's on the map. Their heights decide which way is uphill.
+  claim succeeds and are_as_saved(db, result.landmarks)
+
   // This is what the page's claims about routes take for granted.
   claim succeeds and if db.is_valid() { result.is_sound() }
 
@@ -69,16 +72,19 @@ fn timing(learned: Map<Leg, Evidence>, leg: Leg) -> Timing {
   Timing { time: evidence.median(), differences: evidence.size(), set_aside: evidence.set_aside }
 }
 
-fn landmarks_on_map(db: State) -> List<Landmark> {
-  claim every id: LandmarkId {
-    (any shown in result { shown.id == id }) == (db.landmarks.row(id)?.is_removed == false)
-  }
+spec fn are_as_saved(db: State, landmarks: [Landmark]) -> Bool {
+  (every id: LandmarkId {
+    (any shown in landmarks { shown.id == id }) == (db.landmarks.row(id)?.is_removed == false)
+  })
+    and every shown in landmarks {
+      db.landmarks.row(shown.id) is some(saved)
+        and shown.name == saved.name
+        and shown.spot == saved.spot
+    }
+}
 
-  claim every shown in result {
-    db.landmarks.row(shown.id) is some(saved)
-      and shown.name == saved.name
-      and shown.spot == saved.spot
-  }
+fn landmarks_on_map(db: State) -> List<Landmark> {
+  claim are_as_saved(db, result)
 
   db.landmarks.all().to_list().filter_map(((id, saved)) => {
     if saved.is_removed { none } else { Landmark { id, name: saved.name, spot: saved.spot } }

@@ -121,6 +121,15 @@ export mutation report(edit db: State, edit tx: Tx, stops: Stops, minutes: Minut
 }
 
 export mutation correct(user: User, edit db: State, id: Text, minutes: Edit<Minutes>) -> Minutes {
+  // A courier who has seen their trip's latest minutes is never refused.
+  claim every typed: Minutes {
+    if (old db).trips.row((user.id, id)) is some(stored)
+        and access.own(user, stored) is some(was)
+        and identical(minutes, Edit.of(was.minutes, typed)) {
+      succeeds and result == typed
+    }
+  }
+
   // Only that trip changes, and only its minutes.
   claim if succeeds {
     was = access.own_trip(old db, user, id)
@@ -138,6 +147,11 @@ export mutation correct(user: User, edit db: State, id: Text, minutes: Edit<Minu
 }
 
 export mutation delete(user: User, edit db: State, seen: Seen<Trip>) {
+  // It's refused only if the trip isn't theirs, or isn't as they saw it.
+  claim succeeds
+    == ((old db).trips.row((user.id, seen.value.id)) is some(stored)
+      and access.own(user, stored) is some(was)
+      and shown(seen.value.id, was) == seen.value)
   claim if succeeds {
     key = (user.id, seen.value.id)
     db.trips.row(key) is none and db.trips.differs_only_at((old db).trips, key)
