@@ -3,7 +3,8 @@
 A *path* is an alley or a stairway between two landmarks. A *leg* is a path walked in one direction, so each path has two.
 
 ## Open questions
-- **Is it enough that trips are anonymous?** The brief says that couriers see only their own trips, and the app shows nobody else's. But by correcting a trip of their own again and again, anyone can work out the landmarks and exact minutes of everyone's, and someone who watches the map sees when each is reported. Only whose they are stays hidden. README.md says how. Hiding the counts of differences wouldn't stop it, since a median moves too. Updating the times once a day would slow it and blur the when, but a courier would no longer see their trip count at once. For now the times are exact and immediate.
+- **Is it acceptable that other people's trips can be worked out?** Please answer this before a release. The brief says that couriers see only their own trips, and the app shows nobody else's. But by correcting a trip of their own again and again, anyone can work out the landmarks and exact minutes of everyone's, and someone who watches the map sees when each is reported. A dispatcher who disables the other couriers for a while can also tell whose they are, and so compare their speeds. README.md says how, though the screens tell couriers that only they can see their trips. Hiding the counts of differences wouldn't stop it, since a median moves too. Updating the times once a day would slow it and blur the when, but a courier would no longer see their trip count at once. For now the times are exact and immediate.
+- **Should anyone be able to discount a courier's trips, or should there be a limit on them?** For now only its courier can delete a trip, even once they've been disabled, and they may report any number. A trip is in a difference with every trip that it pairs with, so two mistyped ones can outweigh twenty fair ones for good. A courier with a script can also stop the map from loading, for everyone (README.md, "How much it holds"). Letting an admin discount all of one courier's trips would mend both, but the change in the times would show which were theirs. A daily limit would only put off the second.
 - **Should a trip of a single leg time that leg by itself?** For now it doesn't. The brief calls only differences evidence, a whole trip includes picking up and handing over, which subtraction cancels, and the map would otherwise show one courier's trip as it was reported. Such a trip still pairs with trips of two legs.
 - **May a dispatcher see couriers' trips?** The brief only says that couriers see their own. For now nobody sees anyone else's, so only its courier can correct a mistyped trip.
 - **Should a time wait for several differences?** For now one is enough, as the brief says. Waiting wouldn't keep other people's minutes secret.
@@ -17,7 +18,7 @@ A *path* is an alley or a stairway between two landmarks. A *leg* is a path walk
 - An admin can do all that, and also gives roles.
 
 ### Trips
-- Nobody sees another person's trips, or can tell who made a trip. That goes for dispatchers and admins too.
+- Nobody is shown another person's trips, and no reply says who made a trip. That goes for dispatchers and admins too.
 - No reply says when someone else's trip was reported, corrected or deleted, though the times change as it happens.
 - No screen ranks people by speed, or shows a name beside a time.
 - Nobody reports, corrects or deletes a trip for someone else.

@@ -42,18 +42,22 @@ That a landmark isn't given a name that reads like another's is checked on every
 ## What's only tested
 `stet test --thorough --scripts` runs the tests.
 - The whole server is compared with a plain list of trips, through reports, corrections, deletions and crashes. The built server's times are compared with Python's medians for 10,000 trips on 100 landmarks.
+- Replies give away only the differences of other people's trips, until the caller has one that pairs with them.
 - No reply of any kind tells a courier, a dispatcher or an admin who reported, corrected or deleted someone else's trip, or tells them afterward when that was.
 - Nobody joins without an invitation, a visitor sees nothing, and only the right roles invite and disable people or give roles.
 - Everything that the page shows, including the way that's offered when no route is known, and the suggested trips. No test looks for a screen that ranks people, but the page is never sent whose trip is whose.
 - Screens that are out of date, people acting at once, lost replies, crashes and restarts.
 
 ## What can be learned of other people's trips
-The app never shows someone else's trip. But anyone who is signed in and tries can work out which trips have been made, though not whose they are.
+The app never shows someone else's trip. But anyone who is signed in and tries can work out which trips have been made, and sometimes whose they are.
 - **Their landmarks and their exact minutes, however many trips there are.** A courier reports a trip that's one leg shorter or longer than the route that they wonder about, and corrects it a minute at a time. The leg's count of differences then changes by the number of trips that took each number of minutes. src/privacy.tests gets all of 50 trips' minutes in this way. What a trip "helps to time" also shows which trips have been made with a leg more or less.
 - **When, if they're watching.** The map follows each report, correction and deletion at once, so someone who keeps looking sees when each one happens. Someone who looks only afterward can't tell when, or that a trip was ever corrected or deleted.
-- **Who, only by guessing.** That may be easy in a small team, or for someone who knows who has just come back, or who works which streets.
+- **Who, by ruling the others out.** That may be easy in a small team, or for someone who knows who has just come back, or who works which streets. An admin can be sure, by disabling everyone else for a while, and a dispatcher can do that to the other couriers. Those who are disabled would notice.
 
 Whoever can read the server's disk can read every trip, and its log says who reported, corrected or deleted one, and when. Any admin can demote or disable any other.
+
+## How much it holds
+The times are worked out afresh from every tally, each time that the map is read. With 100 landmarks, that took 0.06 s for 100,000 trips of 2 to 8 landmarks, and 0.4 s for 1.4 million. With 150,000 different trips of 60 landmarks, it needs more than the 256 MiB that a request may use, and then the map is refused to everyone. Nothing stops one courier from reporting that many.
 
 ## Where things are
 | | |

@@ -40,8 +40,8 @@ pub fn Evidence.median(self) -> HalfMinutes? {
     }
   }
 
-  // No leg takes no time, and a few wild reports can't drag its time away from the rest: at most
-  // half of the differences are below it, and at most half are above.
+  // No leg takes no time. At most half of the differences are below it, and at most half are above,
+  // though one wild trip may be in most of them.
   claim if result is some(time) {
     2 <= time < 2 * most_minutes
       and 2 * @counts[..(time + 1) / 2].sum() <= @size()

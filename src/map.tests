@@ -74,6 +74,20 @@ test "a trip that's corrected and deleted at once, while another is reported, co
   })
 }
 
+// NOTES.md asks the owner about this. It's pairs that are counted, and not trips or couriers.
+test "two wild trips can outweigh twenty-one fair ones, even once their courier has left" {
+  play(() => {
+    (dispatcher, ann, (bo, bo_id)) = (draw_hillside(), joined("ann"), invited("bo"))
+    report(ann, [depot, bakery], 10)
+    for _ in 0..20 { report(ann, [depot, bakery, chapel], 12) }
+    expect bell_steps(ann).forward.time == 2 * 2
+
+    for _ in 0..2 { report(bo, [depot, bakery], 1) }
+    dispatcher.send(Server.people.set_disabled(bo_id, true))
+    expect bell_steps(ann).forward.time == 2 * 11
+  })
+}
+
 test "a path that's removed by mistake has its times again when it's put back" {
   play(() => {
     dispatcher = draw_hillside()

@@ -138,3 +138,16 @@ test "by correcting one trip again and again, a courier can work out the minutes
     expect worked_out == hidden.sorted()
   })
 }
+
+test "by disabling the other couriers, a dispatcher can tell whose trip is whose" {
+  play(() => {
+    (_, (ann, _), (bo, bo_id)) = (draw_hillside(), invited("ann"), invited("bo"))
+    (dispatcher, _) = invited("di", :dispatcher)
+    report(dispatcher, [depot, bakery], 1)
+    dispatcher.send(Server.people.set_disabled(bo_id, true))
+
+    expect report(bo, [depot, bakery, chapel], 9) fails e and e.kind is :signed_out
+    report(ann, [depot, bakery, chapel], 11)
+    expect bell_steps_up(dispatcher).time == 2 * (11 - 1)
+  })
+}
