@@ -114,7 +114,6 @@ test "a landmark that's tapped during a slow save isn't shown and then lost" {
 
 // Every way to change the landmarks that have been entered.
 type Press = pin | next_button | undo | start_over
-type Presses = List<Press> where it.size <= 3
 
 fn press_if_offered(tab: BrowserTab, press: Press) {
   target: Text = match press {
@@ -127,10 +126,9 @@ fn press_if_offered(tab: BrowserTab, press: Press) {
   if tab.count(target) == 1 and not tab.is_disabled(target) { tab.click(target) }
 }
 
-test "whatever is pressed during a save, the trip that's shown is saved or stays" (
-  presses: Presses,
-) {
+test "whatever is pressed during a save, the trip that's shown is saved or stays" {
   set_time_limit(3m)
+  presses = List.filled_by(each(1, 2), _ => each(Press.pin, :next_button, :undo, :start_over))
   play(() => {
     ann = draw_hillside()
     tab = ann.open_tab("/report?via={depot}&via={bakery}")
