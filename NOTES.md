@@ -3,32 +3,37 @@
 A *path* is an alley or a stairway between two landmarks. A *leg* is a path walked in one direction, so each path has two.
 
 ## Open questions
-- **Is it acceptable that other people's trips can be worked out?** Please answer this before a release. The brief says that couriers see only their own trips, and the app shows nobody else's. But by correcting a trip of their own again and again, anyone can work out the landmarks and exact minutes of everyone's, and someone who watches the map sees when each is reported. A dispatcher who disables the other couriers for a while can also tell whose they are, and so compare their speeds. README.md says how, though the screens tell couriers that only they can see their trips. Hiding the counts of differences wouldn't stop it, since a median moves too. Updating the times once a day would slow it and blur the when, but a courier would no longer see their trip count at once. For now the times are exact and immediate.
-- **Should anyone be able to discount a courier's trips, or should there be a limit on them?** For now only its courier can delete a trip, even once they've been disabled, and they may report any number. A trip is in a difference with every trip that it pairs with, so two mistyped ones can outweigh twenty fair ones for good. A courier with a script can also stop the map from loading, for everyone (README.md, "How much it holds"). Letting an admin discount all of one courier's trips would mend both, but the change in the times would show which were theirs. A daily limit would only put off the second.
-- **Should a trip of a single leg time that leg by itself?** For now it doesn't. The brief calls only differences evidence, a whole trip includes picking up and handing over, which subtraction cancels, and the map would otherwise show one courier's trip as it was reported. Such a trip still pairs with trips of two legs.
-- **May a dispatcher see couriers' trips?** The brief only says that couriers see their own. For now nobody sees anyone else's, so only its courier can correct a mistyped trip.
-- **Should a time wait for several differences?** For now one is enough, as the brief says. Waiting wouldn't keep other people's minutes secret.
-- **Should old trips stop counting?** For now they count for good.
+There are none. The owner has settled these:
+- Times stay exact and immediate, and what can be worked out from them is accepted.
+- A trip of one leg doesn't time that leg. It still pairs with trips of two.
+- No dispatcher or admin sees another person's trips.
+- One difference is enough for a time.
+- Trips don't expire with age, and there's no limit on reports.
+- The log may say who changed a trip and when, admins may disable each other, and look-alike letters count as different.
 
 ## Rules that must always hold
 ### Who may do what
 - A visitor sees only the sign-in form. Nobody joins without an invitation.
 - A courier sees the map and its times, finds routes, and reports, corrects and deletes their own trips.
 - A dispatcher can do all that, and also changes the map, and invites and disables couriers.
-- An admin can do all that, and also gives roles.
+- An admin can do all that, and also gives roles, and removes a person for good.
+- Only someone who is disabled at that moment can be removed. Their account can never be enabled or signed in to again.
 
 ### Trips
 - Nobody is shown another person's trips, and no reply says who made a trip. That goes for dispatchers and admins too.
 - No reply says when someone else's trip was reported, corrected or deleted, though the times change as it happens.
 - No screen ranks people by speed, or shows a name beside a time.
-- Nobody reports, corrects or deletes a trip for someone else.
+- Nobody reports or corrects a trip for someone else.
+- A trip is deleted only by its courier, or along with all of that person's trips when an admin removes them for good.
+- Removing someone changes nobody else's trips, and shows nobody theirs, or how many they had.
+- A removal works however many trips there are, even while the map won't load. After a crash, either nothing was removed, or it finishes by itself.
 - When a trip is reported, a path on the map joins each of its landmarks to the next.
 - Each saved trip counts toward the times exactly once, and a deleted one doesn't count at all.
 
 ### Times
 - Two trips are evidence for a leg only if one is the other with that leg added, at its start or its end.
 - Uphill and downhill are learned separately. A trip up says nothing about the way down.
-- A leg's time is the median of its positive differences.
+- A leg's time is always the median of the positive differences of the trips that remain.
 - A leg without a positive difference is never given a time.
 
 ### Routes
@@ -48,7 +53,9 @@ A *path* is an alley or a stairway between two landmarks. A *leg* is a path walk
 - A courier can correct a trip's minutes. To change its landmarks, they delete it and report it again.
 - A trip's landmarks can't be changed on the Report screen while it's being saved.
 - A search of one's trips may have up to 200 characters.
-- The trips of someone who has been disabled still count.
+- The trips of someone who has been disabled still count, until they're removed for good.
+- Before a removal, the admin is told that it can't be undone, that all the person's trips go, and that the change in the times may show what they reported.
+- The landmarks and paths that a removed person drew stay.
 - Higher on the map means higher up the hill. A path whose ends are at the same height is level, and still has a time for each direction. Moving a landmark changes no time.
 - If every way has a leg with no time, the one with the fewest such legs is shown, with no total.
 - A closed path keeps its times, and a trip along it can still be reported.
