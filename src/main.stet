@@ -10,9 +10,11 @@ import server/compression
 import server/config
 import server/earlier_pages
 import server/http
+import server/members
 import server/private_rows
 import server/saved_state
 import ./access
+import ./leavers
 import ./people
 import ./privacy
 import ./routes
@@ -20,14 +22,27 @@ import ./state { database }
 import ./trips
 
 // Only `own` opens a saved trip for an export, and it opens only the caller's. The rules open them
-// too, but return nothing.
-claim never uses private_rows.read_as except [access.own, state.State.rules, state.saved_tally_key]
+// too, but return nothing, and so does the task that deletes a removed person's.
+claim never uses private_rows.read_as except [
+  access.own,
+  state.State.rules,
+  state.saved_tally_key,
+  leavers.delete_some_trips,
+]
+
+claim never uses leavers.delete_some_trips except [leavers.add_clean_up]
 claim never uses state.saved_tally_key except [state.State.invariants]
 
 // These need no Reader. An index would show what it's keyed by, and a row that's made up could be
 // compared with a saved one, to test a guess at it.
 claim never uses private_rows.Private.read_for_index
 claim never uses private_rows.Private.new except [trips.report, trips.correct]
+
+// A change counts as someone else's only once their account has been removed, and there's one way
+// to remove an account that has been used.
+claim never uses saved_state.Tx.act_for
+claim never uses members.remove_account except [people.remove]
+claim never uses members.delete_account
 
 fn main() {
   system.private_file_modes()  // so that this machine's other users can't read what it saves

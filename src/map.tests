@@ -74,7 +74,7 @@ test "a trip that's corrected and deleted at once, while another is reported, co
   })
 }
 
-// NOTES.md asks the owner about this. It's pairs that are counted, and not trips or couriers.
+// This is why a leaver can be removed. It's pairs that are counted, and not trips or couriers.
 test "two wild trips can outweigh twenty-one fair ones, even once their courier has left" {
   play(() => {
     (dispatcher, ann, (bo, bo_id)) = (draw_hillside(), joined("ann"), invited("bo"))

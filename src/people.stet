@@ -4,6 +4,7 @@
 //
 // Nothing here sets a password or an address, since whoever can do that can sign in as anyone, and
 // read what's private to them. People choose their own passwords, by a link that's mailed to them.
+import calls
 import server/backend { After, Staff, Tx }
 import server/members
 import server/password_reset
@@ -92,4 +93,21 @@ export mutation set_disabled(
   } else {
     members.enable(edit tx, id, members.as_staff(staff), database)
   }
+}
+
+// Ends a disabled person's account for good, and frees their address. This doesn't look at their
+// trips, which leavers.stet deletes afterward, so it's the same however many they had.
+export mutation remove(staff: Staff, edit db: State, edit tx: Tx, id: Text) {
+  spec is_allowed = staff.role >= Role.admin.rank() and (old tx).members.get(id)?.disabled == true
+  claim before members.remove_account(id: removed) { is_allowed and removed == id }
+  claim identical(db, State { ..old db, names: db.names })
+
+  roles.check_at_least(staff.role, :admin)
+  member = tx.members.get(id) else fail calls.not_found("That person has already been removed.")
+  if not member.disabled {
+    fail calls.invalid("Only someone who is disabled can be removed.")
+  }
+
+  members.remove_account(edit tx, id, members.as_staff(staff), database)
+  db.names.remove(id)
 }

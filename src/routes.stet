@@ -4,6 +4,7 @@ import server/http
 import ./account
 import ./account_mail
 import ./landmarks
+import ./leavers
 import ./map
 import ./paths
 import ./people
@@ -30,6 +31,7 @@ pub fn add(edit router: backend.Router) {
   backend.add_sign_out(edit router, database)
   router.background(() => account_mail.send_codes(database))
   router.background(() => account_mail.send_links(database))
+  leavers.add_clean_up(edit router)
 }
 
 // Says who sent each request.
