@@ -88,6 +88,7 @@ export mutation set_disabled(
   id: Text,
   is_disabled: Bool,
 ) {
+  _ = member_to_change(tx, id)
   if is_disabled {
     members.disable(edit tx, id, members.as_staff(staff), database)
   } else {
@@ -103,11 +104,15 @@ export mutation remove(staff: Staff, edit db: State, edit tx: Tx, id: Text) {
   claim identical(db, State { ..old db, names: db.names })
 
   roles.check_at_least(staff.role, :admin)
-  member = tx.members.get(id) else fail calls.not_found("That person has already been removed.")
+  member = member_to_change(tx, id)
   if not member.disabled {
     fail calls.invalid("Only someone who is disabled can be removed.")
   }
 
   members.remove_account(edit tx, id, members.as_staff(staff), database)
   db.names.remove(id)
+}
+
+fn member_to_change(tx: Tx, id: Str) -> members.Member {
+  tx.members.get(id) else fail calls.not_found("That person has already been removed.")
 }

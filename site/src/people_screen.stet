@@ -1,6 +1,7 @@
 // The dispatchers' list of accounts. For anyone else the query is refused, and they get the error
 // page.
 import avatar { Avatar }
+import widgets/dialog
 import widgets/toasts
 import ../../src/account
 import ../../src/people { Person }
@@ -10,15 +11,17 @@ import ./layout { Field, Shell }
 view PeopleScreen() at "/people" in Shell {
   live everyone = await Server.people.list()
   live is_admin = await Server.account.is_admin()
+  var removing: Person? = none
 
   <title>"People"</title>
   <h1>"People"</h1>
   <div class="people">
     <ul class="list">
-      for person in @everyone { <PersonRow person={person} is_admin={@is_admin}/> }
+      for person in @everyone { <PersonRow person={person} is_admin={@is_admin} on.remove={@removing = person}/> }
     </ul>
     <InviteForm is_admin={@is_admin}/>
   </div>
+  if @removing is some(person) { <Removal person={person} on.close={@removing = none}/> }
 }
 
 view InviteForm(is_admin: Bool) {
@@ -48,7 +51,7 @@ view InviteForm(is_admin: Bool) {
   </form>
 }
 
-view PersonRow(person: Person, is_admin: Bool) {
+view PersonRow(person: Person, is_admin: Bool, on.remove) {
   <li tabindex="-1">
     <Avatar name={person.name}/>
     <div>
@@ -60,11 +63,11 @@ view PersonRow(person: Person, is_admin: Bool) {
       </span>
       <small>{person.email}</small>
     </div>
-    if person.may_change { <PersonButtons person={person} is_admin={is_admin}/> }
+    if person.may_change { <PersonButtons person={person} is_admin={is_admin} on.remove={on.remove()}/> }
   </li>
 }
 
-view PersonButtons(person: Person, is_admin: Bool) {
+view PersonButtons(person: Person, is_admin: Bool, on.remove) {
   <span class="row">
     for role in Role.all.filter(it => is_admin and it != person.role) key role {
       <button
@@ -83,6 +86,15 @@ view PersonButtons(person: Person, is_admin: Bool) {
     >
       {verb}
     </button>
+    if is_admin and person.is_disabled {
+      <button
+        class="ghost small danger"
+        aria-label="Remove {person.email} for good"
+        on.click={on.remove()}
+      >
+        "Remove for good"
+      </button>
+    }
     if person.is_invited {
       <button
         class="ghost small"
@@ -93,4 +105,28 @@ view PersonButtons(person: Person, is_admin: Bool) {
       </button>
     }
   </span>
+}
+
+// `dialog.confirm` would vanish with its button if someone enabled the person meanwhile. This stays,
+// and the admin is told why it's refused.
+view Removal(person: Person, on.close) {
+  <dialog.AlertDialog aria-label="Remove {person.name} for good?" on.close={on.close()}>
+    <form
+      on.submit={
+        await Server.people.remove(person.id)
+        toasts.show("{person.name} has been removed. The times may take a while to follow.", kind: :success)
+        on.close()
+      }
+    >
+      <h2>"Remove {person.name} for good?"</h2>
+      <p>
+        "This can't be undone. All their trips will be deleted, good and bad, and the change in the times may show what they reported."
+      </p>
+      <p>"Any landmarks and paths that they drew will stay."</p>
+      <footer>
+        <button type="button" autofocus on.click={on.close()}>"Cancel"</button>
+        <button class="danger">"Remove for good"</button>
+      </footer>
+    </form>
+  </dialog.AlertDialog>
 }
