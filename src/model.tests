@@ -1,7 +1,7 @@
 // The whole server against a plain list of trips. The proofs go from trips to tallies, and from
 // tallies to times. This goes all the way, through the routes, the store and restarts.
 import calls { Edit, Seen }
-import server/scenarios { TestClient, kill, start }
+import server/scenarios { TestClient, kill, start, wait }
 import ../share/hill { LandmarkId, Leg, Stops }
 import ../share/network { PathDetails, Timing }
 import ./account { joined }
@@ -9,6 +9,7 @@ import ./hillside { bakery, chapel, depot, draw_hillside, trips_of }
 import ./main { play }
 import ./map
 import ./paths
+import ./people { id_of }
 import ./trips
 
 type Courier = ann | bo
@@ -32,6 +33,7 @@ type Action =
   | report(Courier, Route, FewMinutes)
   | correct_latest(Courier, FewMinutes)
   | delete_oldest(Courier)
+  | remove_and_invite_again(Courier)
   | redraw_steps
   | crash
 
@@ -61,7 +63,12 @@ fn timing_by_hand(model: [ModelTrip], leg: Leg) -> Timing {
   }
 }
 
-fn act(action: Action, dispatcher: TestClient, clients: [TestClient], edit model: List<ModelTrip>) {
+fn act(
+  action: Action,
+  dispatcher: TestClient,
+  edit clients: [TestClient],
+  edit model: List<ModelTrip>,
+) {
   match action {
     :report(courier, route, minutes) => {
       hillside.report(clients[Int(courier)], route.stops(), minutes)
@@ -80,6 +87,14 @@ fn act(action: Action, dispatcher: TestClient, clients: [TestClient], edit model
       oldest = copy (trips_of(clients[Int(courier)]).last() else never)
       clients[Int(courier)].send(Server.trips.delete(Seen.of(oldest)))
       model.remove(at)
+    }
+    :remove_and_invite_again(courier) => {
+      id = id_of(dispatcher, courier.name)
+      dispatcher.send(Server.people.set_disabled(id, true))
+      dispatcher.send(Server.people.remove(id))
+      wait(1s)
+      clients[Int(courier)] = joined(courier.name)
+      model.retain(trip => trip.courier != courier)
     }
     :redraw_steps => {
       details = PathDetails { name: "Bell Steps", kind: :stairs }
@@ -102,10 +117,10 @@ test "the times, and each courier's trips, agree with a plain list" (actions: Ac
     with scenarios {
   set_time_limit(3m)
   play(() => {
-    (dispatcher, clients) = (draw_hillside(), [joined("ann"), joined("bo")])
-    var model = List<ModelTrip>()
+    dispatcher = draw_hillside()
+    var clients = [joined("ann"), joined("bo")], model = List<ModelTrip>()
     for action in opening + actions {
-      act(action, dispatcher, clients, edit model)
+      act(action, dispatcher, edit clients, edit model)
 
       for path in dispatcher.send(Server.map.show()).paths {
         expect path.forward == timing_by_hand(model, Leg { from: path.ends.0, to: path.ends.1 })

@@ -111,6 +111,28 @@ test "someone who has no trip to pair with them learns only the differences of o
   })
 }
 
+test "removing someone tells nobody which trips they had, or how many" {
+  set_time_limit(5m)
+  two_worlds.run(play, worlds => {
+    (admin, (ann, ann_id), cy) = (draw_hillside(), invited("ann"), joined("cy"))
+    (dispatcher, _) = invited("di", :dispatcher)
+    _ = worlds.secretly_either(
+      owner: ann,
+      outsiders: [copy admin, copy dispatcher, copy cy, anonymous()],
+      () => {
+        report(ann, [tank, school], 3)
+        accepted(ann.post_call(Server.trips.report([depot, bakery, chapel], 11)))
+      },
+      () => accepted(ann.post_call(Server.trips.report([school, chapel], 5))),
+    )
+    expect not trips_of(ann).is_empty()
+    admin.send(Server.people.set_disabled(ann_id, true))
+    admin.send(Server.people.remove(ann_id))
+    wait(1s)
+    probe([admin, dispatcher, cy])
+  })
+}
+
 // ## What isn't hidden
 // README.md owns up to this. If it stops being true, say so there.
 
