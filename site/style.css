@@ -92,7 +92,7 @@ b.untimed { font-weight: 400; color: var(--muted-foreground) }
 .path-fields { display: grid; grid-template-columns: 6.5rem minmax(0, 1fr); gap: .5rem }
 
 /* People */
-.people { display: grid; gap: 2rem; align-items: start }
+.people { display: grid; gap: 2rem; grid-template-columns: minmax(0, 1fr); align-items: start }
 .people li { align-items: center; gap: .25rem .75rem }
-.people li > .row { gap: 0 }
+.people li > .row { gap: 0; flex: 0 1 auto; flex-wrap: wrap }
 @media (min-width: 60rem) { .people { grid-template-columns: minmax(0, 1fr) 22rem } }

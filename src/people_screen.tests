@@ -76,3 +76,11 @@ test "Enable fails on a screen that still lists someone who has been removed" {
     expect not desk.is_visible("bo@example.com")
   })
 }
+
+test "a leaver's buttons fit a phone" {
+  play(() => {
+    office = after_bo_left().admin.open_tab("/people")
+    office.resize(360, 740)
+    expect office.is_visible(remove_bo) and not office.overflows_horizontally(css("html"))
+  })
+}
