@@ -3,6 +3,7 @@
 compares every leg's time with a median that's worked out here."""
 import collections
 import concurrent.futures
+import contextlib
 import json
 import os
 import random
@@ -35,6 +36,21 @@ def wait_for_server():
         except OSError:
             time.sleep(0.1)
     raise SystemExit("the server didn't start")
+
+
+@contextlib.contextmanager
+def running_server(**settings):
+    """Starts the server in this folder, and signs the admin in."""
+    settings |= {"ADMIN_EMAIL": ADMIN["email"], "ADMIN_PASSWORD": ADMIN["password"]}
+    with open("server.log", "a") as log:
+        server = subprocess.Popen([os.environ["PROGRAM"]], env=os.environ | settings, stdout=log, stderr=log)
+        try:
+            wait_for_server()
+            call("account/sign_in", **ADMIN)
+            yield server
+        finally:
+            server.terminate()
+            server.wait()
 
 
 def draw_map():
@@ -74,8 +90,6 @@ def positive_differences(trips):
 
 
 def check():
-    wait_for_server()
-    call("account/sign_in", **ADMIN)
     trips = make_trips(draw_map())
     with concurrent.futures.ThreadPoolExecutor(8) as pool:
         list(pool.map(lambda trip: call("trips/report", stops=trip[0], minutes=trip[1]), trips))
@@ -95,11 +109,6 @@ def check():
             assert timing["differences"] == len(expected[leg]), (leg, timing)
 
 
-settings = {"ADMIN_EMAIL": ADMIN["email"], "ADMIN_PASSWORD": ADMIN["password"]}
-with open("server.log", "w") as log:
-    server = subprocess.Popen([os.environ["PROGRAM"]], env=os.environ | settings, stdout=log, stderr=log)
-    try:
+if __name__ == "__main__":
+    with running_server():
         check()
-    finally:
-        server.terminate()
-        server.wait()

@@ -17,7 +17,9 @@ view PeopleScreen() at "/people" in Shell {
   <h1>"People"</h1>
   <div class="people">
     <ul class="list">
-      for person in @everyone { <PersonRow person={person} is_admin={@is_admin} on.remove={@removing = person}/> }
+      for person in @everyone {
+        <PersonRow person={person} is_admin={@is_admin} on.remove={@removing = person}/>
+      }
     </ul>
     <InviteForm is_admin={@is_admin}/>
   </div>
@@ -63,7 +65,9 @@ view PersonRow(person: Person, is_admin: Bool, on.remove) {
       </span>
       <small>{person.email}</small>
     </div>
-    if person.may_change { <PersonButtons person={person} is_admin={is_admin} on.remove={on.remove()}/> }
+    if person.may_change {
+      <PersonButtons person={person} is_admin={is_admin} on.remove={on.remove()}/>
+    }
   </li>
 }
 
@@ -107,14 +111,17 @@ view PersonButtons(person: Person, is_admin: Bool, on.remove) {
   </span>
 }
 
-// `dialog.confirm` would vanish with its button if someone enabled the person meanwhile. This stays,
-// and the admin is told why it's refused.
+// `dialog.confirm` would vanish with its button if someone enabled the person meanwhile. This
+// stays, and the admin is told why it's refused.
 view Removal(person: Person, on.close) {
   <dialog.AlertDialog aria-label="Remove {person.name} for good?" on.close={on.close()}>
     <form
       on.submit={
         await Server.people.remove(person.id)
-        toasts.show("{person.name} has been removed. The times may take a while to follow.", kind: :success)
+        toasts.show(
+          "{person.name} has been removed. The times may take a while to follow.",
+          kind: :success,
+        )
         on.close()
       }
     >

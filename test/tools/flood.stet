@@ -1,0 +1,43 @@
+// Gives the member whose id is in COURIER 150,000 different trips of 60 landmarks, in the store of
+// a server that has been stopped. Reporting them one by one would take hours.
+import random
+import server/private_rows { Private }
+import server/rules
+import server/saved_state
+import ../../share/hill { LandmarkId, Stops, most_stops }
+import ../../src/state { database, State, Trip }
+
+// This pairs with one of test/busy_hill.py's, so the map shows whether the last trip has gone.
+const to_and_fro: Stops = List.filled_by(most_stops, i => 1 + i % 2)
+
+fn wander(db: State, seed: Int) -> Stops {
+  var dice = random.new(seed), stops: List<LandmarkId> = [1]
+  while stops.size < most_stops {
+    here = stops[stops.size - 1]
+    ways = db.paths.all_with_key(it => it.landmark, here).keys()
+    (one, other) = ways[dice.below(ways.size)]
+    stops.push(if one == here { other } else { one })
+  }
+
+  stops
+}
+
+fn main() {
+  courier = Env.get("COURIER") else panic("COURIER isn't set")
+  var opened = database.open(state.store_options)
+  operator = opened.operator()
+  with saved_state.Store = edit opened {
+    for batch in 0..150 {
+      database.change(rules.no_caller(), (db, tx) => {
+        tx.act_for(operator, courier)
+        for i in 0..1000 {
+          stops = if i == 999 { to_and_fro } else { wander(db, 1000 * batch + i) }
+          trip = Trip { stops, minutes: 2 + batch, reported_at: tx.now }
+          db.tally(trip, 1)
+          id = tx.new_id()
+          db.trips.insert((tx.user_id, id), Private(tx.user_id, trip))
+        }
+      })
+    }
+  }
+}
