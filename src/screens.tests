@@ -42,3 +42,11 @@ test "pressing things at random never breaks a screen" {
     tab.run_random_steps(40)
   })
 }
+
+test "Routes, in the bar, leads to the map" {
+  play(() => {
+    tab = walk_hillside().open_tab("/trips")
+    tab.click("Routes")
+    expect tab.address() == "/" and tab.is_visible("Find a route")
+  })
+}
