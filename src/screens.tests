@@ -50,3 +50,14 @@ test "Routes, in the bar, leads to the map" {
     expect tab.address() == "/" and tab.is_visible("Find a route")
   })
 }
+
+test "every link in the bar leads to its own screen" {
+  play(() => {
+    tab = walk_hillside().open_tab("/account")
+    for name in tab.texts(css("header nav a")) {
+      tab.click(css("header nav a", text: name))
+      expect tab.texts(css("header nav a[aria-current]")) == [name]
+      expect not tab.is_visible("Go to the map")
+    }
+  })
+}
