@@ -22,6 +22,7 @@ There are none. The owner has settled these:
 ### Trips
 - Nobody is shown another person's trips, and no reply says who made a trip. That goes for dispatchers and admins too.
 - No reply says when someone else's trip was reported, corrected or deleted, though the times change as it happens.
+- No screen promises more privacy than there is. Report and My trips say that trips may be worked out from the times, and lead to an explanation, which can be read without losing a half-entered trip.
 - No screen ranks people by speed, or shows a name beside a time.
 - Nobody reports or corrects a trip for someone else.
 - A trip is deleted only by its courier, or along with all of that person's trips when an admin removes them for good.

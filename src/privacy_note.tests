@@ -1,5 +1,5 @@
 // What the screens tell a courier about who can learn of their trips.
-import test_tabs { css }
+import test_tabs { css, role }
 import server/scenarios
 import ./hillside { bakery, depot, walk_hillside }
 import ./main { play }
@@ -34,5 +34,31 @@ test "no screen promises secrecy in any other words" {
     })
 
     expect promises == []
+  })
+}
+
+test "both screens lead to one explanation, and reading it keeps a half-entered trip" {
+  play(() => {
+    tab = walk_hillside().open_tab("/report")
+    for name in ["Depot", "Bakery"] { tab.click(role(:button, name)) }
+    tab.type("Minutes for the whole trip", "4")
+    tab.click("What others can work out")
+    [explanation] = tab.texts(css("dialog")) else never
+    for point in [
+      "Routes and minutes",
+      "When",
+      "Sometimes who",
+      "runs the server can read everything",
+    ] {
+      expect explanation.contains(point)
+    }
+
+    tab.click("Close")
+    expect tab.texts(css(".trail li")) == ["Depot", "Bakery"]
+    expect tab.value("Minutes for the whole trip") == "4"
+
+    tab.click("My trips")
+    tab.click("What others can work out")
+    expect tab.texts(css("dialog")) == [explanation]
   })
 }

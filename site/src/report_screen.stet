@@ -12,6 +12,7 @@ import ./empty_map { EmptyMap }
 import ./hill_map { HillMap }
 import ./landmark_picker { LandmarkPicker }
 import ./layout { Field, Shell }
+import ./privacy_note { PrivacyNote }
 import ./trip_ideas { TripIdeas }
 import ./wording
 
@@ -53,6 +54,7 @@ view ReportScreen(edit via: List<LandmarkId> = []) at "/report" in Shell {
         <h1>"Report a trip"</h1>
         <Trail network={@network} via={edit @via} is_locked={@is_saving} on.pass={pass(value)}/>
         <MinutesForm network={@network} via={edit @via}/>
+        <PrivacyNote/>
         if @via.is_empty() {
           <TripIdeas network={@network} routes={@routes} on.choose={@via = value}/>
         }
@@ -131,9 +133,6 @@ view MinutesForm(network: Network, edit via: List<LandmarkId>) {
       required
     />
     <button class="primary">"Save trip"</button>
-    <small class="muted">
-      "Only you can see your trips. Everyone sees the times that are learned from them."
-    </small>
   </form>
   <div role="status">
     if @taught is some(legs) { <Thanks network={network} legs={legs}/> }

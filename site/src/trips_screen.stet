@@ -9,6 +9,7 @@ import widgets/menus
 import ../../share/hill { longest_search }
 import ../../src/trips { ListedTrip }
 import ./layout { Field, Shell }
+import ./privacy_note { PrivacyNote }
 import ./report_screen { report_link }
 
 view TripsScreen(
@@ -53,12 +54,10 @@ view TripsScreen(
 
   <title>"My trips"</title>
   <header>
-    <hgroup>
-      <h1>"My trips"</h1>
-      <p>"Nobody else can see these, not even a dispatcher."</p>
-    </hgroup>
+    <h1>"My trips"</h1>
     <a class="button primary" href="/report">"Report a trip"</a>
   </header>
+  <PrivacyNote/>
   <data_table.Search table={@table} maxlength={longest_search}/>
   <data_table.Table table={@table} label="My trips" empty="You haven't reported a trip yet.">
     view cell(row, field) {
