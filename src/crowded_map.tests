@@ -1,0 +1,80 @@
+// Names and times on a crowded map, as a real browser lays them out.
+import test_tabs { BoundingBox, BrowserTab, css }
+import server/scenarios { TestClient, wait }
+import ../share/hill { Spot }
+import ../share/network { PathDetails }
+import ./account { signed_in }
+import ./hillside { report }
+import ./landmarks
+import ./main { play }
+import ./paths
+
+with scenarios, test_tabs
+
+// Has the admin draw five uneven rows of eight, from the bottom left, and returns them.
+pub fn draw_corner_shops() -> TestClient {
+  admin = signed_in("admin")
+  for i in 0..40 {
+    spot = Spot { across: 13 * (i % 8) + i * 5 % 9, height: 23 * (i / 8) + i * 7 % 9 }
+    id = admin.send(Server.landmarks.add("Corner Shop {i + 1}", spot))
+    if i % 8 > 0 and i % 7 > 0 { add_timed_path(admin, id - 1, id) }
+    if i >= 8 and i % 5 > 0 { add_timed_path(admin, id - 8, id) }
+  }
+
+  admin
+}
+
+fn add_timed_path(admin: TestClient, from: Int, to: Int) {
+  admin.send(Server.paths.add(from, to, PathDetails { name: "", kind: :alley }))
+  report(admin, [to, from], 3)
+  report(admin, [from, to, from], 5 + to % 11)
+}
+
+const labels = ".pin > span, .tag"
+
+// A pin is a finger wide, and its dot is the 20 pixels in the middle.
+fn dot(pin: BoundingBox) -> BoundingBox {
+  (x, y) = (pin.x + pin.width / 2.0, pin.y + pin.height / 2.0)
+  BoundingBox { x: x - 10.0, y: y - 10.0, width: 20.0, height: 20.0 }
+}
+
+fn expect_readable(tab: BrowserTab) {
+  wait(1s)
+  (hill, shown) = (tab.bounding_box(css(".hill")), tab.bounding_boxes(css(labels)))
+  dots = tab.bounding_boxes(css(".pin")).map(dot)
+  buttons = tab.bounding_boxes(css(".zoomable-buttons"))
+  is_whole = hill.width <= tab.bounding_box(css(".map-frame")).width + 1.0
+  expect not shown.is_empty()
+  for i, label in shown {
+    expect not shown[..i].any(other => other.overlaps(label))
+    expect not dots.any(other => other.overlaps(label))
+    expect not (is_whole and buttons.any(other => other.overlaps(label)))
+    expect hill.x <= label.x and label.x + label.width <= hill.x + hill.width
+    expect hill.y <= label.y and label.y + label.height <= hill.y + hill.height
+  }
+}
+
+test "a route across forty landmarks can be read, on a desk or a phone" {
+  set_time_limit(3m)
+  play(() => {
+    tab = draw_corner_shops().open_tab("/?from=2&to=39")
+    for width in [1280, 390] {
+      tab.resize(width, 800)
+      expect_readable(tab)
+      names = tab.texts(css(".pin > span"))
+      expect names.has("Corner Shop 2") and names.has("Corner Shop 39")
+      expect tab.count(css(".pin")) == 40 and tab.count(css(".hill line.alley")) == 56
+    }
+  })
+}
+
+test "on a phone, a route's map comes between its total and its legs" {
+  play(() => {
+    tab = hillside.walk_hillside()
+      .open_tab("/?from={each(hillside.bakery, hillside.depot)}&to={hillside.tank}")
+    tab.resize(390, 800)
+    [total, map, legs] =
+      [".route-total", ".hill", ".legs"].map(it => tab.bounding_box(css(it))) else never
+    expect total.y + total.height <= map.y and map.y + map.height <= legs.y
+  })
+}
