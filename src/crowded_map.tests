@@ -1,4 +1,5 @@
 // Names and times on a crowded map, as a real browser lays them out.
+import random
 import test_tabs { BoundingBox, BrowserTab, css }
 import server/scenarios { TestClient, wait }
 import ../share/hill { Spot }
@@ -76,5 +77,43 @@ test "on a phone, a route's map comes between its total and its legs" {
     [total, map, legs] =
       [".route-total", ".hill", ".legs"].map(it => tab.bounding_box(css(it))) else never
     expect total.y + total.height <= map.y and map.y + map.height <= legs.y
+  })
+}
+
+// Letters differ a lot in width, and a name with no spaces has nowhere to wrap.
+const syllables: List<Text> = ["W", "i", "M ", "階"]
+
+// Has the admin draw a chain of landmarks, in a huddle or all over the hill, and returns them.
+fn draw_at_random(seed: Int) -> TestClient {
+  admin = signed_in("admin")
+  var dice = random.new(seed)
+  var spots = Set.of([Spot { across: 100, height: 100 }, Spot { across: 0, height: 0 }])
+  spread = 30 + dice.below(72)
+  while spots.size < 14 {
+    _ = spots.add(Spot { across: dice.below(spread), height: dice.below(spread) })
+  }
+
+  var count = 0
+  for spot in spots {
+    count += 1
+    syllable = syllables[dice.below(syllables.size)]
+    name = "{syllable.repeat(dice.below(29) / syllable.char_count())}{count}"
+    id = admin.send(Server.landmarks.add(name, spot))
+    if id > 1 { add_timed_path(admin, id - 1, id) }
+    if id % 4 == 0 { admin.send(Server.paths.set_closed((id - 1, id), true)) }
+  }
+
+  admin
+}
+
+test "any map can be read, wherever it's drawn" (seed: u16) {
+  set_time_limit(5m)
+  play(() => {
+    tab = draw_at_random(seed).open_tab("/")
+    tab.resize(if seed % 2 == 0 { 320 + seed % 200 } else { 520 + seed % 1000 }, 800)
+    for address in ["/?from=1&to=3", "/report?via=3&via=4&via=5", "/paths/6/7", "/edit"] {
+      tab.visit(address)
+      expect_readable(tab)
+    }
   })
 }
