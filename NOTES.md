@@ -58,6 +58,7 @@ There are none. The owner has settled these:
 - Before a removal, the admin is told that it can't be undone, that all the person's trips go, and that the change in the times may show what they reported.
 - The landmarks and paths that a removed person drew stay.
 - Higher on the map means higher up the hill. A path whose ends are at the same height is level, and still has a time for each direction. Moving a landmark changes no time.
+- On a phone, a route's map comes between its total and its list of legs.
 - If every way has a leg with no time, the one with the fewest such legs is shown, with no total.
 - A closed path keeps its times, and a trip along it can still be reported.
 - A removed path has its old times again if it's put back. A landmark can only be removed once it has no paths, and one that's added again starts with no times.

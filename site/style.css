@@ -56,6 +56,7 @@ fieldset[name=code] { display: contents }
 .profile { width: 100%; height: 4.5rem; overflow: visible }
 .profile polygon { fill: var(--primary); opacity: .12 }
 .profile polyline { fill: none; stroke: var(--primary); stroke-width: 2.5; stroke-linejoin: round; vector-effect: non-scaling-stroke }
+.route-legs { display: contents }
 .legs > li { flex-wrap: nowrap }
 .legs b { white-space: nowrap }
 b.untimed { font-weight: 400; color: var(--muted-foreground) }

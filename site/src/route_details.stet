@@ -1,4 +1,4 @@
-// A route, leg by leg.
+// A route's total, and its list of legs.
 import ../../share/hill { Leg }
 import ../../share/network { Network, Stretch }
 import ../../share/quickest { Way }
@@ -12,7 +12,6 @@ pub view KnownRoute(network: Network, way: Way) {
     <strong>{wording.minutes(way.cost)}</strong>
     <Profile stretches={@stretches}/>
   </div>
-  <Legs stretches={@stretches}/>
 }
 
 pub view UntimedRoute(network: Network, legs: List<Leg>) {
@@ -25,10 +24,9 @@ pub view UntimedRoute(network: Network, legs: List<Leg>) {
       "You can get there this way, but there's no time for {@untimed.with_noun("leg", "legs")} of it."
     </p>
   </div>
-  <Legs stretches={@stretches}/>
 }
 
-view Legs(stretches: List<Stretch>) {
+pub view Legs(stretches: List<Stretch>) {
   <ol class="list legs">
     for i, stretch in stretches key i {
       <li>

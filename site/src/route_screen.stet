@@ -10,7 +10,7 @@ import ./hill_map { HillMap }
 import ./landmark_picker { LandmarkPicker }
 import ./layout { Shell }
 import ./report_screen { report_link }
-import ./route_details { KnownRoute, UntimedRoute }
+import ./route_details { KnownRoute, Legs, UntimedRoute }
 
 view RouteScreen(edit from: LandmarkId? = none, edit to: LandmarkId? = none) at "/" in Shell {
   live network = await Server.map.show()
@@ -27,6 +27,7 @@ view RouteFinder(network: Network, edit from: LandmarkId?, edit to: LandmarkId?)
   // An old link may name a landmark that has since been removed.
   live chosen = [@from, @to].filter_map(id => network.landmark(try id)?.id)
   live found = directions_between(network, @chosen)
+  live legs = legs_to_draw(@found)
 
   fn pick_on_map(id: LandmarkId) {
     if @chosen.size == 1 {
@@ -69,19 +70,17 @@ view RouteFinder(network: Network, edit from: LandmarkId?, edit to: LandmarkId?)
           none => <p class="muted">"Choose two different landmarks, here or on the map."</p>
         }
       </div>
-      if @found is some(:known(_) | :untimed(_)) {
-        <a class="button" href={report_link(stops_along(legs_to_draw(@found)))}>
-          "Report this trip"
-        </a>
-      }
     </div>
-    <HillMap
-      network={network}
-      route={legs_to_draw(@found)}
-      marked={@chosen}
-      on.pick={pick_on_map(value)}
-    />
-    if @found is none { <Progress network={network}/> }
+    <HillMap network={network} route={@legs} marked={@chosen} on.pick={pick_on_map(value)}/>
+    <div class="stack">
+      <div class="route-legs" role="status">
+        if not @legs.is_empty() { <Legs stretches={network.stretches(@legs)}/> }
+      </div>
+      if not @legs.is_empty() {
+        <a class="button" href={report_link(stops_along(@legs))}>"Report this trip"</a>
+      }
+      if @found is none { <Progress network={network}/> }
+    </div>
   </div>
 }
 
