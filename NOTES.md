@@ -45,6 +45,8 @@ There are none. The owner has settled these:
 - Only a dispatcher or an admin changes the map.
 - A path joins two different landmarks that are on the map, and no two paths join the same pair, since a report couldn't tell them apart.
 - No landmark is given a name that reads the same as another's on the map. Capitals, extra spaces and invisible characters make no difference.
+- No name or time covers another or is under a landmark's dot, and no name is cut off while the whole map is in view. Those that don't fit are left out, and the chosen route's or trip's take priority, its two ends first.
+- Every landmark and path is drawn, and a closed path looks closed, even without its label.
 - Changing the map never changes or deletes anyone's trip.
 
 ## Other rules that people will notice

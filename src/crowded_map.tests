@@ -1,6 +1,6 @@
 // Names and times on a crowded map, as a real browser lays them out.
 import random
-import test_tabs { BoundingBox, BrowserTab, css }
+import test_tabs { BoundingBox, BrowserTab, css, role }
 import server/scenarios { TestClient, wait }
 import ../share/hill { Spot }
 import ../share/network { PathDetails }
@@ -9,6 +9,7 @@ import ./hillside { report }
 import ./landmarks
 import ./main { play }
 import ./paths
+import ./sample { load_sample }
 
 with scenarios, test_tabs
 
@@ -43,7 +44,12 @@ fn expect_readable(tab: BrowserTab) {
   wait(1s)
   (hill, shown) = (tab.bounding_box(css(".hill")), tab.bounding_boxes(css(labels)))
   dots = tab.bounding_boxes(css(".pin")).map(dot)
-  buttons = tab.bounding_boxes(css(".zoomable-buttons"))
+  buttons = if tab.is_visible("Zoom in") {
+    tab.bounding_boxes(css(".zoomable-buttons"))
+  } else {
+    []
+  }
+
   is_whole = hill.width <= tab.bounding_box(css(".map-frame")).width + 1.0
   expect not shown.is_empty()
   for i, label in shown {
@@ -65,7 +71,64 @@ test "a route across forty landmarks can be read, on a desk or a phone" {
       names = tab.texts(css(".pin > span"))
       expect names.has("Corner Shop 2") and names.has("Corner Shop 39")
       expect tab.count(css(".pin")) == 40 and tab.count(css(".hill line.alley")) == 56
+
+      shown = tab.texts(css(labels)).size
+      tab.click("Zoom in")
+      expect_readable(tab)
+      expect tab.texts(css(labels)).size > shown
+      for _ in 0..2 { tab.click("Zoom in") }
+      expect_readable(tab)
+      expect tab.texts(css(labels)).size == 40 + 56
+      tab.click("Show all")
     }
+  })
+}
+
+test "picking a landmark shows its name, on the map and in the editor" {
+  set_time_limit(3m)
+  play(() => {
+    tab = draw_corner_shops().open_tab(each("/", "/edit"))
+    tab.resize(390, 800)
+    expect_readable(tab)
+    shown = tab.texts(css(".pin > span"))
+    left_out = List.filled_by(40, i => "Corner Shop {i + 1}").filter(name => not shown.has(name))
+    expect not left_out.is_empty()
+    for name in left_out {
+      tab.click(role(:button, name))
+      expect_readable(tab)
+      expect tab.texts(css(".pin > span")).has(name)
+    }
+  })
+}
+
+test "the sample has room for all of its names and times on a desk" {
+  set_time_limit(3m)
+  play(() => {
+    tab = load_sample()
+    for address in ["/", "/?from=1&to=13", "/report?via=1&via=4&via=8", "/edit"] {
+      tab.visit(address)
+      for height in [720, 900] {
+        tab.resize(1280, height)
+        expect_readable(tab)
+        expect tab.texts(css("button.pin > span")).size == 13 and tab.texts(css(".tag")).size == 19
+      }
+    }
+  })
+}
+
+test "a closed path is taped off, even with no room for its label and a trip along it" {
+  play(() => {
+    admin = signed_in("admin")
+    for i in 1..=2 {
+      _ = admin.send(Server.landmarks.add("Gate {i}", Spot { across: 50 + 4 * i, height: 50 }))
+    }
+
+    add_timed_path(admin, 1, 2)
+    tab = admin.open_tab("/report?via=1&via=2")
+    expect tab.count(css(".hill .tape")) == 0
+    admin.send(Server.paths.set_closed((1, 2), true))
+    wait(5s)
+    expect tab.texts(css(".tag")).size == 0 and tab.count(css(".hill .route ~ .tape")) == 1
   })
 }
 

@@ -7,6 +7,7 @@ import ../../src/map
 import ./hill_map { Drawing, Key, Pin }
 import ./landmark_forms { LandmarkEditor, NewLandmarkForm }
 import ./layout { Shell }
+import ./map_labels { Focus }
 import ./path_forms { PathsFrom }
 
 view EditScreen(edit landmark: LandmarkId? = none) at "/edit" in Shell {
@@ -83,6 +84,13 @@ view MapEditor(saved: Network, edit selected: LandmarkId?) {
       <div class="map-frame editing">
         <Drawing
           network={@network}
+          focus={
+            if @editing is some(landmark) {
+              Focus { marked: [landmark.id] }
+            } else {
+              Focus { new_spot: @new_spot }
+            }
+          }
           on.click={
             if event.target_is_self {
               @selected = none
@@ -93,8 +101,9 @@ view MapEditor(saved: Network, edit selected: LandmarkId?) {
           on.pointerup={drop()}
           on.pointercancel={@drag = none}
         >
-          for landmark in @network.landmarks {
+          view pin(landmark, placed) {
             <Pin
+              placed={placed}
               landmark={landmark}
               is_marked={landmark.id == @selected}
               on.pointerdown={
@@ -106,7 +115,6 @@ view MapEditor(saved: Network, edit selected: LandmarkId?) {
               on.click={@selected = landmark.id}
             />
           }
-          if @editing is none { <hill_map.NewPin spot={@new_spot}/> }
         </Drawing>
       </div>
       <Key/>

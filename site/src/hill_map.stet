@@ -1,16 +1,18 @@
 // The drawing of the network. Paths are lines in an SVG, and landmarks and times are HTML on top of
 // it, so that they can be read and pressed at any size.
-import extra/zoomable { Zoomable }
+import browser
+import extra/zoomable { Zoom, Zoomable }
 import ../../share/hill { LandmarkId, Leg, Spot }
 import ../../share/network { Landmark, Network, Stretch }
+import ./map_labels { Extent, Focus, Label, Placed }
 import ./wording
 
 // A margin, in percent of the drawing, leaves room for the names of the outermost landmarks.
 const margin = 8.0
 const scale = (100.0 - 2.0 * margin) / 100.0
 
-fn left(spot: Spot) -> F64 { margin + F64(spot.across) * scale }
-fn top(spot: Spot) -> F64 { margin + F64(100 - spot.height) * scale }
+pub fn left(spot: Spot) -> F64 { margin + F64(spot.across) * scale }
+pub fn top(spot: Spot) -> F64 { margin + F64(100 - spot.height) * scale }
 
 // The nearest spot to a point, which is given in fractions of the drawing's width and height.
 pub fn spot_at(x: F64, y: F64) -> Spot { Spot { across: percent(x), height: 100 - percent(y) } }
@@ -33,42 +35,106 @@ pub view HillMap(
   marked: List<LandmarkId> = [],
   on.pick: LandmarkId,
 ) {
+  var zoom = Zoom()
+  live focus = Focus { route, marked }
+
   <figure>
-    <div class="map-frame">
-      <Zoomable label="Map" most={4.0} fills={true}>
-        <Drawing network={network} route={route}>
-          for landmark in network.landmarks {
-            <Pin
-              landmark={landmark}
-              is_marked={marked.has(landmark.id)}
-              on.click={on.pick(landmark.id)}
-            />
-          }
-        </Drawing>
+    <div class="map-frame zooms">
+      <Zoomable label="Map" zoom={edit @zoom} most={8.0} fills={true}>
+        // Zooming would enlarge the labels too, and make no room. So the hill is laid out at its
+        // zoomed size, and shrunk by as much as the frame enlarges it.
+        <div class="unzoomed" style.--zoom={@zoom.scale}>
+          <Drawing network={network} focus={@focus}>
+            view pin(landmark, placed) {
+              <Pin
+                landmark={landmark}
+                placed={placed}
+                is_marked={marked.has(landmark.id)}
+                on.click={on.pick(landmark.id)}
+              />
+            }
+          </Drawing>
+        </div>
       </Zoomable>
     </div>
     <Key/>
   </figure>
 }
 
-// The hill and its paths. Its children are the landmarks.
-pub view Drawing(network: Network, route: List<Leg> = [], children: view(), ...div) {
-  live both_ways = network.paths.filter_map(path => network.both_ways(path.ends))
+// The hill, its paths and its landmarks. A label that's left out is still laid out, unseen, so that
+// it can be measured.
+pub view Drawing(network: Network, focus: Focus, pin: view(Landmark, Placed?), ...div) {
+  var drawing: HTMLElement? = none
+  var extent = Extent { width: 0, height: 0 }
+  var pin_width = 0
+  var sizes = Map<Label, Extent>()
 
-  <div class="hill" role="presentation" ...>
+  live both_ways = network.paths.filter_map(path => network.both_ways(path.ends))
+  live placed = map_labels.lay_out(network, focus, @extent, @pin_width, @sizes)
+
+  // These are in the order that they're drawn below.
+  live labels = @both_ways.map(((up, _)) => Label.times(up.path.ends))
+    + network.landmarks.map(landmark => Label.name(landmark.id))
+    + [Label.new_landmark]
+
+  fn measure() {
+    whole = @drawing else return
+    var measured = Map<Label, Extent>()
+    elements = whole.query_selector_all(".tag, .pin > span")
+    for i, label in @labels {
+      if elements.get(i)?.as<HTMLElement>() is some(element) {
+        measured[label] = extent_of(element)
+      }
+    }
+
+    @extent = extent_of(whole)
+    @pin_width = whole.query_selector(".pin")?.as<HTMLElement>()?.offset_width else 0
+    @sizes = measured
+  }
+
+  fn watch(element: HTMLElement) {
+    @drawing = element
+    ResizeObserver(_ => measure()).observe(element)
+  }
+
+  task measure_new_labels {
+    restart on network, focus
+
+    await next_draw()
+    measure()
+  }
+
+  <div class="hill" role="presentation" on.mount={watch(element)} ...>
     <Terraces/>
     <svg aria-hidden="true">
       for (up, _) in @both_ways key up.path.ends {
         <Line stretch={up} class={up.path.details.kind.name} class.closed={up.path.is_closed}/>
       }
-      for i, stretch in network.stretches(route) key i {
+      for i, stretch in network.stretches(focus.route) key i {
         <Line stretch={stretch} class="route"/>
         <Line stretch={stretch} class="footsteps"/>
       }
+      for (up, _) in @both_ways if up.path.is_closed key up.path.ends {
+        <Line stretch={up} class="tape"/>
+        <Line stretch={up} class="stripes"/>
+      }
+      for landmark in network.landmarks {
+        (x, y) = @placed.get(:name(landmark.id))?.stalk else continue
+        <line class="stalk" x1="{left(landmark.spot)}%" y1="{top(landmark.spot)}%" x2={x} y2={y}/>
+      }
     </svg>
-    for (up, down) in @both_ways key up.path.ends { <TimeTag up={up} down={down} route={route}/> }
-    children()
+    for (up, down) in @both_ways key up.path.ends {
+      <TimeTag up={up} down={down} route={focus.route} placed={@placed.get(:times(up.path.ends))}/>
+    }
+    for landmark in network.landmarks { pin(landmark, @placed.get(:name(landmark.id))) }
+    if focus.new_spot is some(spot) {
+      <NewPin spot={spot} placed={@placed.get(:new_landmark)}/>
+    }
   </div>
+}
+
+fn extent_of(element: HTMLElement) -> Extent {
+  Extent { width: element.offset_width, height: element.offset_height }
 }
 
 view Terraces() {
@@ -87,8 +153,8 @@ view Line(stretch: Stretch, ...line) {
   <line x1="{left(@from)}%" y1="{top(@from)}%" x2="{left(@to)}%" y2="{top(@to)}%" .../>
 }
 
-// A path's two times, halfway along it. They link to the evidence.
-view TimeTag(up: Stretch, down: Stretch, route: List<Leg>) {
+// A path's two times, halfway along it if there's room. They link to the evidence.
+view TimeTag(up: Stretch, down: Stretch, route: List<Leg>, placed: Placed?) {
   <a
     href="/paths/{up.from.id}/{up.to.id}"
     draggable="false"
@@ -96,6 +162,8 @@ view TimeTag(up: Stretch, down: Stretch, route: List<Leg>) {
     class.closed={up.path.is_closed}
     style.left="{(left(up.from.spot) + left(up.to.spot)) / 2.0}%"
     style.top="{(top(up.from.spot) + top(up.to.spot)) / 2.0}%"
+    class.left-out={placed is none}
+    style.translate="{placed?.dx else 0}px {placed?.dy else 0}px"
     title="{up.path.title()}, {up.from.name} to {up.to.name}"
   >
     if up.path.is_closed {
@@ -118,23 +186,34 @@ view TaggedTime(stretch: Stretch, route: List<Leg>) {
   </span>
 }
 
-pub view Pin(landmark: Landmark, is_marked: Bool, ...button) {
+pub view Pin(landmark: Landmark, placed: Placed?, is_marked: Bool, ...button) {
   <button
     type="button"
     class="plain pin"
+    aria-label={landmark.name}
+    title={landmark.name}
     aria-pressed={is_marked}
     style.left="{left(landmark.spot)}%"
     style.top="{top(landmark.spot)}%"
     ...
   >
-    <span>{landmark.name}</span>
+    <Name text={landmark.name} placed={placed}/>
   </button>
 }
 
 // Marks where a new landmark will go.
-pub view NewPin(spot: Spot) {
+view NewPin(spot: Spot, placed: Placed?) {
   <span class="pin new" style.left="{left(spot)}%" style.top="{top(spot)}%">
-    <span>"New"</span>
+    <Name text="New" placed={placed}/>
+  </span>
+}
+
+view Name(text: Str, placed: Placed?) {
+  <span
+    class.left-out={placed is none}
+    style.translate="{placed?.dx else 0}px {placed?.dy else 0}px"
+  >
+    {text}
   </span>
 }
 
@@ -145,6 +224,13 @@ pub view Key() {
     </span>
     <span>
       <svg aria-hidden="true"><line class="stairs" x1="0" y1="6" x2="30" y2="6"/></svg>"Stairs"
+    </span>
+    <span>
+      <svg aria-hidden="true">
+        <line class="tape" x1="0" y1="6" x2="30" y2="6"/>
+        <line class="stripes" x1="0" y1="6" x2="30" y2="6"/>
+      </svg>
+      "Closed path"
     </span>
     <span><b class="uphill">"↑"</b>"Minutes uphill"</span>
     <span><b class="downhill">"↓"</b>"Minutes downhill"</span>
