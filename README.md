@@ -6,18 +6,28 @@ A web app for a delivery cooperative in a hillside neighborhood. A dispatcher dr
 
 Open http://127.0.0.1:8081 and sign in with those. Draw the map, or press "Try a sample". People join only by invitation, from the People screen, and `stet run` prints the mail that it would send them. It needs Node 22.15 or later.
 
-[NOTES.md](NOTES.md) has the rules, who may do what, and the open questions.
+[NOTES.md](NOTES.md) has the rules, who may do what, and the questions that the owner has settled.
+
+## Removing a person
+Disabling someone leaves their trips counting. An admin can then press "Remove for good" in People, which ends the account at once. The server deletes all their trips in the background, a thousand at a time, and goes on after a crash. The times follow as the trips go, and what the person drew stays. Their address can be invited afresh, which makes a new account with no trips. Backups keep what they had, and the store's files may for a day.
+
+## Names and times on the map
+Each label in turn takes the first of its places that's clear of the dots, the edge and the labels before it, or else is left out. A name tries below its dot, above it and to each side, and a path's times try five places along it. The order is the ends of the route or trip, or the landmark that's picked; the route's other names; its times, or those of the picked landmark's paths; "Closed"; other names; and other times. An end's name may also stand up to 200 pixels off, with a line to its dot. Zooming in, up to 8 times, spreads the landmarks and keeps the labels' size. A closed path is striped, with or without its label.
+
+The rule never moves a label to make room, so it may leave out one that could have fitted, and even an end's if dots fill all the space round it. A very short path's times may not fit at any zoom, but they're on the Times screen. Dots can overlap each other, and labels can lie over paths. The editor doesn't zoom, so pick a landmark there to see its name. Labels are measured in the browser, so they appear once the page's script has loaded.
 
 ## What's proved
 `stet prove --thorough` proves these for every input. The proofs trust Stet's store and its sign-in, and say nothing about a call that panics.
 
 **Trips and the map,** whichever code makes the change, even code that's added later:
-- Only its courier saves, corrects or deletes a trip, and a new trip follows the paths on the map.
+- A trip is saved, corrected or deleted only in a change that's made as its courier, and a new trip follows the paths on the map. The only such changes that they don't make themselves are the ones that follow the removal of their account.
 - Each saved trip is tallied exactly once, and a deleted one isn't. A tally counts the trips that have just the same landmarks and minutes.
 - Only a dispatcher or an admin changes the map or someone else's name, and changing the map changes no trip.
 - A path joins two different landmarks that are on the map, with no second path between them.
 
 A report that follows the paths is accepted, and saved as it was sent. A correction changes only that trip's minutes, and a deletion removes only that trip. Neither is refused to a courier who has seen their trip as it now is. That a fair change to the map is accepted is only tested.
+
+A removal ends an account only if an admin asks and the person is disabled. Each batch that follows changes nobody else's trips and nothing on the map, and says that it's done just when none of theirs is left. That a fair removal is accepted, and that it finishes, are only tested.
 
 **Times,** in the map that the server sends, which has every landmark and path as it's saved:
 - A leg's time is exactly the median of its positive differences, and is halfway between the middle two when there's no single middle one. Every pair of tallied trips in which one adds that leg to the other counts once, and nothing else counts. The numbers of differences, and of pairs left out, are right too.
@@ -29,6 +39,8 @@ A report that follows the paths is accepted, and saved as it was sent. A correct
 - Its list of legs leaves none out. Each has the time and the slope of the direction that's walked, and the times add up to the route's total.
 
 These stop at the values that the screens are given. Sending them to the page, and writing and drawing them, are only tested.
+
+**Labels:** the areas that they're given never overlap each other or a dot's, or cross the edge, and a label is refused only if none of its places is free. Measuring the labels and dots, choosing their order and places, and drawing them there are only tested.
 
 **Privacy:**
 - No export can open someone else's saved trip, and no index is keyed by what's in one. Only a report or a correction can make a row to compare one with.
@@ -42,6 +54,7 @@ That a landmark isn't given a name that reads like another's is checked on every
 ## What's only tested
 `stet test --thorough --scripts` runs the tests.
 - The whole server is compared with a plain list of trips, through reports, corrections, deletions and crashes. The built server's times are compared with Python's medians for 10,000 trips on 100 landmarks.
+- A removal's confirmation and reply are the same whatever trips the person had, and no reply afterward tells what they were. Their account never works again.
 - Replies give away only the differences of other people's trips, until the caller has one that pairs with them.
 - No reply of any kind tells a courier, a dispatcher or an admin who reported, corrected or deleted someone else's trip, or tells them afterward when that was.
 - Nobody joins without an invitation, a visitor sees nothing, and only the right roles invite and disable people or give roles.
@@ -49,20 +62,23 @@ That a landmark isn't given a name that reads like another's is checked on every
 - Screens that are out of date, people acting at once, lost replies, crashes and restarts.
 
 ## What can be learned of other people's trips
-The app never shows someone else's trip. But anyone who is signed in and tries can work out which trips have been made, and sometimes whose they are.
+The app never shows someone else's trip. But anyone who is signed in and tries can work out which trips have been made, and sometimes whose they are. The owner accepts that, and Report and My trips explain it.
 - **Their landmarks and their exact minutes, however many trips there are.** A courier reports a trip that's one leg shorter or longer than the route that they wonder about, and corrects it a minute at a time. The leg's count of differences then changes by the number of trips that took each number of minutes. src/privacy.tests gets all of 50 trips' minutes in this way. What a trip "helps to time" also shows which trips have been made with a leg more or less.
 - **When, if they're watching.** The map follows each report, correction and deletion at once, so someone who keeps looking sees when each one happens. Someone who looks only afterward can't tell when, or that a trip was ever corrected or deleted.
 - **Who, by ruling the others out.** That may be easy in a small team, or for someone who knows who has just come back, or who works which streets. An admin can be sure, by disabling everyone else for a while, and a dispatcher can do that to the other couriers. Those who are disabled would notice.
+- **What a removed person reported,** from how the times and the counts of differences change. With thousands of trips, someone who watches may also tell roughly how many there were, and which were older.
 
 Whoever can read the server's disk can read every trip, and its log says who reported, corrected or deleted one, and when. Any admin can demote or disable any other.
 
 ## How much it holds
-The times are worked out afresh from every tally, each time that the map is read. With 100 landmarks, that took 0.06 s for 100,000 trips of 2 to 8 landmarks, and 0.4 s for 1.4 million. With 150,000 different trips of 60 landmarks, it needs more than the 256 MiB that a request may use, and then the map is refused to everyone. Nothing stops one courier from reporting that many.
+The times are worked out afresh from every tally, each time that the map is read. With 100 landmarks, that took 0.06 s for 100,000 trips of 2 to 8 landmarks, and 0.4 s for 1.4 million. With 150,000 different trips of 60 landmarks, it needs more than the 256 MiB that a request may use, and then the map is refused to everyone. Nothing stops one courier from reporting that many, but People still works, and removing them brought the map back in about 3 s. If the trips fill the server's memory, nobody can sign in until it's given more.
 
 ## Where things are
 | | |
 |-|-|
 | src/state.stet, src/access.stet | What's saved, its rules, and who may see it |
+| src/people.stet, src/leavers.stet | Accounts, and deleting a removed person's trips |
+| share/placing.stet, site/src/map_labels.stet | Finding room for the map's names and times |
 | src/learning.stet, src/evidence.stet | Subtracting trips, and taking the median |
 | src/differences.stet, src/privacy.stet | What a time has to be, and what stays hidden. Only proofs use these |
 | share/directions.stet, share/quickest.stet | Finding a route, which the page does from the times that the server sends |
