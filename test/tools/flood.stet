@@ -1,6 +1,7 @@
 // Gives the member whose id is in COURIER 150,000 different trips of 60 landmarks, in the store of
 // a server that has been stopped. Reporting them one by one would take hours.
 import random
+import tasks
 import server/private_rows { Private }
 import server/rules
 import server/saved_state
@@ -28,15 +29,17 @@ fn main() {
   operator = opened.operator()
   with saved_state.Store = edit opened {
     for batch in 0..150 {
-      database.change(rules.no_caller(), (db, tx) => {
-        tx.act_for(operator, courier)
-        for i in 0..1000 {
+      // Changes that are made together share a write to the disk.
+      _ = tasks.map_index(1000, i => {
+        database.change(rules.no_caller(), (db, tx) => {
+          tx.act_for(operator, courier)
           stops = if i == 999 { to_and_fro } else { wander(db, 1000 * batch + i) }
+          if db.missing_leg(stops) is not none { panic("it keeps to the paths") }
           trip = Trip { stops, minutes: 2 + batch, reported_at: tx.now }
           db.tally(trip, 1)
           id = tx.new_id()
           db.trips.insert((tx.user_id, id), Private(tx.user_id, trip))
-        }
+        })
       })
     }
   }
