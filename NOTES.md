@@ -1,20 +1,23 @@
 # Notes
 
-A *path* is an alley or a stairway between two landmarks. A *leg* is a path walked in one direction, so each path has two.
+A *path* is an alley or a stairway between two landmarks. A *leg* is a path walked in one direction, so each path has two. A *round* has a start, stops and perhaps a finish, and a *part* of it goes from one of those to the next.
 
 ## Open questions
-There are none. The owner has settled these:
+- Should a round follow its courier to another device? The ticket doesn't ask for that, so it's kept in the browser where it was entered, under their account. It stays there through a sign-out, so someone who digs in that browser's storage could read it.
+
+The owner has settled these:
 - Times stay exact and immediate, and what can be worked out from them is accepted.
 - A trip of one leg doesn't time that leg. It still pairs with trips of two.
 - No dispatcher or admin sees another person's trips.
 - One difference is enough for a time.
 - Trips don't expire with age, and there's no limit on reports.
 - The log may say who changed a trip and when, admins may disable each other, and look-alike letters count as different.
+- A flood of trips can fill the server's memory, and watching a large removal hints at its size.
 
 ## Rules that must always hold
 ### Who may do what
 - A visitor sees only the sign-in form. Nobody joins without an invitation.
-- A courier sees the map and its times, finds routes, and reports, corrects and deletes their own trips.
+- A courier sees the map and its times, finds routes, plans a round, and reports, corrects and deletes their own trips.
 - A dispatcher can do all that, and also changes the map, and invites and disables couriers.
 - An admin can do all that, and also gives roles, and removes a person for good.
 - Only someone who is disabled at that moment can be removed. Their account can never be enabled or signed in to again.
@@ -38,14 +41,29 @@ There are none. The owner has settled these:
 - A leg without a positive difference is never given a time.
 
 ### Routes
-- The quickest known route uses only legs that have a time, and no closed path.
+- The quickest known route uses only usable legs that have a time. A leg is *usable* unless its path is closed, or is stairs under No stairs.
 - Its time is the sum of its legs' times, and no other such route is quicker.
+- No route or round uses a leg that isn't usable, or gets a total while one of its legs has no time.
+- If only No stairs keeps a landmark out of reach, the screen says so.
+
+### Rounds
+- A round has up to 10 stops, and no plan until it has one. None is repeated, or is the start or the chosen finish.
+- A stop may come after one other, but never in a circle, and can't be ticked off before that one. Dropping a stop frees those that waited on it.
+- A plan makes every remaining stop exactly once and keeps every "after", and no such round on timed, usable legs is quicker. Passing through a landmark isn't stopping there.
+- Each part goes the way that Routes gives, and what's left follows closures and new times at once.
+- If every order has an untimed leg, the plan has the fewest, counted each time they're walked, and then the fewest minutes on the rest.
+- Of equal orders, the plan is the one whose first stop was entered earliest, then its second, and so on.
+- If a remaining stop or the finish can't be reached, or has been removed, each such one is flagged and there's no plan.
+- Planning and ticking change no trip and no time.
+- Only one part at a time is offered as a trip, with no minutes filled in. Its end is ticked off only if the trip is saved, and ends there.
+- A round and its ticks last until the courier starts a new one.
+- The app shows a round to nobody else, not even a dispatcher, or the next person to sign in on that phone. So no address has any of it.
 
 ### The map
 - Only a dispatcher or an admin changes the map.
 - A path joins two different landmarks that are on the map, and no two paths join the same pair, since a report couldn't tell them apart.
 - No landmark is given a name that reads the same as another's on the map. Capitals, extra spaces and invisible characters make no difference.
-- No name or time covers another or is under a landmark's dot, and no name is cut off while the whole map is in view. Those that don't fit are left out, and the chosen route's or trip's take priority, its two ends first.
+- No name, time or stop's number covers another or is under a landmark's dot, and no name is cut off while the whole map is in view. Those that don't fit are left out, and the chosen route's or trip's take priority, its two ends first. A round's numbers come before any name.
 - Every landmark and path is drawn, and a closed path looks closed, even without its label.
 - Changing the map never changes or deletes anyone's trip.
 
@@ -62,6 +80,12 @@ There are none. The owner has settled these:
 - Higher on the map means higher up the hill. A path whose ends are at the same height is level, and still has a time for each direction. Moving a landmark changes no time.
 - On a phone, a route's map comes between its total and its list of legs.
 - If every way has a leg with no time, the one with the fewest such legs is shown, with no total.
+- No stairs starts off, on Routes and in each new round, and the two settings are separate.
+- Stops that are done count toward the ten, and can't be entered again. To drop one, or change what it comes after, undo its tick first.
+- Stops are numbered in the order that they're made, so the plan's numbers go on from those that are done.
+- The start and the finish can be changed on the way, but not to a stop. Once the finish is ticked off, only Undo or a new round changes anything.
+- Stops can be ticked off while there's no plan. One that's done doesn't block the plan if it's removed or cut off, unless it's the latest, which the plan starts from.
+- Starting a new round asks first, unless the old one is over or has no stops.
 - A closed path keeps its times, and a trip along it can still be reported.
 - A removed path has its old times again if it's put back. A landmark can only be removed once it has no paths, and one that's added again starts with no times.
 - A landmark can't be put at exactly the same spot as another.
