@@ -1,4 +1,4 @@
-import ./hill { HalfMinutes }
+import ./hill { HalfMinutes, PathKind }
 import ./network { PathDetails, Timing }
 
 fn path(
@@ -6,18 +6,24 @@ fn path(
   forward: HalfMinutes?,
   back: HalfMinutes?,
   is_closed: Bool = false,
+  kind: PathKind = :alley,
 ) -> Path {
   Path {
     ends,
-    details: PathDetails { name: "", kind: :alley },
+    details: PathDetails { name: "", kind },
     is_closed,
     forward: Timing { time: forward },
     back: Timing { time: back },
   }
 }
 
-fn ask(paths: List<Path>, start: LandmarkId, end: LandmarkId) -> Directions {
-  between(Network { landmarks: [], paths }, start, end)
+fn ask(
+  paths: List<Path>,
+  start: LandmarkId,
+  end: LandmarkId,
+  no_stairs: Bool = false,
+) -> Directions {
+  between(Network { landmarks: [], paths }, start, end, no_stairs)
 }
 
 fn known_route(paths: List<Path>, start: LandmarkId, end: LandmarkId) -> (List<Leg>, Int)? {
@@ -53,21 +59,36 @@ test "a landmark behind a closed path is cut off" {
   expect ask([], 1, 2) == :cut_off
 }
 
+test "No stairs takes an untimed alley rather than timed stairs, and may leave no way" {
+  stairs = path((1, 3), 2, 2, kind: :stairs)
+  paths: List<Path> = [stairs, path((1, 2), 60, 60), path((2, 3), none, 70)]
+  expect known_route(paths, 1, 3) == (hill.legs_of([1, 3]), 2)
+  expect ask(paths, 1, 3, no_stairs: true) == :untimed(hill.legs_of([1, 2, 3]))
+  expect ask([stairs], 1, 3, no_stairs: true) == :cut_off
+}
+
 // ## Against a plain model
 
 type Place = Int where 1 <= it <= 4
 type AnyTime = Int where 2 <= it <= 1198
-data DrawnPath { is_there: Bool, is_closed: Bool, forward: AnyTime?, back: AnyTime? }
+
+data DrawnPath {
+  is_there: Bool,
+  is_closed: Bool,
+  kind: PathKind,
+  forward: AnyTime?,
+  back: AnyTime?,
+}
 
 const every_pair: [hill.Ends; 6] = [(1, 2), (1, 3), (1, 4), (2, 3), (2, 4), (3, 4)]
 
-// A way's number of untimed legs, and then the time of the rest. It's none if a leg isn't open.
-fn score(paths: [Path], legs: [Leg]) -> (Int, Int)? {
+// A way's number of untimed legs, and then the time of the rest. It's none if a leg isn't usable.
+fn score(paths: [Path], no_stairs: Bool, legs: [Leg]) -> (Int, Int)? {
   var untimed = 0, total = 0
   for leg in legs {
     walked =
       try paths.first_where(it => it.ends == (leg.from, leg.to) or it.ends == (leg.to, leg.from))
-    if walked.is_closed { return none }
+    if walked.is_closed or (no_stairs and walked.details.kind == :stairs) { return none }
     timing = if leg.from < leg.to { walked.forward } else { walked.back }
     if timing.time is some(time) { total += time } else { untimed += 1 }
   }
@@ -79,24 +100,27 @@ test "directions agree with trying every way round a small map" (
   drawn: [DrawnPath; 6],
   start: Place,
   end: Place,
+  no_stairs: Bool,
 ) {
   if start == end { return }
   var paths = List<Path>()
   for i, it in drawn {
     if it.is_there {
-      paths.push(path(every_pair[i], it.forward.map(t => t), it.back.map(t => t), it.is_closed))
+      paths.push(
+        path(every_pair[i], it.forward.map(t => t), it.back.map(t => t), it.is_closed, it.kind)
+      )
     }
   }
 
   [one, other] = [1, 2, 3, 4].filter(id => id != start and id != end) else never
   detours: List<List<LandmarkId>> = [[], [one], [other], [one, other], [other, one]]
   (first, last): (List<LandmarkId>, List<LandmarkId>) = ([start], [end])
-  best = detours.filter_map(via => score(paths, hill.legs_of(first + via + last))).min()
+  best = detours.filter_map(via => score(paths, no_stairs, hill.legs_of(first + via + last))).min()
 
-  match ask(paths, start, end) {
-    :known(way) => expect best == (0, way.cost) and score(paths, way.legs()) == best
+  match ask(paths, start, end, no_stairs) {
+    :known(way) => expect best == (0, way.cost) and score(paths, no_stairs, way.legs()) == best
     :untimed(legs) => {
-      expect best is some((untimed, _)) and untimed > 0 and score(paths, legs) == best
+      expect best is some((untimed, _)) and untimed > 0 and score(paths, no_stairs, legs) == best
       expect legs == hill.legs_of(first + legs.map(leg => leg.to)) and legs.last()?.to == end
     }
     :cut_off => expect best is none

@@ -5,6 +5,7 @@ import ./account { joined }
 import ./hillside { bakery, chapel, depot, school, tank, walk_hillside }
 import ./main { play }
 import ./paths
+import ./sample { load_sample }
 
 with scenarios, test_tabs
 
@@ -69,5 +70,33 @@ test "a link to the same landmark twice, or to one that has gone, asks for two" 
   play(() => {
     tab = walk_hillside().open_tab("/?from={depot}&to={each(depot, 99)}")
     expect tab.is_visible("Choose two different landmarks, here or on the map.")
+  })
+}
+
+test "No stairs starts off, keeps a route to the alleys, and lasts through a reload" {
+  set_time_limit(2m)
+  play(() => {
+    tab = load_sample()
+    choose(tab, "From", "Depot")
+    choose(tab, "To", "Chapel")
+    expect not tab.is_checked("No stairs") and total(tab) == ["11.5 min"]
+    tab.click("No stairs")
+    for _ in 0..2 {
+      expect tab.is_checked("No stairs") and total(tab) == ["18 min"]
+      expect legs(tab)
+        == ["Depot → Fish Market", "Fish Market → Clinic", "Clinic → School", "School → Chapel"]
+      tab.reload()
+    }
+  })
+}
+
+test "stairs are blamed only if there's a way with them" {
+  play(() => {
+    dispatcher = walk_hillside()
+    tab = dispatcher.open_tab("/?from={depot}&to={tank}")
+    tab.click("No stairs")
+    expect tab.texts(css(".alert")) == ["Tank can't be reached without stairs."] and legs(tab) == []
+    dispatcher.send(Server.paths.set_closed((depot, bakery), true))
+    expect becomes_true(5s, () => tab.texts(css(".alert")) == ["No open paths lead there."])
   })
 }

@@ -12,21 +12,22 @@ import ./layout { Shell }
 import ./report_screen { report_link }
 import ./route_details { KnownRoute, Legs, UntimedRoute }
 
-view RouteScreen(edit from: LandmarkId? = none, edit to: LandmarkId? = none) at "/" in Shell {
+view RouteScreen(edit from: LandmarkId? = none, edit to: LandmarkId? = none, edit no_stairs: Bool = false) at "/" in Shell {
   live network = await Server.map.show()
   live is_dispatcher = await Server.account.is_dispatcher()
 
   if @network.landmarks.is_empty() {
     <EmptyMap is_dispatcher={@is_dispatcher}/>
   } else {
-    <RouteFinder network={@network} from={edit @from} to={edit @to}/>
+    <RouteFinder network={@network} from={edit @from} to={edit @to} no_stairs={edit @no_stairs}/>
   }
 }
 
-view RouteFinder(network: Network, edit from: LandmarkId?, edit to: LandmarkId?) {
+view RouteFinder(network: Network, edit from: LandmarkId?, edit to: LandmarkId?, edit no_stairs: Bool) {
   // An old link may name a landmark that has since been removed.
   live chosen = [@from, @to].filter_map(id => network.landmark(try id)?.id)
-  live found = directions_between(network, @chosen)
+  live found = directions_between(network, @chosen, @no_stairs)
+  live needs_stairs = @no_stairs and @found is some(:cut_off) and directions_between(network, @chosen, false) is not some(:cut_off)
   live legs = legs_to_draw(@found)
 
   fn pick_on_map(id: LandmarkId) {
@@ -62,10 +63,12 @@ view RouteFinder(network: Network, edit from: LandmarkId?, edit to: LandmarkId?)
           <Icon name={icons.arrow_left_right}/>
         </button>
       </div>
+      <label><input type="checkbox" data-never-store="" checked={edit @no_stairs}/>"No stairs"</label>
       <div class="stack" role="status">
         match @found {
           some(:known(way)) => <KnownRoute network={network} way={way}/>
           some(:untimed(legs)) => <UntimedRoute network={network} legs={legs}/>
+          some(:cut_off) if @needs_stairs => <p class="alert warning">"{network.name_of(@chosen[1])} can't be reached without stairs."</p>
           some(:cut_off) => <p class="alert warning">"No open paths lead there."</p>
           none => <p class="muted">"Choose two different landmarks, here or on the map."</p>
         }
@@ -84,9 +87,9 @@ view RouteFinder(network: Network, edit from: LandmarkId?, edit to: LandmarkId?)
   </div>
 }
 
-fn directions_between(network: Network, chosen: [LandmarkId]) -> Directions? {
+fn directions_between(network: Network, chosen: [LandmarkId], no_stairs: Bool) -> Directions? {
   [start, end] = chosen else return none
-  if start == end { none } else { directions.between(network, start, end) }
+  if start == end { none } else { directions.between(network, start, end, no_stairs) }
 }
 
 fn legs_to_draw(found: Directions?) -> List<Leg> {
