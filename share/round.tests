@@ -1,0 +1,110 @@
+// Starts at landmark 0.
+pub fn round_of(stops: [LandmarkId]) -> Round {
+  var round = Round(0)
+  for id in stops {
+    round.add(id) catch _ { never }
+  }
+
+  round
+}
+
+test "an eleventh stop, a repeated one, the start and the chosen finish are refused" {
+  var round = round_of([1, 2, 3, 4, 5, 6, 7, 8, 9])
+  round.set_finish(:at(20))
+  expect round.add(9) fails Refusal.repeated
+  expect round.add(0) fails Refusal.is_start
+  expect round.add(20) fails Refusal.is_finish
+  round.add(10)
+  round.tick(1)
+  expect round.add(11) fails Refusal.too_many
+  expect round.set_start(3) fails Refusal.is_stop
+  expect round.set_finish(:at(3)) fails Refusal.is_stop
+}
+
+test "a circle of any length is refused, until a stop in it is dropped" {
+  size = each(1..=10)
+  var round = round_of(List.filled_by(size, i => i + 1))
+  for id in 2..=size { round.set_after(id, id - 1) }
+  expect round.set_after(1, size) fails Refusal.circle
+  if size < 3 { return }
+  round.drop(2)
+  expect round.stops[1] == Stop { id: 3, after: none }
+  round.set_after(1, size)
+}
+
+test "stops are ticked off in any order that keeps each after, and then the finish" {
+  var round = round_of([1, 2, 3])
+  round.set_after(1, 2)
+  for id in [0, 1, 3, 3, 0, 2, 1] { round.tick(id) }
+  expect round.done == [3, 2, 1] and round.here() == 1 and not round.is_over()
+  round.tick(0)
+  expect round.is_over()
+  expect round.add(4) fails Refusal.over
+  round.undo()
+  expect round.done == [3, 2, 1] and not round.is_over()
+  round.set_finish(:at_last_stop)
+  expect round.is_over()
+  round.undo()
+  expect round.left() == [Stop { id: 1, after: 2 }] and round.here() == 2
+}
+
+test "a round with no stops can't be finished" {
+  var round = round_of([])
+  round.tick(0)
+  round.undo()
+  expect round == Round(0) and not round.is_over()
+}
+
+// ## Whatever the courier does
+
+pub type Place = Int where 0 <= it <= 6
+
+pub type Step =
+  | start_at(Place)
+  | finish_at(Place)
+  | finish_at_start
+  | finish_at_last_stop
+  | add(Place)
+  | drop(Place)
+  | after(Place, Place)
+  | free(Place)
+  | tick(Place)
+  | undo
+
+pub fn take_step(edit round: Round, step: Step) {
+  before = copy round
+  match step {
+    :start_at(id) => round.set_start(id)
+    :finish_at(id) => round.set_finish(:at(id))
+    :finish_at_start => round.set_finish(:at_start)
+    :finish_at_last_stop => round.set_finish(:at_last_stop)
+    :add(id) => round.add(id)
+    :drop(id) => round.drop(id)
+    :after(id, earlier) => round.set_after(id, earlier)
+    :free(id) => round.set_after(id, none)
+    :tick(id) => round.tick(id)
+    :undo => round.undo()
+  } catch _ {
+    expect round == before
+  }
+}
+
+test "any round reads back as it was kept, and can be walked to its end" (steps: List<Step>) {
+  var round = round_of([1, 2, 3, 4])
+  for step in steps {
+    take_step(edit round, step)
+    expect json.try_decode<Round>(json.encode(round)) == round
+  }
+
+  for _ in 0..8 {
+    for id in 0..=6 { round.tick(id) }
+  }
+
+  expect round.is_over() == not round.stops.is_empty()
+  expect round.done.sorted() == round.stops.map(stop => stop.id).sorted()
+  for stop in round.stops {
+    if stop.after is some(earlier) {
+      expect round.done[..round.done.find(stop.id) else never].has(earlier)
+    }
+  }
+}
