@@ -3,10 +3,15 @@ import ./hill { LandmarkId, Leg, most_minutes }
 import ./network { Network, Path, Stretch }
 import ./quickest { Link, Way }
 
+// How many legs have no time, and the half minutes of the rest. The first counts before the second.
+pub data Effort { untimed: Int, time: Int }
+
+pub Effort is Ordered
+
 pub type Directions =
-  | known(Way)                // Its costs are in half minutes.
-  | untimed(legs: List<Leg>)  // Every way has a leg with no time, and this has the fewest.
-  | cut_off                   // Every way has a path that can't be used, or there's no way at all.
+  | known(Way)  // Its costs are in half minutes.
+  | untimed(List<Leg>, Effort)  // Every way has a leg with no time, and this has the fewest.
+  | cut_off  // Every way has a path that can't be used, or there's no way at all.
 
 pub fn between(
   network: Network,
@@ -26,12 +31,42 @@ pub fn between(
     }
   }
 
-  if quickest.find(known_links(network.paths, no_stairs), start, end) is some(way) {
-    return :known(way)
+  to_each(network, start, [end], no_stairs)[0]
+}
+
+// One search finds the ways to all of these ends, so a round doesn't need one for each pair.
+pub fn to_each(
+  network: Network,
+  start: LandmarkId,
+  ends: [LandmarkId],
+  no_stairs: Bool,
+) -> List<Directions> {
+  known = quickest.ways_from(known_links(network.paths, no_stairs), start)
+  untimed_cost = network.paths.size * 2 * most_minutes
+  hopeful = if ends.all(end => known.has(end)) {
+    Map<LandmarkId, Way>()
+  } else {
+    quickest.ways_from(hopeful_links(network.paths, no_stairs, untimed_cost), start)
   }
 
-  way = quickest.find(hopeful_links(network.paths, no_stairs), start, end) else return :cut_off
-  :untimed(way.legs())
+  ends.map(end => {
+    if known.get(end) is some(way) { return Directions.known(way) }
+    way = hopeful.get(end) else return Directions.cut_off
+    Directions.untimed(way.legs(), effort_of(way.links, untimed_cost))
+  })
+}
+
+fn effort_of(links: [Link], untimed_cost: Size) -> Effort {
+  Effort {
+    untimed: links.count(link => link.cost == untimed_cost),
+    time: links.sum(link => if link.cost == untimed_cost { 0 } else { link.cost }),
+  }
+}
+
+// Whether there's a way, but only by stairs.
+pub fn needs_stairs(network: Network, start: LandmarkId, end: LandmarkId) -> Bool {
+  between(network, start, end, true) is :cut_off
+    and between(network, start, end, false) is not :cut_off
 }
 
 // The page lists a known route's legs beside its total. Each is usable, and has the time of the
@@ -103,8 +138,7 @@ fn known_links(paths: [Path], no_stairs: Bool) -> List<Link> {
 
 // Every usable leg. One with no time costs more than all the others together, so that a way has as
 // few as it can. That cost is never shown.
-fn hopeful_links(paths: [Path], no_stairs: Bool) -> List<Link> {
-  untimed_cost = paths.size * 2 * most_minutes
+fn hopeful_links(paths: [Path], no_stairs: Bool, untimed_cost: Size) -> List<Link> {
   paths.filter(path => not is_barred(path, no_stairs)).flat_map(path => [
     Link { from: path.ends.0, to: path.ends.1, cost: path.forward.time else untimed_cost },
     Link { from: path.ends.1, to: path.ends.0, cost: path.back.time else untimed_cost },

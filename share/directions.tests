@@ -51,7 +51,7 @@ test "with no known route, the way with the fewest untimed legs is offered, with
     path((3, 4), 1198, 2),
     path((4, 5), none, 2),
   ]
-  expect ask(paths, 1, 5) == :untimed(hill.legs_of([1, 3, 4, 5]))
+  expect ask(paths, 1, 5) == :untimed(hill.legs_of([1, 3, 4, 5]), Effort { untimed: 1, time: 2396 })
 }
 
 test "a landmark behind a closed path is cut off" {
@@ -63,7 +63,8 @@ test "No stairs takes an untimed alley rather than timed stairs, and may leave n
   stairs = path((1, 3), 2, 2, kind: :stairs)
   paths: List<Path> = [stairs, path((1, 2), 60, 60), path((2, 3), none, 70)]
   expect known_route(paths, 1, 3) == (hill.legs_of([1, 3]), 2)
-  expect ask(paths, 1, 3, no_stairs: true) == :untimed(hill.legs_of([1, 2, 3]))
+  expect ask(paths, 1, 3, no_stairs: true)
+    == :untimed(hill.legs_of([1, 2, 3]), Effort { untimed: 1, time: 60 })
   expect ask([stairs], 1, 3, no_stairs: true) == :cut_off
 }
 
@@ -81,6 +82,19 @@ data DrawnPath {
 }
 
 const every_pair: [hill.Ends; 6] = [(1, 2), (1, 3), (1, 4), (2, 3), (2, 4), (3, 4)]
+
+fn paths_of(drawn: [DrawnPath]) -> List<Path> {
+  var paths = List<Path>()
+  for i, it in drawn {
+    if it.is_there {
+      paths.push(
+        path(every_pair[i], it.forward.map(t => t), it.back.map(t => t), it.is_closed, it.kind)
+      )
+    }
+  }
+
+  paths
+}
 
 // A way's number of untimed legs, and then the time of the rest. It's none if a leg isn't usable.
 fn score(paths: [Path], no_stairs: Bool, legs: [Leg]) -> (Int, Int)? {
@@ -103,15 +117,7 @@ test "directions agree with trying every way round a small map" (
   no_stairs: Bool,
 ) {
   if start == end { return }
-  var paths = List<Path>()
-  for i, it in drawn {
-    if it.is_there {
-      paths.push(
-        path(every_pair[i], it.forward.map(t => t), it.back.map(t => t), it.is_closed, it.kind)
-      )
-    }
-  }
-
+  paths = paths_of(drawn)
   [one, other] = [1, 2, 3, 4].filter(id => id != start and id != end) else never
   detours: List<List<LandmarkId>> = [[], [one], [other], [one, other], [other, one]]
   (first, last): (List<LandmarkId>, List<LandmarkId>) = ([start], [end])
@@ -119,10 +125,22 @@ test "directions agree with trying every way round a small map" (
 
   match ask(paths, start, end, no_stairs) {
     :known(way) => expect best == (0, way.cost) and score(paths, no_stairs, way.legs()) == best
-    :untimed(legs) => {
+    :untimed(legs, effort) => {
+      expect best == (effort.untimed, effort.time)
       expect best is some((untimed, _)) and untimed > 0 and score(paths, no_stairs, legs) == best
       expect legs == hill.legs_of(first + legs.map(leg => leg.to)) and legs.last()?.to == end
     }
     :cut_off => expect best is none
   }
+}
+
+test "one search for several ends gives what a search for each does" (
+  drawn: [DrawnPath; 6],
+  start: Place,
+  ends: List<Place>,
+  no_stairs: Bool,
+) {
+  network = Network { landmarks: [], paths: paths_of(drawn) }
+  expect to_each(network, start, ends.map(end => end), no_stairs)
+    == ends.map(end => between(network, start, end, no_stairs))
 }

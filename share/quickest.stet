@@ -1,4 +1,4 @@
-// The quickest way from one landmark to another, along one-way links that each have a cost.
+// The quickest ways from one landmark to the others, along one-way links that each have a cost.
 import ./hill { LandmarkId, Leg }
 
 pub data Link { from: LandmarkId, to: LandmarkId, cost: Size }
@@ -25,24 +25,33 @@ spec fn leads(links: [Link], way: [Link], start: LandmarkId, end: LandmarkId) ->
 
 pub spec fn cost_of(way: [Link]) -> Int { way.sum(link => link.cost) }
 
-pub fn find(links: [Link], start: LandmarkId, end: LandmarkId) -> Way? {
-  claim if result is some(way) {
+// Returns a way to each landmark that can be reached.
+pub fn ways_from(links: [Link], start: LandmarkId) -> Map<LandmarkId, Way> {
+  claim every end, way in result {
     leads(links, way.links, start, end) and way.cost == cost_of(way.links)
   }
 
   // If there's any way at all, one is found, and none costs less.
-  claim every other: List<Link> {
-    if leads(links, other, start, end) { result is some(way) and way.cost <= cost_of(other) }
+  claim every end: LandmarkId {
+    every other: List<Link> {
+      if leads(links, other, start, end) {
+        result.get(end) is some(way) and way.cost <= cost_of(other)
+      }
+    }
   }
 
   best = best_ways(links, start)
-  prove every other: List<Link> {
-    if leads(links, other, start, end) { best.get(end) is some(way) and way.cost <= cost_of(other) }
+  prove every end: LandmarkId {
+    every other: List<Link> {
+      if leads(links, other, start, end) {
+        best.get(end) is some(way) and way.cost <= cost_of(other)
+      }
+    }
   } by {
     none_is_better(links, best, other, start, end)
   }
 
-  best.get(end)
+  best
 }
 
 // This is Bellman and Ford's search, which extends the ways that it has until none gets better.

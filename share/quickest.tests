@@ -2,6 +2,10 @@ import graph
 
 fn link(from: LandmarkId, to: LandmarkId, cost: Size) -> Link { Link { from, to, cost } }
 
+fn find(links: [Link], start: LandmarkId, end: LandmarkId) -> Way? {
+  ways_from(links, start).get(end)
+}
+
 test "more links can be quicker than fewer, and a link goes only one way" {
   links = [link(3, 4, 2), link(1, 4, 7), link(2, 3, 2), link(1, 2, 2)]
   expect find(links, 1, 4) == Way { links: [link(1, 2, 2), link(2, 3, 2), link(3, 4, 2)], cost: 6 }

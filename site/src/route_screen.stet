@@ -27,7 +27,7 @@ view RouteFinder(network: Network, edit from: LandmarkId?, edit to: LandmarkId?,
   // An old link may name a landmark that has since been removed.
   live chosen = [@from, @to].filter_map(id => network.landmark(try id)?.id)
   live found = directions_between(network, @chosen, @no_stairs)
-  live needs_stairs = @no_stairs and @found is some(:cut_off) and directions_between(network, @chosen, false) is not some(:cut_off)
+  live needs_stairs = @no_stairs and @chosen is [start, end] and directions.needs_stairs(network, start, end)
   live legs = legs_to_draw(@found)
 
   fn pick_on_map(id: LandmarkId) {
@@ -67,7 +67,7 @@ view RouteFinder(network: Network, edit from: LandmarkId?, edit to: LandmarkId?,
       <div class="stack" role="status">
         match @found {
           some(:known(way)) => <KnownRoute network={network} way={way}/>
-          some(:untimed(legs)) => <UntimedRoute network={network} legs={legs}/>
+          some(:untimed(legs, _)) => <UntimedRoute network={network} legs={legs}/>
           some(:cut_off) if @needs_stairs => <p class="alert warning">"{network.name_of(@chosen[1])} can't be reached without stairs."</p>
           some(:cut_off) => <p class="alert warning">"No open paths lead there."</p>
           none => <p class="muted">"Choose two different landmarks, here or on the map."</p>
@@ -95,7 +95,7 @@ fn directions_between(network: Network, chosen: [LandmarkId], no_stairs: Bool) -
 fn legs_to_draw(found: Directions?) -> List<Leg> {
   match found {
     some(:known(way)) => way.legs()
-    some(:untimed(legs)) => legs
+    some(:untimed(legs, _)) => legs
     else => []
   }
 }
