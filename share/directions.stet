@@ -1,5 +1,5 @@
 // How to get from one landmark to another, as far as the learned times can say.
-import ./hill { LandmarkId, Leg, most_minutes }
+import ./hill { HalfMinutes, LandmarkId, Leg, most_minutes }
 import ./network { Network, Path, Stretch }
 import ./quickest { Link, Way }
 
@@ -7,6 +7,12 @@ import ./quickest { Link, Way }
 pub data Effort { untimed: Int, time: Int }
 
 pub Effort is Ordered
+
+pub fn Effort.plus(self, other: Effort) -> Effort {
+  Effort { untimed: @untimed + other.untimed, time: @time + other.time }
+}
+
+pub fn Effort.total(self) -> HalfMinutes? { if @untimed == 0 { HalfMinutes(@time) } else { none } }
 
 pub type Directions =
   | known(Way)  // Its costs are in half minutes.
