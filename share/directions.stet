@@ -12,7 +12,9 @@ pub fn Effort.plus(self, other: Effort) -> Effort {
   Effort { untimed: @untimed + other.untimed, time: @time + other.time }
 }
 
-pub fn Effort.total(self) -> HalfMinutes? { if @untimed == 0 { HalfMinutes(@time) } else { none } }
+pub fn Effort.total(self) -> HalfMinutes? {
+  if @untimed == 0 { HalfMinutes(@time) } else { none }
+}
 
 pub type Directions =
   | known(Way)  // Its costs are in half minutes.

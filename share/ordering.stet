@@ -19,13 +19,19 @@ pub fn best(efforts: Efforts, here: LandmarkId, left: List<Stop>, finish: Landma
 
 // This is Held and Karp's search. Ten stops have millions of orders, but the best way on from one
 // depends only on which are left, so there are about 5,000 answers to work out.
-fn best_from(efforts: Efforts, here: LandmarkId, left: List<Stop>, finish: LandmarkId?, edit solved: Solved) -> Tour {
+fn best_from(
+  efforts: Efforts,
+  here: LandmarkId,
+  left: List<Stop>,
+  finish: LandmarkId?,
+  edit solved: Solved,
+) -> Tour {
   if left.is_empty() {
     end = finish else return Tour { order: [], effort: Effort { untimed: 0, time: 0 } }
     return Tour { order: [], effort: effort_between(efforts, here, end) }
   }
 
-  if solved.get((here, left)) is some(tour) { return tour }
+  if solved.get((here, copy left)) is some(tour) { return tour }
 
   var so_far: Tour? = none
   for at, next in left {
@@ -37,7 +43,7 @@ fn best_from(efforts: Efforts, here: LandmarkId, left: List<Stop>, finish: Landm
   }
 
   tour = so_far else panic("stops never wait on each other in a circle")
-  solved[(here, left)] = tour
+  solved[(here, copy left)] = tour
   tour
 }
 

@@ -64,6 +64,13 @@ b.untimed { font-weight: 400; color: var(--muted-foreground) }
 .slope.uphill { color: var(--uphill) }
 .slope.downhill { color: var(--downhill) }
 
+/* Rounds */
+.round-form fieldset { min-width: 0; margin: 0; padding: 0; border: 0 }
+.entered { display: grid; gap: .35rem; margin: 0; padding: 0; list-style: none }
+.entered li { display: grid; grid-template-columns: minmax(0, 1fr) minmax(0, 10.5rem) auto; gap: .5rem; align-items: center }
+.entered b { overflow-wrap: anywhere }
+.entered select { min-width: 0; width: 100% }
+
 /* A subtraction, set out as it would be on paper */
 .sum { display: grid; grid-template-columns: 1fr auto; font-variant-numeric: tabular-nums }
 .sum > * { padding-block: .2rem }

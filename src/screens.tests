@@ -13,6 +13,7 @@ test "every screen fits a phone" {
     route = "/?from={bakery}&to={school}"
     for address in [
       route,
+      "/round",
       "/report",
       "/trips",
       "/times",
@@ -38,7 +39,7 @@ test "a finger can enter a trip on the map" {
 test "pressing things at random never breaks a screen" {
   set_time_limit(3m)
   play(() => {
-    tab = walk_hillside().open_tab(each("/", "/report", "/trips", "/edit"))
+    tab = walk_hillside().open_tab(each("/", "/round", "/report", "/trips", "/edit"))
     tab.run_random_steps(40)
   })
 }

@@ -9,6 +9,7 @@ import ./path_screen
 import ./people_screen
 import ./report_screen
 import ./reset_screens
+import ./round_screen
 import ./sign_in { SignInForm }
 import ./times_screen
 import ./trips_screen

@@ -53,6 +53,7 @@ pub view Shell(children: view()) in Layout {
       <a class="brand" href="/"><Icon name={icons.mountain}/>{app_name}</a>
       <nav>
         <NavLink section=""><Icon name={icons.route}/>"Routes"</NavLink>
+        <NavLink section="round"><Icon name={icons.package}/>"Round"</NavLink>
         <NavLink section="report"><Icon name={icons.circle_plus}/>"Report"</NavLink>
         <NavLink section="trips"><Icon name={icons.footprints}/>"My trips"</NavLink>
         <NavLink section="times"><Icon name={icons.timer}/>"Times"</NavLink>

@@ -12,7 +12,11 @@ import ./layout { Shell }
 import ./report_screen { report_link }
 import ./route_details { KnownRoute, Legs, UntimedRoute }
 
-view RouteScreen(edit from: LandmarkId? = none, edit to: LandmarkId? = none, edit no_stairs: Bool = false) at "/" in Shell {
+view RouteScreen(
+  edit from: LandmarkId? = none,
+  edit to: LandmarkId? = none,
+  edit no_stairs: Bool = false,
+) at "/" in Shell {
   live network = await Server.map.show()
   live is_dispatcher = await Server.account.is_dispatcher()
 
@@ -23,11 +27,17 @@ view RouteScreen(edit from: LandmarkId? = none, edit to: LandmarkId? = none, edi
   }
 }
 
-view RouteFinder(network: Network, edit from: LandmarkId?, edit to: LandmarkId?, edit no_stairs: Bool) {
+view RouteFinder(
+  network: Network,
+  edit from: LandmarkId?,
+  edit to: LandmarkId?,
+  edit no_stairs: Bool,
+) {
   // An old link may name a landmark that has since been removed.
   live chosen = [@from, @to].filter_map(id => network.landmark(try id)?.id)
   live found = directions_between(network, @chosen, @no_stairs)
-  live needs_stairs = @no_stairs and @chosen is [start, end] and directions.needs_stairs(network, start, end)
+  live needs_stairs =
+    @no_stairs and @chosen is [start, end] and directions.needs_stairs(network, start, end)
   live legs = legs_to_draw(@found)
 
   fn pick_on_map(id: LandmarkId) {
@@ -63,12 +73,16 @@ view RouteFinder(network: Network, edit from: LandmarkId?, edit to: LandmarkId?,
           <Icon name={icons.arrow_left_right}/>
         </button>
       </div>
-      <label><input type="checkbox" data-never-store="" checked={edit @no_stairs}/>"No stairs"</label>
+      <label>
+        <input type="checkbox" data-never-store="" checked={edit @no_stairs}/>"No stairs"
+      </label>
       <div class="stack" role="status">
         match @found {
           some(:known(way)) => <KnownRoute network={network} way={way}/>
           some(:untimed(legs, _)) => <UntimedRoute network={network} legs={legs}/>
-          some(:cut_off) if @needs_stairs => <p class="alert warning">"{network.name_of(@chosen[1])} can't be reached without stairs."</p>
+          some(:cut_off) if @needs_stairs => <p class="alert warning">
+            "{network.name_of(@chosen[1])} can't be reached without stairs."
+          </p>
           some(:cut_off) => <p class="alert warning">"No open paths lead there."</p>
           none => <p class="muted">"Choose two different landmarks, here or on the map."</p>
         }

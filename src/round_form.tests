@@ -1,0 +1,99 @@
+// Entering a round, through the page.
+import test_tabs { BrowserTab, css, role }
+import server/scenarios
+import ./account { joined, sign_in_by_form }
+import ./hillside { walk_hillside }
+import ./main { play }
+
+with scenarios, test_tabs
+
+pub fn choose(tab: BrowserTab, field: Str, name: Str) {
+  tab.type(field, name)
+  tab.press("enter")
+}
+
+// Begins a round at Depot, in place of any that the tab is showing.
+pub fn enter_round(tab: BrowserTab, stops: [Str]) {
+  if tab.is_visible("New round") { tab.click("New round") }
+  if tab.is_visible("Clear it") { tab.click("Clear it") }
+  choose(tab, "Start", "Depot")
+  for name in stops { choose(tab, "Add a stop", name) }
+}
+
+pub fn set_after(tab: BrowserTab, stop: Str, earlier: Str) {
+  tab.type("When to stop at {stop}", "After {earlier}")
+}
+
+pub fn finish_at(tab: BrowserTab, name: Str) {
+  tab.type("Finish", "At another landmark")
+  choose(tab, "Finish at", name)
+}
+
+pub fn entered(tab: BrowserTab) -> List<Text> { tab.texts(css(".entered b")) }
+
+test "a stop that's repeated, or is the start or the finish, is refused with the reason" {
+  play(() => {
+    tab = walk_hillside().open_tab("/round")
+    for name in ["Depot", "Chapel", "Bakery"] { tab.click(role(:button, name)) }
+    expect tab.value("Start") == "Depot" and tab.value("Finish") == "at_start"
+    finish_at(tab, "Tank")
+    for name in ["Chapel", "Depot", "Tank"] { choose(tab, "Add a stop", name) }
+    expect tab.is_visible("Chapel is already a stop.")
+    expect tab.is_visible("Depot is the start, so it can't be a stop too.")
+    expect tab.is_visible("Tank is the finish, so it can't be a stop too.")
+    choose(tab, each("Start", "Finish at"), "Bakery")
+    expect tab.is_visible("Bakery is a stop, so it can't be the start or the finish too.")
+    expect entered(tab) == ["Chapel", "Bakery"]
+    expect tab.value("Start") == "Depot" and tab.value("Finish at") == "Tank"
+  })
+}
+
+test "a circle is refused, and dropping a stop frees the one that waited on it" {
+  play(() => {
+    tab = walk_hillside().open_tab("/round")
+    enter_round(tab, ["Bakery", "Chapel", "School"])
+    set_after(tab, "Bakery", "Chapel")
+    set_after(tab, "Chapel", "School")
+    set_after(tab, "School", "Bakery")
+    expect tab.is_visible("That would make a circle, in which School waits on itself.")
+    expect tab.value("When to stop at School") == ""
+    tab.reload()
+    expect tab.value("When to stop at Bakery") == "{hillside.chapel}"
+    tab.click("Drop Chapel")
+    expect entered(tab) == ["Bakery", "School"] and tab.value("When to stop at Bakery") == ""
+  })
+}
+
+test "a round lasts until a new one is started, which has No stairs off again" {
+  play(() => {
+    tab = walk_hillside().open_tab("/round")
+    enter_round(tab, ["Chapel"])
+    expect not tab.is_checked("No stairs")
+    tab.click("No stairs")
+    tab.click("New round")
+    tab.click("Cancel")
+    tab.click("Times")
+    tab.reload()
+    tab.click("Round")
+    expect entered(tab) == ["Chapel"] and tab.is_checked("No stairs")
+    enter_round(tab, [])
+    expect entered(tab) == [] and not tab.is_checked("No stairs")
+  })
+}
+
+test "the next person on a phone has no round, and its courier's is there when they come back" {
+  play(() => {
+    (_, ann) = (walk_hillside(), joined("ann"))
+    tab = ann.open_tab("/round")
+    enter_round(tab, ["Chapel"])
+    tab.click("Sign out")
+    sign_in_by_form(tab, "admin", "a-password")
+    tab.click("Round")
+    expect tab.is_visible("Plan a round") and tab.value("Start") == ""
+    enter_round(tab, ["School"])
+    tab.click("Sign out")
+    sign_in_by_form(tab, "ann", "a-password")
+    tab.click("Round")
+    expect entered(tab) == ["Chapel"]
+  })
+}
