@@ -3,7 +3,7 @@ import ./directions { Directions, Effort }
 import ./hill { LandmarkId, Leg }
 import ./network { Network }
 import ./ordering
-import ./round { Round, Stop }
+import ./round { Round, Stop, ends_of }
 
 pub data Part { from: LandmarkId, to: LandmarkId, legs: List<Leg>, effort: Effort }
 
@@ -18,21 +18,16 @@ pub type Outlook = planned(Plan) | blocked(List<Flag>)
 
 pub fn plan(network: Network, round: Round) -> Outlook {
   (here, left, finish) = (round.here(), round.left(), round.finish_left())
-  stops = left.map(stop => stop.id)
-  ends = with_finish(stops, finish)
+  ends = round.ends_left()
   flags = flags_for(network, round.no_stairs, here, ends)
   if not flags.is_empty() { return :blocked(flags) }
 
-  parts = parts_between(network, round.no_stairs, [here] + stops, ends)
+  parts = parts_between(network, round.no_stairs, [here] + ends_of(left, none), ends)
   efforts = Map.of(parts.values(), part => ((part.from, part.to), part.effort))
   tour = ordering.best(efforts, here, left, finish)
-  hops = hill.legs_of([here] + with_finish(tour.order.map(stop => stop.id), finish))
+  hops = hill.legs_of([here] + ends_of(tour.order, finish))
   chosen = hops.map(hop => parts.get((hop.from, hop.to)) else panic("every pair has a part"))
   :planned(Plan { order: tour.order, parts: chosen, effort: tour.effort })
-}
-
-fn with_finish(stops: [LandmarkId], finish: LandmarkId?) -> List<LandmarkId> {
-  if finish is some(id) { stops + [id] } else { stops }
 }
 
 fn flags_for(

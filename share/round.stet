@@ -44,6 +44,15 @@ pub fn Round.finish_left(self) -> LandmarkId? {
   }
 }
 
+pub fn Round.ends_left(self) -> List<LandmarkId> { ends_of(@left(), @finish_left()) }
+
+// Where the parts end, if these stops are made in this order.
+pub fn ends_of(stops: [Stop], finish: LandmarkId?) -> List<LandmarkId> {
+  var ends = stops.map(stop => stop.id)
+  if finish is some(id) { ends.push(id) }
+  ends
+}
+
 pub fn Round.is_over(self) -> Bool {
   not @stops.is_empty() and @left().is_empty() and @finish_left() is none
 }

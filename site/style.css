@@ -70,6 +70,15 @@ b.untimed { font-weight: 400; color: var(--muted-foreground) }
 .entered li { display: grid; grid-template-columns: minmax(0, 1fr) minmax(0, 10.5rem) auto; gap: .5rem; align-items: center }
 .entered b { overflow-wrap: anywhere }
 .entered select { min-width: 0; width: 100% }
+.part { display: grid; gap: .5rem; grid-template-columns: minmax(0, 1fr) }
+.part.next { border: 2px solid var(--primary) }
+.part > header { display: flex; flex-wrap: nowrap; align-items: center; gap: .5rem }
+.part h2 { flex: 1; min-width: 0; margin: 0 }
+.part > header > b { white-space: nowrap }
+.part, .ticks, .no-plan { overflow-wrap: anywhere }
+.part .badge { flex: none }
+.stop-number { flex: none; min-width: 1.6em; border-radius: 1em; font-weight: 700; line-height: 1.6; text-align: center; color: var(--background); background: var(--foreground) }
+.ticks { display: grid; grid-template-columns: minmax(0, 1fr) auto; gap: .5rem; align-items: center }
 
 /* A subtraction, set out as it would be on paper */
 .sum { display: grid; grid-template-columns: 1fr auto; font-variant-numeric: tabular-nums }

@@ -1,6 +1,7 @@
 // Planning a round of several stops, and following it.
 import widgets/dialog
 import ../../share/network { Network }
+import ../../share/planning { Part }
 import ../../share/round { Round, most_stops }
 import ../../src/map
 import ./empty_map { EmptyMap }
@@ -8,6 +9,7 @@ import ./hill_map { HillMap }
 import ./kept_round
 import ./layout { Shell }
 import ./round_form { RoundForm, StartPicker }
+import ./round_plan { NoPlan, PartCard, Ticks, Total, UnplannedCard }
 
 view RoundScreen() at "/round" in Shell {
   live network = await Server.map.show()
@@ -34,6 +36,14 @@ view RoundScreen() at "/round" in Shell {
 view CurrentRound(network: Network, round: Round) {
   var starts_open = round.done.is_empty()  // Once they're on the way, the plan matters more.
 
+  live outlook = if round.stops.is_empty() or round.is_over() {
+    none
+  } else {
+    planning.plan(network, round)
+  }
+
+  live parts: List<Part> = if @outlook is some(:planned(plan)) { plan.parts } else { [] }
+
   fn start_afresh() {
     is_sure = round.stops.is_empty()
       or round.is_over()
@@ -57,7 +67,31 @@ view CurrentRound(network: Network, round: Round) {
         <summary>"Start, stops and finish"</summary>
         <RoundForm network={network} round={round}/>
       </details>
+      <div class="stack" role="status">
+        match @outlook {
+          some(:planned(plan)) => <Total round={round} plan={plan}/>
+          some(:blocked(flags)) => <NoPlan network={network} round={round} flags={flags}/>
+          none if round.is_over() => <p class="alert success">"The round is over."</p>
+          none => <p class="muted">"Add up to {most_stops} stops, here or on the map."</p>
+        }
+      </div>
+      if not round.done.is_empty() { <Ticks network={network} round={round}/> }
+
+      // With the key, a double tap on Done can't tick off the part that takes this one's place.
+      if @parts.first() is some(next) {
+        <PartCard key={next.to} network={network} round={round} part={next} index={0}/>
+      }
     </div>
     <HillMap network={network} on.pick={kept_round.choose(network, :stop, value)}/>
+    <div class="stack">
+      for index, part in @parts if index > 0 key part.to {
+        <PartCard network={network} round={round} part={part} index={index}/>
+      }
+      if @outlook is some(:blocked(flags)) {
+        for id in round.ends_left() {
+          <UnplannedCard network={network} round={round} id={id} flags={flags}/>
+        }
+      }
+    </div>
   </div>
 }
