@@ -2,13 +2,14 @@
 import random
 import test_tabs { BoundingBox, BrowserTab, css, role }
 import server/scenarios { TestClient, wait }
-import ../share/hill { Spot }
+import ../share/hill { LandmarkName, Spot }
 import ../share/network { PathDetails }
 import ./account { signed_in }
 import ./hillside { report }
 import ./landmarks
 import ./main { play }
 import ./paths
+import ./round_form { choose, enter_round }
 import ./sample { load_sample }
 
 with scenarios, test_tabs
@@ -32,7 +33,7 @@ fn add_timed_path(admin: TestClient, from: Int, to: Int) {
   report(admin, [from, to, from], 5 + to % 11)
 }
 
-const labels = ".pin > span, .tag"
+const labels = ".pin > span, .tag, .hill .stop-number"
 
 // A pin is a finger wide, and its dot is the 20 pixels in the middle.
 fn dot(pin: BoundingBox) -> BoundingBox {
@@ -140,6 +141,58 @@ test "on a phone, a route's map comes between its total and its legs" {
     [total, map, legs] =
       [".route-total", ".hill", ".legs"].map(it => tab.bounding_box(css(it))) else never
     expect total.y + total.height <= map.y and map.y + map.height <= legs.y
+  })
+}
+
+test "a round of ten stops can be read on a dispatcher's phone, and an eleventh is refused" {
+  set_time_limit(3m)
+  play(() => {
+    tab = load_sample()
+    tab.resize(390, 800)
+    tab.click("Round")
+    enter_round(tab, [
+      "Lookout", "Fish Market", "Water Tank", "Bus Stop", "Football Pitch", "Laundry", "Clinic",
+      "Blue Mural", "Chapel", "Fountain", "School",
+    ])
+
+    expect tab.is_visible("School wasn't added, since a round can have up to 10 stops.")
+    expect tab.texts(css(".route-total strong")) == ["69 min"]
+    expect tab.texts(css(".part h2")) == [
+      "Fish Market", "Clinic", "Football Pitch", "Fountain", "Bus Stop", "Laundry", "Blue Mural",
+      "Lookout", "Water Tank", "Chapel", "Depot",
+    ]
+
+    expect_readable(tab)
+    expect tab.texts(css(".hill .stop-number")) == List.filled_by(10, i => "{i + 1}")
+    expect not tab.overflows_horizontally(css("html"))
+
+    // The bar is fixed to the screen, so the page's width says nothing about it.
+    links = tab.bounding_boxes(css("header nav a"))
+    expect links.size == 7 and not tab.overflows_horizontally(css("header nav"))
+    expect links.all(link => link.x >= 0.0 and link.x + link.width <= 390.0)
+  })
+}
+
+test "stops whose dots overlap each have a number that can be read, with a line to the dot" {
+  set_time_limit(3m)
+  play(() => {
+    admin = signed_in("admin")
+    names = List.filled_by(11, i => "{"W".repeat(28)}{10 + i}")
+    for i, name in names {
+      spot = Spot { across: 50 + i % 4, height: 50 + i / 4 }
+      id = admin.send(Server.landmarks.add(LandmarkName.of(name) else never, spot))
+      if id > 1 { add_timed_path(admin, id - 1, id) }
+    }
+
+    tab = admin.open_tab("/round")
+    tab.resize(390, 800)
+    for i, name in names {
+      choose(tab, if i == 0 { "Start" } else { "Add a stop" }, name)
+    }
+
+    expect_readable(tab)
+    expect tab.texts(css(".hill .stop-number")).size == 10 and tab.count(css(".stalk")) >= 5
+    expect not tab.overflows_horizontally(css("html"))
   })
 }
 

@@ -5,6 +5,7 @@ import ./account { joined }
 import ./hillside { bakery, chapel, depot, report, school, tank, walk_hillside }
 import ./main { play }
 import ./paths
+import ./round_form { enter_round }
 
 with scenarios, test_tabs
 
@@ -37,6 +38,19 @@ test "a path's line joins its landmarks, and a route's runs the way that it's wa
     tab = walk_hillside().open_tab("/?from={bakery}&to={depot}")
     expect line_ends(tab, ".hill line:first-child") == [16, 92, 33, 67]
     expect line_ends(tab, "line.route") == [33, 67, 16, 92]
+  })
+}
+
+test "a round is drawn with each number by its stop, and the next part stands out" {
+  play(() => {
+    tab = walk_hillside().open_tab("/round")
+    enter_round(tab, ["Chapel", "Bakery"])
+    tab.click("Done at Bakery")
+    expect line_ends(tab, "line.route") == [33, 67, 33, 42] and tab.count(css("line.later")) == 2
+    expect tab.texts(css(".hill .stop-number")) == ["2"]
+    (number, dot) =
+      (center(tab, css(".hill .stop-number")), center(tab, css(".pin", text: "Chapel")))
+    expect (number.0 - dot.0).abs() < 3.0 and (number.1 - dot.1).abs() < 35.0
   })
 }
 

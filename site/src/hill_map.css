@@ -27,11 +27,13 @@ line.closed { opacity: .3 }
 .stripes { stroke: #222; stroke-width: 5; stroke-dasharray: 5 5 }
 .stalk { stroke: var(--foreground); stroke-width: 1.5 }
 .route { stroke: var(--primary); stroke-width: 10; stroke-linecap: round }
+.later { stroke: var(--primary); stroke-width: 4.5; stroke-linecap: round }
 .footsteps { stroke: #fff; stroke-width: 3; stroke-linecap: round; stroke-dasharray: 0 12 }
 @media (prefers-reduced-motion: no-preference) { .footsteps { animation: walk .9s linear 5 } }
 @keyframes walk { to { stroke-dashoffset: -12 } }
 
 .tag, .pin { position: absolute; white-space: nowrap }
+.hill > .stop-number { position: absolute; font-size: clamp(.72rem, 1.7cqw, .9rem); pointer-events: none }
 .left-out { visibility: hidden }
 .tag {
   padding: .2em .3em; border: 1px solid var(--border); border-radius: 1em; background: var(--card);

@@ -4,7 +4,7 @@ import browser
 import extra/zoomable { Zoom, Zoomable }
 import ../../share/hill { LandmarkId, Leg, Spot }
 import ../../share/network { Landmark, Network, Stretch }
-import ./map_labels { Extent, Focus, Label, Placed }
+import ./map_labels { Extent, Focus, Label, NumberedStop, Placed }
 import ./wording
 
 // A margin, in percent of the drawing, leaves room for the names of the outermost landmarks.
@@ -33,10 +33,12 @@ pub view HillMap(
   network: Network,
   route: List<Leg> = [],
   marked: List<LandmarkId> = [],
+  later: List<Leg> = [],
+  stops: List<NumberedStop> = [],
   on.pick: LandmarkId,
 ) {
   var zoom = Zoom()
-  live focus = Focus { route, marked }
+  live focus = Focus { route, marked, later, stops }
 
   <figure>
     <div class="map-frame zooms">
@@ -75,12 +77,13 @@ pub view Drawing(network: Network, focus: Focus, pin: view(Landmark, Placed?), .
   // These are in the order that they're drawn below.
   live labels = @both_ways.map(((up, _)) => Label.times(up.path.ends))
     + network.landmarks.map(landmark => Label.name(landmark.id))
+    + focus.stops.map(stop => Label.number(stop.id))
     + [Label.new_landmark]
 
   fn measure() {
     whole = @drawing else return
     var measured = Map<Label, Extent>()
-    elements = whole.query_selector_all(".tag, .pin > span")
+    elements = whole.query_selector_all(".tag, .pin > span, .stop-number")
     for i, label in @labels {
       if elements.get(i)?.as<HTMLElement>() is some(element) {
         measured[label] = extent_of(element)
@@ -110,6 +113,9 @@ pub view Drawing(network: Network, focus: Focus, pin: view(Landmark, Placed?), .
       for (up, _) in @both_ways key up.path.ends {
         <Line stretch={up} class={up.path.details.kind.name} class.closed={up.path.is_closed}/>
       }
+      for i, stretch in network.stretches(focus.later) key i {
+        <Line stretch={stretch} class="later"/>
+      }
       for i, stretch in network.stretches(focus.route) key i {
         <Line stretch={stretch} class="route"/>
         <Line stretch={stretch} class="footsteps"/>
@@ -119,14 +125,19 @@ pub view Drawing(network: Network, focus: Focus, pin: view(Landmark, Placed?), .
         <Line stretch={up} class="stripes"/>
       }
       for landmark in network.landmarks {
-        (x, y) = @placed.get(:name(landmark.id))?.stalk else continue
-        <line class="stalk" x1="{left(landmark.spot)}%" y1="{top(landmark.spot)}%" x2={x} y2={y}/>
+        <Stalk spot={landmark.spot} placed={@placed.get(:name(landmark.id))}/>
+      }
+      for stop in focus.stops {
+        <Stalk spot={stop.spot} placed={@placed.get(:number(stop.id))}/>
       }
     </svg>
     for (up, down) in @both_ways key up.path.ends {
       <TimeTag up={up} down={down} route={focus.route} placed={@placed.get(:times(up.path.ends))}/>
     }
     for landmark in network.landmarks { pin(landmark, @placed.get(:name(landmark.id))) }
+    for stop in focus.stops {
+      <StopNumber stop={stop} placed={@placed.get(:number(stop.id))}/>
+    }
     if focus.new_spot is some(spot) {
       <NewPin spot={spot} placed={@placed.get(:new_landmark)}/>
     }
@@ -151,6 +162,25 @@ view Line(stretch: Stretch, ...line) {
   live (from, to) = (stretch.from.spot, stretch.to.spot)
 
   <line x1="{left(@from)}%" y1="{top(@from)}%" x2="{left(@to)}%" y2="{top(@to)}%" .../>
+}
+
+view Stalk(spot: Spot, placed: Placed?) {
+  (x, y) = placed?.stalk else return
+
+  <line class="stalk" x1="{left(spot)}%" y1="{top(spot)}%" x2={x} y2={y}/>
+}
+
+// This is beside its dot and not on it, since dots can overlap.
+view StopNumber(stop: NumberedStop, placed: Placed?) {
+  <span
+    class="stop-number"
+    class.left-out={placed is none}
+    style.left="{left(stop.spot)}%"
+    style.top="{top(stop.spot)}%"
+    style.translate="{placed?.dx else 0}px {placed?.dy else 0}px"
+  >
+    "{stop.number}"
+  </span>
 }
 
 // A path's two times, halfway along it if there's room. They link to the evidence.

@@ -4,23 +4,34 @@ import ../../share/network { Network }
 import ../../share/placing { Area, Board }
 import ./hill_map
 
-pub type Label = name(LandmarkId) | times(Ends) | new_landmark
+pub type Label = name(LandmarkId) | number(LandmarkId) | times(Ends) | new_landmark
 
 // In pixels, as the browser measured it.
 pub data Extent { width: Int, height: Int }
 
 data Point { x: Int, y: Int }
 
-// A label's top left corner, from its dot or the middle of its path. A name that had to stand
-// away from its dot has a stalk, which ends at these pixels of the drawing.
+// A label's top left corner, from its dot or the middle of its path. A name or a number that had
+// to stand away from its dot has a stalk, which ends at these pixels of the drawing.
 pub data Placed { dx: Int, dy: Int, stalk: (Int, Int)? }
 
-// What the person has chosen. A trip's landmarks are all marked, and a route's two ends.
-pub data Focus { route: List<Leg> = [], marked: List<LandmarkId> = [], new_spot: Spot? = none }
+// What the person has chosen. A trip's landmarks are all marked, and a route's two ends. A
+// round's next part is the route, and `later` has the legs that follow it.
+pub data Focus {
+  route: List<Leg> = [],
+  marked: List<LandmarkId> = [],
+  later: List<Leg> = [],
+  stops: List<NumberedStop> = [],
+  new_spot: Spot? = none,
+}
+
+pub data NumberedStop { key id: LandmarkId, spot: Spot, number: Int }
 
 // Labels are given room in this order.
 type Priority =
+  | number
   | end
+  | stop_name
   | name_on_route
   | times_on_route
   | times_at_end
@@ -33,11 +44,20 @@ data Wanted { label: Label, priority: Priority, from: Spot, to: Spot }
 
 fn wanted_labels(network: Network, focus: Focus) -> List<Wanted> {
   ends = [focus.marked.first(), focus.marked.last()].filter_map(id => id)
-  var wanted = List<Wanted>()
+  legs = focus.route + focus.later
+  var wanted = focus.stops.map(stop => Wanted {
+    label: :number(stop.id),
+    priority: :number,
+    from: stop.spot,
+    to: stop.spot,
+  })
+
   for landmark in network.landmarks {
     priority: Priority = if ends.has(landmark.id) {
       :end
-    } else if focus.route.any(leg => leg.to == landmark.id) {
+    } else if focus.stops.any(stop => stop.id == landmark.id) {
+      :stop_name
+    } else if legs.any(leg => leg.to == landmark.id) {
       :name_on_route
     } else {
       :other_name
@@ -52,7 +72,7 @@ fn wanted_labels(network: Network, focus: Focus) -> List<Wanted> {
   }
 
   // On a path's own screen, its ends are marked and there's no route.
-  walked = (focus.route + hill.legs_of(if focus.route.is_empty() { focus.marked } else { [] })).map(
+  walked = (legs + hill.legs_of(if focus.route.is_empty() { focus.marked } else { [] })).map(
     leg => hill.ends(leg.from, leg.to)
   )
   for path in network.paths {
@@ -105,11 +125,12 @@ pub fn lay_out(
     beside_it = if wanted.label is :times(_) {
       [50, 40, 60, 30, 70].map(percent => around(along(from, to, percent), size))
     } else {
-      beside(from, size, radii.get(wanted.from) else panic("a name has a dot"), sides)
+      radius = radii.get(wanted.from) else panic("a name or a number has a dot")
+      beside(from, size, radius, if wanted.label is :number(_) { number_sides } else { sides })
     }
 
     near = beside_it.map(area => slid_into(frame, area))
-    far = if wanted.priority is :end {
+    far = if wanted.priority is :number | :end {
       further_off(from, size, large).map(area => slid_into(frame, area))
     } else {
       []
@@ -152,6 +173,7 @@ fn around(center: Point, size: Extent) -> Area {
 }
 
 const sides: List<(Int, Int)> = [(0, 1), (0, -1), (1, 0), (-1, 0)]
+const number_sides: List<(Int, Int)> = [(0, -1), (-1, 0), (1, 0), (0, 1)]
 const sides_and_corners: List<(Int, Int)> = sides + [(1, 1), (-1, 1), (1, -1), (-1, -1)]
 
 fn beside(dot: Point, size: Extent, gap: Int, directions: [(Int, Int)]) -> List<Area> {

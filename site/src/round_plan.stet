@@ -55,12 +55,16 @@ pub view NoPlan(network: Network, round: Round, flags: List<Flag>) {
   </div>
 }
 
-// `index` is its place among the parts that are left.
+// `index` is the part's place among those that are left. The finish has no number.
+pub fn number_of(round: Round, part: Part, index: Int) -> Int? {
+  if round.has_stop(part.to) { round.done.size + index + 1 } else { none }
+}
+
 pub view PartCard(network: Network, round: Round, part: Part, index: Int) {
   <section class="card part" class.next={index == 0}>
     <header>
-      if round.has_stop(part.to) {
-        <span class="stop-number">"{round.done.size + index + 1}"</span>
+      if number_of(round, part, index) is some(number) {
+        <span class="stop-number">"{number}"</span>
       } else {
         <span class="badge">"Finish"</span>
       }

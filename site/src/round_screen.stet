@@ -8,6 +8,7 @@ import ./empty_map { EmptyMap }
 import ./hill_map { HillMap }
 import ./kept_round
 import ./layout { Shell }
+import ./map_labels { NumberedStop }
 import ./round_form { RoundForm, StartPicker }
 import ./round_plan { NoPlan, PartCard, Ticks, Total, UnplannedCard }
 
@@ -82,7 +83,7 @@ view CurrentRound(network: Network, round: Round) {
         <PartCard key={next.to} network={network} round={round} part={next} index={0}/>
       }
     </div>
-    <HillMap network={network} on.pick={kept_round.choose(network, :stop, value)}/>
+    <RoundMap network={network} round={round} parts={@parts}/>
     <div class="stack">
       for index, part in @parts if index > 0 key part.to {
         <PartCard network={network} round={round} part={part} index={index}/>
@@ -94,4 +95,28 @@ view CurrentRound(network: Network, round: Round) {
       }
     </div>
   </div>
+}
+
+view RoundMap(network: Network, round: Round, parts: List<Part>) {
+  live next = parts.first()
+
+  <HillMap
+    network={network}
+    route={@next?.legs else []}
+    marked={if @next is some(part) { [part.from, part.to] } else { [round.here()] }}
+    later={parts[min(1, parts.size)..].flat_map(part => part.legs)}
+    stops={numbered(network, round, parts)}
+    on.pick={kept_round.choose(network, :stop, value)}
+  />
+}
+
+fn numbered(network: Network, round: Round, parts: [Part]) -> List<NumberedStop> {
+  var stops = List<NumberedStop>()
+  for index, part in parts {
+    number = round_plan.number_of(round, part, index) else continue
+    landmark = network.landmark(part.to) else panic("a plan's stops are on the map")
+    stops.push(NumberedStop { id: part.to, spot: landmark.spot, number })
+  }
+
+  stops
 }
