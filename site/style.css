@@ -14,6 +14,11 @@
 .account { color: inherit; text-decoration: none; flex-wrap: nowrap; --gap: .5rem }
 .empty { gap: .75rem }
 
+/* A dispatcher's seven links need most of the bar. */
+@media (48rem <= width < 68rem) { .shell > header :is(.brand > span, .account > .wide-only) { display: none } }
+@media (48rem <= width < 54rem) { .shell > header nav svg { display: none } }
+@media (width < 24rem) { .shell > header nav a { min-width: 0; padding-inline: 0; font-size: .65rem } }
+
 /* Signing in */
 .doorway {
   display: flex; flex-wrap: wrap; gap: 2rem 5rem; align-content: center; align-items: center;
@@ -73,6 +78,7 @@ b.untimed { font-weight: 400; color: var(--muted-foreground) }
 .part { display: grid; gap: .5rem; grid-template-columns: minmax(0, 1fr) }
 .part.next { border: 2px solid var(--primary) }
 .part > header { display: flex; flex-wrap: nowrap; align-items: center; gap: .5rem }
+.part > header, .part > .legs { margin: 0 }
 .part h2 { flex: 1; min-width: 0; margin: 0 }
 .part > header > b { white-space: nowrap }
 .part, .ticks, .no-plan { overflow-wrap: anywhere }

@@ -50,7 +50,9 @@ pub view Shell(children: view()) in Layout {
 
   <div class="shell">
     <header>
-      <a class="brand" href="/"><Icon name={icons.mountain}/>{app_name}</a>
+      <a class="brand" href="/" aria-label={app_name}>
+        <Icon name={icons.mountain}/><span>{app_name}</span>
+      </a>
       <nav>
         <NavLink section=""><Icon name={icons.route}/>"Routes"</NavLink>
         <NavLink section="round"><Icon name={icons.package}/>"Round"</NavLink>
