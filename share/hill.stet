@@ -54,3 +54,7 @@ pub fn legs_of(stops: [LandmarkId]) -> List<Leg> {
 
   List.filled_by(max(stops.size - 1, 0), i => Leg { from: stops[i], to: stops[i + 1] })
 }
+
+pub fn stops_along(legs: [Leg]) -> List<LandmarkId> {
+  legs[..min(1, legs.size)].map(leg => leg.from) + legs.map(leg => leg.to)
+}

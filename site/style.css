@@ -15,8 +15,8 @@
 .empty { gap: .75rem }
 
 /* A dispatcher's seven links need most of the bar. */
-@media (48rem <= width < 68rem) { .shell > header :is(.brand > span, .account > .wide-only) { display: none } }
-@media (48rem <= width < 54rem) { .shell > header nav svg { display: none } }
+@media (48rem < width < 68rem) { .shell > header :is(.brand > span, .account > .wide-only) { display: none } }
+@media (48rem < width < 54rem) { .shell > header nav svg { display: none } }
 @media (width < 24rem) { .shell > header nav a { min-width: 0; padding-inline: 0; font-size: .65rem } }
 
 /* Signing in */

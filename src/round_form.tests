@@ -35,6 +35,7 @@ test "a stop that's repeated, or is the start or the finish, is refused with the
   play(() => {
     tab = walk_hillside().open_tab("/round")
     for name in ["Depot", "Chapel", "Bakery"] { tab.click(role(:button, name)) }
+    expect tab.is_visible("Bakery is now a stop.")
     expect tab.value("Start") == "Depot" and tab.value("Finish") == "at_start"
     finish_at(tab, "Tank")
     for name in ["Chapel", "Depot", "Tank"] { choose(tab, "Add a stop", name) }

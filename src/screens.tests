@@ -67,7 +67,7 @@ test "a dispatcher's bar has room for every link, at any width" {
   set_time_limit(2m)
   play(() => {
     tab = walk_hillside().open_tab("/round")
-    for width in [320, 360, 390, 600, 700, 767, 768, 800, 864, 960, 1024, 1088, 1280] {
+    for width in [320, 360, 390, 600, 700, 768, 769, 800, 864, 960, 1024, 1088, 1280] {
       tab.resize(width, 800)
       shown = tab.bounding_boxes(css(".shell > header :is(a, button)"))
       expect shown.size == 10 and not tab.overflows_horizontally(css("header nav"))

@@ -5,6 +5,7 @@ import ./layout { Doorway, Layout }
 import ./account_screen
 import ./route_screen
 import ./edit_screen
+import ./part_screen
 import ./path_screen
 import ./people_screen
 import ./report_screen

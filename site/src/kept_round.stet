@@ -6,21 +6,29 @@ import ../../share/hill { LandmarkId }
 import ../../share/network { Network }
 import ../../share/round { Refusal, Round, most_stops }
 
-// `names` has what each landmark was called when it was chosen, in case it's removed from the map.
-data Kept { round: Round? = none, names: Map<LandmarkId, Text> = Map() }
+// A part that's being reported. It's fixed when Report opens, since the plan may change meanwhile.
+// `via` has the landmarks that Report shows, which the courier may correct.
+pub data PartReport { key id: Text, end: LandmarkId, via: List<LandmarkId> }
 
+// `names` has what each landmark was called when it was chosen, in case it's removed from the map.
+data Kept { round: Round? = none, names: Map<LandmarkId, Text> = Map(), report: PartReport? = none }
+
+pub PartReport is Json
 Kept is Json
 
 // Each account has its own value. In this area, it outlasts a sign-out and a killed browser.
 live kept = storage.slot("round", Kept {}, area: :unsent)
 
 pub live current = @kept.value.round
+pub live report = @kept.value.report
 
 pub fn name_of(network: Network, id: LandmarkId) -> Text {
   network.landmark(id)?.name else @kept.value.names.get(id) else network.name_of(id)
 }
 
 pub fn clear() { @kept.set(Kept {}) }
+
+pub fn set_report(report: PartReport?) { @kept.change(it => it.report = report) }
 
 pub type Choice = start | stop | finish
 

@@ -28,6 +28,17 @@ view ReportScreen(edit via: List<LandmarkId> = []) at "/report" in Shell {
   live network = await Server.map.show()
   live routes = await Server.trips.recent_routes()
 
+  <TripEntry network={@network} routes={@routes} via={edit @via}/>
+}
+
+// `children` go under the heading.
+pub view TripEntry(
+  network: Network,
+  routes: List<List<LandmarkId>>,
+  edit via: List<LandmarkId>,
+  on.save: Stops,
+  children: view(),
+) {
   // The landmarks are cleared once they're saved, so a change to them before then would be lost.
   live is_saving = not Server.trips.report.pending.is_empty()
 
@@ -37,8 +48,8 @@ view ReportScreen(edit via: List<LandmarkId> = []) at "/report" in Shell {
       toasts.show("Wait until this trip has been saved.", kind: :warning)
     } else if @via.size >= most_stops {
       toasts.show("A trip can pass up to {most_stops} landmarks.", kind: :warning)
-    } else if @via.last() is some(last) and @network.stretch(Leg { from: last, to: id }) is none {
-      (from, to) = (@network.name_of(last), @network.name_of(id))
+    } else if @via.last() is some(last) and network.stretch(Leg { from: last, to: id }) is none {
+      (from, to) = (network.name_of(last), network.name_of(id))
       toasts.show("No path joins {from} and {to}. Tap each landmark on the way.", kind: :warning)
     } else {
       @via.push(id)
@@ -46,20 +57,21 @@ view ReportScreen(edit via: List<LandmarkId> = []) at "/report" in Shell {
   }
 
   <title>"Report a trip"</title>
-  if @network.landmarks.is_empty() {
+  if network.landmarks.is_empty() {
     <EmptyMap/>
   } else {
     <div class="beside-map">
       <div class="stack">
         <h1>"Report a trip"</h1>
-        <Trail network={@network} via={edit @via} is_locked={@is_saving} on.pass={pass(value)}/>
-        <MinutesForm network={@network} via={edit @via}/>
+        children()
+        <Trail network={network} via={edit @via} is_locked={@is_saving} on.pass={pass(value)}/>
+        <MinutesForm network={network} via={edit @via} on.save={await on.save(value)}/>
         <PrivacyNote/>
         if @via.is_empty() {
-          <TripIdeas network={@network} routes={@routes} on.choose={@via = value}/>
+          <TripIdeas network={network} routes={routes} on.choose={@via = value}/>
         }
       </div>
-      <HillMap network={@network} route={hill.legs_of(@via)} marked={@via} on.pick={pass(value)}/>
+      <HillMap network={network} route={hill.legs_of(@via)} marked={@via} on.pick={pass(value)}/>
     </div>
   }
 }
@@ -102,7 +114,7 @@ view Trail(network: Network, edit via: List<LandmarkId>, is_locked: Bool, on.pas
   </div>
 }
 
-view MinutesForm(network: Network, edit via: List<LandmarkId>) {
+view MinutesForm(network: Network, edit via: List<LandmarkId>, on.save: Stops) {
   var taught: List<Leg>? = none  // what the trip that was last saved helps to time
 
   task forget_last_trip {
@@ -115,6 +127,7 @@ view MinutesForm(network: Network, edit via: List<LandmarkId>) {
     stops = Stops.of(@via) else fail calls.invalid("Choose from 2 to {most_stops} landmarks first.")
     @taught = await Server.trips.report(stops, minutes)
     @via.clear()
+    await on.save(stops)
   }
 
   <form

@@ -6,6 +6,7 @@ import ../../share/network { Network }
 import ../../share/planning { Flag, Obstacle, Part, Plan }
 import ../../share/round { Round }
 import ./kept_round
+import ./part_screen
 import ./route_details { Legs }
 import ./wording
 
@@ -72,7 +73,11 @@ pub view PartCard(network: Network, round: Round, part: Part, index: Int) {
       <b class.untimed={part.effort.total() is none}>{wording.minutes(part.effort.total())}</b>
     </header>
     <Legs stretches={network.stretches(part.legs)}/>
-    <DoneButton network={network} round={round} id={part.to}/>
+    <DoneButton network={network} round={round} id={part.to}>
+      if index == 0 {
+        <button class="primary" on.click={part_screen.open(part)}>"Report this part"</button>
+      }
+    </DoneButton>
   </section>
 }
 
@@ -90,7 +95,7 @@ pub view UnplannedCard(network: Network, round: Round, id: LandmarkId, flags: Li
   </section>
 }
 
-view DoneButton(network: Network, round: Round, id: LandmarkId) {
+view DoneButton(network: Network, round: Round, id: LandmarkId, children: view()) {
   <div class="row">
     <button
       aria-label="Done at {kept_round.name_of(network, id)}"
@@ -99,6 +104,7 @@ view DoneButton(network: Network, round: Round, id: LandmarkId) {
     >
       <Icon name={icons.check}/>"Done"
     </button>
+    children()
     if round.stops.first_where(stop => stop.id == id)?.after is some(earlier) {
       <small class="muted">"After {kept_round.name_of(network, earlier)}"</small>
     }

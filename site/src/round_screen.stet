@@ -1,5 +1,7 @@
 // Planning a round of several stops, and following it.
 import widgets/dialog
+import widgets/toasts
+import ../../share/hill { LandmarkId }
 import ../../share/network { Network }
 import ../../share/planning { Part }
 import ../../share/round { Round, most_stops }
@@ -100,13 +102,21 @@ view CurrentRound(network: Network, round: Round) {
 view RoundMap(network: Network, round: Round, parts: List<Part>) {
   live next = parts.first()
 
+  // On a phone the stops are out of sight, and a stray tap mustn't add one unnoticed.
+  fn add_stop(id: LandmarkId) {
+    kept_round.choose(network, :stop, id)
+    if not round.has_stop(id) and kept_round.current?.has_stop(id) == true {
+      toasts.show("{network.name_of(id)} is now a stop.")
+    }
+  }
+
   <HillMap
     network={network}
     route={@next?.legs else []}
     marked={if @next is some(part) { [part.from, part.to] } else { [round.here()] }}
     later={parts[min(1, parts.size)..].flat_map(part => part.legs)}
     stops={numbered(network, round, parts)}
-    on.pick={kept_round.choose(network, :stop, value)}
+    on.pick={add_stop(value)}
   />
 }
 

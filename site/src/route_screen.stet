@@ -94,7 +94,7 @@ view RouteFinder(
         if not @legs.is_empty() { <Legs stretches={network.stretches(@legs)}/> }
       </div>
       if not @legs.is_empty() {
-        <a class="button" href={report_link(stops_along(@legs))}>"Report this trip"</a>
+        <a class="button" href={report_link(hill.stops_along(@legs))}>"Report this trip"</a>
       }
       if @found is none { <Progress network={network}/> }
     </div>
@@ -112,10 +112,6 @@ fn legs_to_draw(found: Directions?) -> List<Leg> {
     some(:untimed(legs, _)) => legs
     else => []
   }
-}
-
-fn stops_along(legs: [Leg]) -> List<LandmarkId> {
-  legs[..min(1, legs.size)].map(leg => leg.from) + legs.map(leg => leg.to)
 }
 
 view Progress(network: Network) {
