@@ -13,6 +13,8 @@ pub fn Effort.plus(self, other: Effort) -> Effort {
 }
 
 pub fn Effort.total(self) -> HalfMinutes? {
+  claim if result is some(total) { @untimed == 0 and total == @time } else { @untimed != 0 }
+
   if @untimed == 0 { HalfMinutes(@time) } else { none }
 }
 
@@ -39,6 +41,8 @@ pub fn between(
     }
   }
 
+  claim is_answer(network.paths, no_stairs, start, end, result)
+
   to_each(network, start, [end], no_stairs)[0]
 }
 
@@ -49,6 +53,9 @@ pub fn to_each(
   ends: [LandmarkId],
   no_stairs: Bool,
 ) -> List<Directions> {
+  claim result.size == ends.size
+  claim every i, found in result { is_answer(network.paths, no_stairs, start, ends[i], found) }
+
   known = quickest.ways_from(known_links(network.paths, no_stairs), start)
   untimed_cost = network.paths.size * 2 * most_minutes
   hopeful = if ends.all(end => known.has(end)) {
@@ -57,11 +64,27 @@ pub fn to_each(
     quickest.ways_from(hopeful_links(network.paths, no_stairs, untimed_cost), start)
   }
 
-  ends.map(end => {
-    if known.get(end) is some(way) { return Directions.known(way) }
-    way = hopeful.get(end) else return Directions.cut_off
-    Directions.untimed(way.legs(), effort_of(way.links, untimed_cost))
-  })
+  var found = List<Directions>()
+  for at, end in ends {
+    invariant found.size == at
+    invariant every i, it in found { is_answer(network.paths, no_stairs, start, ends[i], it) }
+
+    if known.get(end) is some(way) {
+      proof route_is_a_walk(network.paths, no_stairs, way.links, way.legs(), start, end)
+      found.push(:known(way))
+    } else if hopeful.get(end) is some(way) {
+      proof route_is_a_walk(network.paths, no_stairs, way.links, way.legs(), start, end)
+      found.push(:untimed(way.legs(), effort_of(way.links, untimed_cost)))
+    } else {
+      prove every legs: List<Leg> { not is_walk(network.paths, no_stairs, legs, start, end) } by {
+        walks_stay_in(network.paths, no_stairs, hopeful, legs, start, end)
+      }
+
+      found.push(:cut_off)
+    }
+  }
+
+  found
 }
 
 fn effort_of(links: [Link], untimed_cost: Size) -> Effort {
@@ -73,6 +96,10 @@ fn effort_of(links: [Link], untimed_cost: Size) -> Effort {
 
 // Whether there's a way, but only by stairs.
 pub fn needs_stairs(network: Network, start: LandmarkId, end: LandmarkId) -> Bool {
+  claim result
+    == (can_reach(network.paths, false, start, end)
+      and not can_reach(network.paths, true, start, end))
+
   between(network, start, end, true) is :cut_off
     and between(network, start, end, false) is not :cut_off
 }
@@ -103,7 +130,97 @@ spec fn adds_up(network: Network, no_stairs: Bool, listed: [Stretch], way: Way) 
     }
 }
 
-spec fn is_known_route(
+// A route is given a time just when there's one whose legs all have a time, and none is quicker.
+// Otherwise a way is offered if there's any. Either way, it takes only usable paths.
+pub spec fn is_answer(
+  paths: [Path],
+  no_stairs: Bool,
+  start: LandmarkId,
+  end: LandmarkId,
+  found: Directions,
+) -> Bool {
+  is_right = match found {
+    :known(way) => is_known_route(paths, no_stairs, way.links, start, end)
+      and way.cost == quickest.cost_of(way.links)
+    :untimed(legs, effort) => is_walk(paths, no_stairs, legs, start, end) and effort.untimed > 0
+    :cut_off => true
+  }
+
+  is_right
+    and (found is :cut_off) != can_reach(paths, no_stairs, start, end)
+    and every other: List<Link> {
+      if is_known_route(paths, no_stairs, other, start, end) {
+        found is :known(way) and way.cost <= quickest.cost_of(other)
+      }
+    }
+}
+
+pub spec fn can_reach(paths: [Path], no_stairs: Bool, start: LandmarkId, end: LandmarkId) -> Bool {
+  any legs: List<Leg> { is_walk(paths, no_stairs, legs, start, end) }
+}
+
+// Whether the legs lead from `start` to `end`, and each is along a usable path.
+pub spec fn is_walk(
+  paths: [Path],
+  no_stairs: Bool,
+  legs: [Leg],
+  start: LandmarkId,
+  end: LandmarkId,
+) -> Bool {
+  last = legs.last() else return start == end
+  last.to == end
+    and is_joined(paths, no_stairs, last.from, last.to)
+    and is_walk(paths, no_stairs, legs[..legs.size - 1], start, last.from)
+}
+
+spec fn is_joined(paths: [Path], no_stairs: Bool, from: LandmarkId, to: LandmarkId) -> Bool {
+  any path in paths {
+    is_usable(path, no_stairs) and (path.ends == (from, to) or path.ends == (to, from))
+  }
+}
+
+pub spec fn are_legs_of(legs: [Leg], way: [Link]) -> Bool {
+  legs.size == way.size and every i, leg in legs { leg.from == way[i].from and leg.to == way[i].to }
+}
+
+pub proof fn route_is_a_walk(
+  paths: [Path],
+  no_stairs: Bool,
+  way: [Link],
+  legs: [Leg],
+  start: LandmarkId,
+  end: LandmarkId,
+) {
+  require are_legs_of(legs, way) and quickest.is_chain(way, start, end)
+  require every link in way { is_joined(paths, no_stairs, link.from, link.to) }
+  claim is_walk(paths, no_stairs, legs, start, end) and can_reach(paths, no_stairs, start, end)
+
+  if way.last() is some(last) {
+    route_is_a_walk(paths, no_stairs, way[..way.size - 1], legs[..way.size - 1], start, last.from)
+  }
+}
+
+// If a set of landmarks has the start, and no usable path leads out of it, no walk does.
+proof fn walks_stay_in(
+  paths: [Path],
+  no_stairs: Bool,
+  reached: Map<LandmarkId, Way>,
+  legs: [Leg],
+  start: LandmarkId,
+  end: LandmarkId,
+) {
+  require reached.has(start) and every path in paths {
+    if is_usable(path, no_stairs) { reached.has(path.ends.0) == reached.has(path.ends.1) }
+  }
+
+  claim if is_walk(paths, no_stairs, legs, start, end) { reached.has(end) }
+
+  if legs.last() is some(last) {
+    walks_stay_in(paths, no_stairs, reached, legs[..legs.size - 1], start, last.from)
+  }
+}
+
+pub spec fn is_known_route(
   paths: [Path],
   no_stairs: Bool,
   way: [Link],
@@ -147,6 +264,18 @@ fn known_links(paths: [Path], no_stairs: Bool) -> List<Link> {
 // Every usable leg. One with no time costs more than all the others together, so that a way has as
 // few as it can. That cost is never shown.
 fn hopeful_links(paths: [Path], no_stairs: Bool, untimed_cost: Size) -> List<Link> {
+  claim every link in result {
+    is_joined(paths, no_stairs, link.from, link.to)
+      and (link.cost == untimed_cost or is_known(paths, no_stairs, link))
+  }
+
+  claim every path in paths {
+    if is_usable(path, no_stairs) {
+      (any link in result { (link.from, link.to) == path.ends })
+        and (any link in result { (link.to, link.from) == path.ends })
+    }
+  }
+
   paths.filter(path => not is_barred(path, no_stairs)).flat_map(path => [
     Link { from: path.ends.0, to: path.ends.1, cost: path.forward.time else untimed_cost },
     Link { from: path.ends.1, to: path.ends.0, cost: path.back.time else untimed_cost },

@@ -1,6 +1,6 @@
 import random
 import ./hill { HalfMinutes, Spot }
-import ./network { Landmark, Path, PathDetails, Timing }
+import ./network { Landmark, PathDetails, Timing }
 import ./round { Step, round_of, take_step }
 
 fn network_of(paths: List<Path>, size: Int) -> Network {

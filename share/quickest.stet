@@ -40,6 +40,10 @@ pub fn ways_from(links: [Link], start: LandmarkId) -> Map<LandmarkId, Way> {
     }
   }
 
+  // No link leads out of what's reached.
+  claim result.has(start)
+    and every link in links { result.has(link.to) or not result.has(link.from) }
+
   best = best_ways(links, start)
   prove every end: LandmarkId {
     every other: List<Link> {

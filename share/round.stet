@@ -11,14 +11,40 @@ pub type Finish = at_start | at(LandmarkId) | at_last_stop
 
 pub type Refusal = too_many | repeated | is_start | is_finish | is_stop | circle | not_left | over
 
+type Few<T> = List<T> where it.size <= most_stops
+
 pub type Round {
   pub readonly start: LandmarkId,
   pub readonly finish: Finish = :at_start,
-  pub readonly stops: List<Stop> = [],       // as they were entered
-  pub readonly done: List<LandmarkId> = [],  // as they were ticked off
+  pub readonly stops: Few<Stop> = [],       // as they were entered
+  pub readonly done: Few<LandmarkId> = [],  // as they were ticked off
   pub readonly is_finish_done: Bool = false,
   pub no_stairs: Bool = false,
 }
+  // No stop is repeated, or is the start or the chosen finish.
+  claim every i, stop in @stops {
+    stop.id != @start and @finish != :at(stop.id) and every j in 0..i { @stops[j].id != stop.id }
+  }
+  // A stop only ever waits on another of the stops.
+  claim every stop in @stops {
+    if stop.after is some(earlier) {
+      earlier != stop.id and any other in @stops { other.id == earlier }
+    }
+  }
+  // A stop is ticked off only once, and only after the one that it waits on. The finish is last.
+  claim every i, id in @done {
+    (any stop in @stops { stop.id == id }) and every j in 0..i { @done[j] != id }
+  }
+  claim every i, id in @done {
+    every stop in @stops {
+      if stop.id == id and stop.after is some(earlier) {
+        any j in 0..i { @done[j] == earlier }
+      }
+    }
+  }
+  claim if @is_finish_done {
+    every stop in @stops { @done.has(stop.id) }
+  }
 
 pub Stop is Json
 pub Finish is Json
@@ -29,7 +55,18 @@ pub fn Round.new(start: LandmarkId) -> Round { Round { start } }
 pub fn Round.has_stop(self, id: LandmarkId) -> Bool { @stops.any(stop => stop.id == id) }
 
 // The stops that aren't done, as they were entered.
-pub fn Round.left(self) -> List<Stop> { @stops.filter(stop => not @done.has(stop.id)) }
+pub fn Round.left(self) -> List<Stop> {
+  // A plan and its claims both call this, so only these claims would notice a mistake in it.
+  claim every stop: Stop {
+    result.has(stop) == (@stops.has(stop) and not @done.has(stop.id))
+  }
+
+  claim every i, stop in result {
+    every j in 0..i { result[j].id != stop.id }
+  }
+
+  @stops.filter(stop => not @done.has(stop.id))
+}
 
 // Where what's left begins.
 pub fn Round.here(self) -> LandmarkId { @done.last() else @start }
@@ -48,9 +85,15 @@ pub fn Round.ends_left(self) -> List<LandmarkId> { ends_of(@left(), @finish_left
 
 // Where the parts end, if these stops are made in this order.
 pub fn ends_of(stops: [Stop], finish: LandmarkId?) -> List<LandmarkId> {
+  claim result == ends_for(stops, finish)
+
   var ends = stops.map(stop => stop.id)
   if finish is some(id) { ends.push(id) }
   ends
+}
+
+pub spec fn ends_for(stops: [Stop], finish: LandmarkId?) -> [LandmarkId] {
+  if finish is some(id) { stops.map(stop => stop.id) + [id] } else { stops.map(stop => stop.id) }
 }
 
 pub fn Round.is_over(self) -> Bool {
@@ -72,6 +115,12 @@ pub fn Round.set_finish(edit self, finish: Finish) {
 }
 
 pub fn Round.add(edit self, id: LandmarkId) {
+  spec is_new = id != (old @start)
+    and (old @finish) != :at(id)
+    and every stop in old @stops { stop.id != id }
+  claim succeeds == (is_new and old @stops.size < 10 and not @is_finish_done)
+  claim if succeeds { @stops == old @stops + [Stop { id }] } else { identical(self, old self) }
+
   if @is_finish_done { fail Refusal.over }
   if @has_stop(id) { fail Refusal.repeated }
   if id == @start { fail Refusal.is_start }
@@ -92,7 +141,7 @@ pub fn Round.set_after(edit self, id: LandmarkId, after: LandmarkId?) {
   if @done.has(id) { fail Refusal.not_left }
   if after is some(earlier) {
     if not @has_stop(earlier) { fail Refusal.not_left }
-    if @leads_back_to(id, earlier) { fail Refusal.circle }
+    if earlier == id or @leads_back_to(id, earlier) { fail Refusal.circle }
   }
 
   @stops[at].after = after
@@ -119,6 +168,12 @@ pub fn Round.can_tick(self, id: LandmarkId) -> Bool {
 
 // Does nothing unless it can be ticked off, as when another tab has done so first.
 pub fn Round.tick(edit self, id: LandmarkId) {
+  // Any stop that isn't waiting on another can be ticked off.
+  claim every stop in old @stops {
+    is_free = stop.after is not some(earlier) or (old @done).has(earlier)
+    if stop.id == id and is_free and not (old @done).has(id) { @done == old @done + [id] }
+  }
+
   if not @can_tick(id) { return }
   if @has_stop(id) { @done.push(id) } else { @is_finish_done = true }
 }
