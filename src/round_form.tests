@@ -1,9 +1,10 @@
 // Entering a round, through the page.
 import test_tabs { BrowserTab, css, role }
-import server/scenarios
+import server/scenarios { becomes_true }
 import ./account { joined, sign_in_by_form }
 import ./hillside { walk_hillside }
 import ./main { play }
+import ./people { invited }
 
 with scenarios, test_tabs
 
@@ -96,5 +97,18 @@ test "the next person on a phone has no round, and its courier's is there when t
     sign_in_by_form(tab, "ann", "a-password")
     tab.click("Round")
     expect entered(tab) == ["Chapel"]
+  })
+}
+
+test "whoever signs in after a session has ended isn't shown its round" {
+  play(() => {
+    (admin, (ann, anns_id)) = (walk_hillside(), invited("ann"))
+    tab = ann.open_tab("/round")
+    enter_round(tab, ["Chapel"])
+    admin.send(Server.people.set_disabled(anns_id, true))
+    expect becomes_true(1m, () => tab.is_visible("Your session has ended."))
+    expect entered(tab) == []
+    sign_in_by_form(tab, "admin", "a-password")
+    expect tab.is_visible("Plan a round") and entered(tab) == []
   })
 }

@@ -197,3 +197,27 @@ test "two tabs share a round, and neither loses the other's ticks" {
     expect becomes_true(5s, () => one.is_visible("Done: Chapel and Bakery."))
   })
 }
+
+test "what's left follows a new time at once" {
+  play(() => {
+    admin = hillside.walk_hillside()
+    tab = joined("ann").open_tab("/round")
+    enter_round(tab, ["Chapel"])
+    expect parts(tab) == "Chapel (No time yet), Depot (5)"
+    hillside.report(admin, [hillside.bakery, hillside.chapel], 7)
+    expect becomes_true(5s, () => parts(tab) == "Chapel (12), Depot (5)")
+    expect total(tab) == ["17 min"]
+  })
+}
+
+test "planning and ticking need nothing of the server, so they work with no signal" {
+  play(() => {
+    tab = hillside.walk_hillside().open_tab("/round")
+    tab.set_network(:offline)
+    enter_round(tab, ["Chapel", "Bakery"])
+    set_after(tab, "Bakery", "Chapel")
+    tab.click("Done at Chapel")
+    wait(1m)
+    expect parts(tab) == "Bakery (3), Depot (2)"
+  })
+}

@@ -106,8 +106,14 @@ def check(tab):
 
     print(f"The tenth stop took {took:.2f} s to plan and draw, with {len(network['paths'])} paths.")
     expected = quickest_round(network["paths"], start["id"], [stop["id"] for stop in stops])
-    assert once_true(tab, "document.querySelector('.route-total strong').textContent") == f"{expected / 2:g} min"
     assert took <= 1.0
+
+    # The server draws a visit's first screen, and knows nothing of the round.
+    once_true(tab, "window.isOldPage = true")
+    total = "document.querySelector('.route-total strong').textContent"
+    assert once_true(tab, total) == f"{expected / 2:g} min"
+    tab("Page.reload")
+    assert once_true(tab, f"!window.isOldPage && {total}") == f"{expected / 2:g} min"
 
 
 if __name__ == "__main__":
