@@ -85,6 +85,7 @@ The owner has settled these:
 - Stops are numbered in the order that they're made, so the plan's numbers go on from those that are done.
 - The start and the finish can be changed on the way, but not to a stop. Once the finish is ticked off, only Undo or a new round changes anything.
 - Stops can be ticked off while there's no plan. One that's done doesn't block the plan if it's removed or cut off, unless it's the latest, which the plan starts from.
+- Tapping a landmark on the Round screen's map makes it the start, or else adds it as a stop.
 - Starting a new round asks first, unless the old one is over or has no stops.
 - A closed path keeps its times, and a trip along it can still be reported.
 - A removed path has its old times again if it's put back. A landmark can only be removed once it has no paths, and one that's added again starts with no times.

@@ -1,6 +1,6 @@
 # Minutes Up the Hill
 
-A web app for a delivery cooperative in a hillside neighborhood. A dispatcher draws the landmarks, and the alleys and stairs between them. Couriers report the landmarks that they passed and the whole trip's minutes. If Depot → Bakery took 4 minutes and Depot → Bakery → Chapel took 11, that's evidence that Bakery → Chapel takes 7. The app draws the network with the times that it has learned, and finds the quickest known route.
+A web app for a delivery cooperative in a hillside neighborhood. A dispatcher draws the landmarks, and the alleys and stairs between them. Couriers report the landmarks that they passed and the whole trip's minutes. If Depot → Bakery took 4 minutes and Depot → Bakery → Chapel took 11, that's evidence that Bakery → Chapel takes 7. The app draws the network with the times that it has learned, and finds the quickest known route, or the quickest order for a round of several stops.
 
     ADMIN_EMAIL=you@example.com ADMIN_PASSWORD=a-long-password stet run --watch
 
@@ -8,13 +8,18 @@ Open http://127.0.0.1:8081 and sign in with those. Draw the map, or press "Try a
 
 [NOTES.md](NOTES.md) has the rules, who may do what, and the questions that the owner has settled.
 
+## Rounds
+On the Round screen, choose a start, up to 10 stops and a finish. A stop can be set to come after another, and "No stairs" keeps a cart to the alleys, as it does on Routes. The plan follows each change at once. On the way, press Done at a stop, or "Report this part" to save that part as a trip and tick it off.
+
+The page works out the plan, and keeps the round in the browser, under the courier's account. The server is never sent it, and it's in no address. So it doesn't follow them to another device, and an open Round screen goes on working with no signal. It outlasts a sign-out, and the app shows it to nobody else who signs in there, but someone who opens the browser's developer tools could read it.
+
 ## Removing a person
 Disabling someone leaves their trips counting. An admin can then press "Remove for good" in People, which ends the account at once. The server deletes all their trips in the background, a thousand at a time, and goes on after a crash. The times follow as the trips go, and what the person drew stays. Their address can be invited afresh, which makes a new account with no trips. Backups keep what they had, and the store's files may for a day.
 
 ## Names and times on the map
-Each label in turn takes the first of its places that's clear of the dots, the edge and the labels before it, or else is left out. A name tries below its dot, above it and to each side, and a path's times try five places along it. The order is the ends of the route or trip, or the landmark that's picked; the route's other names; its times, or those of the picked landmark's paths; "Closed"; other names; and other times. An end's name may also stand up to 200 pixels off, with a line to its dot. Zooming in, up to 8 times, spreads the landmarks and keeps the labels' size. A closed path is striped, with or without its label.
+Each label in turn takes the first of its places that's clear of the dots, the edge and the labels before it, or else is left out. A name tries below its dot, above it and to each side, and a path's times try five places along it. The order is a round's stop numbers; the ends of the route, the trip or the round's next part, or the landmark that's picked; the other stops' names; the route's other names; its times, or those of the picked landmark's paths; "Closed"; other names; and other times. An end's name or a stop's number may also stand up to 200 pixels off, with a line to its dot. Zooming in, up to 8 times, spreads the landmarks and keeps the labels' size. A closed path is striped, with or without its label.
 
-The rule never moves a label to make room, so it may leave out one that could have fitted, and even an end's if dots fill all the space round it. A very short path's times may not fit at any zoom, but they're on the Times screen. Dots can overlap each other, and labels can lie over paths. The editor doesn't zoom, so pick a landmark there to see its name. Labels are measured in the browser, so they appear once the page's script has loaded.
+The rule never moves a label to make room, so it may leave out one that could have fitted, and even an end's name or a number if dots fill all the space round it. A very short path's times may not fit at any zoom, but they're on the Times screen. Dots can overlap each other, and labels can lie over paths. The editor doesn't zoom, so pick a landmark there to see its name. Labels are measured in the browser, so they appear once the page's script has loaded.
 
 ## What's proved
 `stet prove --thorough` proves these for every input. The proofs trust Stet's store and its sign-in, and say nothing about a call that panics.
@@ -35,8 +40,18 @@ A removal ends an account only if an admin asks and the person is disabled. Each
 - Uphill and downhill are learned separately. Each direction has only its own pairs, so one that nobody has walked has no time.
 
 **Routes,** which the page finds from that map:
-- The quickest known route is a chain of open legs that each have a time in that direction, and no other such chain is quicker. If there is such a chain, one is found.
+- The quickest known route is a chain of usable legs that each have a time in that direction, and no other such chain is quicker. If there is such a chain, one is found. A leg is usable unless it's closed, or is stairs under No stairs.
+- Otherwise a way along usable legs is offered, with no total, if there's any. Stairs are blamed just when there's a way with them and none without.
 - Its list of legs leaves none out. Each has the time and the slope of the direction that's walked, and the times add up to the route's total.
+
+**Rounds,** for the stops that are left, from the latest that's done:
+- A plan makes each of them exactly once, keeps every "after", and then goes to the finish. Its parts join up, and take only usable legs.
+- A part has minutes only if each of its legs has a time, and they're the sum of those. The plan has a total just when every part has minutes, and it's their sum.
+- If any such round has only timed, usable legs, the plan has a total, and no such round is quicker, by any order or any way.
+- Each stop or finish that has been removed or can't be reached is flagged with the right reason, nothing else is, and there's a plan only if none is.
+- Whichever code changes a round, no stop is repeated, or is the start or the chosen finish. None is ticked off twice or before the one that it comes after, and the finish is last. A new stop is accepted if there are fewer than ten and the finish isn't ticked off, and one that isn't waiting can be ticked off.
+
+That planning never panics is only tested, and it rests on circles being refused, which is only tested too. So are the choice among orders that all have an untimed leg, the count of those legs, ties, that each part goes the very way that Routes gives, dropping and Undo, and reading off a round where it now begins and finishes.
 
 These stop at the values that the screens are given. Sending them to the page, and writing and drawing them, are only tested.
 
@@ -49,7 +64,7 @@ These stop at the values that the screens are given. Sending them to the page, a
 The second covers just those six exports, which src/privacy.stet names, and says nothing of how long a reply takes. Both let any export read the tallies, which have every trip's landmarks and minutes, and the trips' keys, which say who reported one and when. That no export sends those is only tested.
 
 ## What's checked as it runs
-That a landmark isn't given a name that reads like another's is checked on every save, and isn't proved. The proved rules about trips and the map are checked on every save too.
+That a landmark isn't given a name that reads like another's is checked on every save, and isn't proved. The proved rules about trips and the map are checked on every save too. A round's limit of ten stops is checked whenever they change, and its proved rules whenever it's read from the browser's storage.
 
 ## What's only tested
 `stet test --thorough --scripts` runs the tests.
@@ -58,7 +73,9 @@ That a landmark isn't given a name that reads like another's is checked on every
 - Replies give away only the differences of other people's trips, until the caller has one that pairs with them.
 - No reply of any kind tells a courier, a dispatcher or an admin who reported, corrected or deleted someone else's trip, or tells them afterward when that was.
 - Nobody joins without an invitation, a visitor sees nothing, and only the right roles invite and disable people or give roles.
-- Everything that the page shows, including the way that's offered when no route is known, and the suggested trips. No test looks for a screen that ranks people, but the page is never sent whose trip is whose.
+- Plans are compared with trying every order, on small random maps, and the built page's total with Python's, on 100 landmarks.
+- A round lasts through reloads and a sign-out, is shown to nobody else, and changes no trip or time. Reporting a part ticks off only its end.
+- Everything that the page shows, including that the way that's offered when no route is known has the fewest untimed legs, and the suggested trips. No test looks for a screen that ranks people, but the page is never sent whose trip is whose.
 - Screens that are out of date, people acting at once, lost replies, crashes and restarts.
 
 ## What can be learned of other people's trips
@@ -71,7 +88,9 @@ The app never shows someone else's trip. But anyone who is signed in and tries c
 Whoever can read the server's disk can read every trip, and its log says who reported, corrected or deleted one, and when. Any admin can demote or disable any other.
 
 ## How much it holds
-The times are worked out afresh from every tally, each time that the map is read. With 100 landmarks, that took 0.06 s for 100,000 trips of 2 to 8 landmarks, and 0.4 s for 1.4 million. With 150,000 different trips of 60 landmarks, it needs more than the 256 MiB that a request may use, and then the map is refused to everyone. Nothing stops one courier from reporting that many, but People still works, and removing them brought the map back in about 3 s. If the trips fill the server's memory, nobody can sign in until it's given more.
+The times are worked out afresh from every tally, each time that the map is read. With 100 landmarks, that took 0.06 s for 100,000 trips of 2 to 8 landmarks, and 0.4 s for 1.4 million. With 150,000 different trips of 60 landmarks, it needs more than the 256 MiB that a request may use, and then the map is refused to everyone. Nothing stops one courier from reporting that many, but People still works, and removing them brought the map back in about 3 s. If the trips fill the server's memory, nobody can sign in until it's given more. The owner accepts that.
+
+In Chromium, on the machine that it was built on, ten stops on 100 landmarks took 0.05 s to plan and draw with 300 paths, and 0.15 s with all 4,950 that could join them. It wasn't timed on a phone.
 
 ## Where things are
 | | |
@@ -82,10 +101,12 @@ The times are worked out afresh from every tally, each time that the map is read
 | src/learning.stet, src/evidence.stet | Subtracting trips, and taking the median |
 | src/differences.stet, src/privacy.stet | What a time has to be, and what stays hidden. Only proofs use these |
 | share/directions.stet, share/quickest.stet | Finding a route, which the page does from the times that the server sends |
+| share/round, ordering and planning.stet | A round and its ticks, the best order for its stops, and its plan |
+| site/src/kept_round.stet | Keeping the round in the browser |
 | src/map, landmarks, paths and trips.stet | What the page calls |
 | site/src/ | The page, with a file for each screen |
 
-The page uses Stet's look, data tables, zoomable, combobox, menus, dialogs and toasts. It leaves out extra/sortable for a trip's landmarks, since almost any other order would leave the paths, and extra/zoomable in the map editor, where a drag moves a landmark. A path's times link to its own screen in place of a tooltip, which a phone couldn't show. People is the starter's list, and not a data table, since its rows are mostly buttons.
+The page uses Stet's look, data tables, zoomable, combobox, menus, dialogs and toasts. It leaves out extra/sortable for a trip's landmarks, since almost any other order would leave the paths, and extra/zoomable in the map editor, where a drag moves a landmark. A path's times link to its own screen in place of a tooltip, which a phone couldn't show. People is the starter's list, and not a data table, since its rows are mostly buttons. A round's stops aren't a MultiSelect, since each needs a row with room for what it comes after, or sortable, since the app chooses their order.
 
 ## Putting it online
 Stet's pages are experimental, and `stet doc KNOWN.pages` lists their known bugs.
