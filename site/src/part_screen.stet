@@ -40,6 +40,7 @@ view PartScreen() at "/report/part" in Shell {
 view PartEntry(network: Network, routes: List<List<LandmarkId>>, report: PartReport) {
   var via = report.via
 
+  // This misses the clearing that follows a save, which is as it should be: the report is over.
   task keep_through_a_reload {
     restart on @via
 
