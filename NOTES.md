@@ -3,7 +3,7 @@
 A *path* is an alley or a stairway between two landmarks. A *leg* is a path walked in one direction, so each path has two. A *round* has a start, stops and perhaps a finish, and a *part* of it goes from one of those to the next.
 
 ## Open questions
-- Should a round follow its courier to another device? The ticket doesn't ask for that, so it's kept in the browser where it was entered, under their account. It stays there through a sign-out, so someone who digs in that browser's storage could read it.
+- What should be shown at and after a part that has no time? The ticket doesn't say. A leg without evidence is never given a time, so those places get no clock time, and the ones before them keep theirs.
 
 The owner has settled these:
 - Times stay exact and immediate, and what can be worked out from them is accepted.
@@ -13,6 +13,7 @@ The owner has settled these:
 - Trips don't expire with age, and there's no limit on reports.
 - The log may say who changed a trip and when, admins may disable each other, and look-alike letters count as different.
 - A flood of trips can fill the server's memory, and watching a large removal hints at its size.
+- A round needn't follow its courier to another device, and someone who digs in the browser's storage could read it.
 
 ## Rules that must always hold
 ### Who may do what
@@ -56,8 +57,16 @@ The owner has settled these:
 - If a remaining stop or the finish can't be reached, or has been removed, each such one is flagged and there's no plan.
 - Planning and ticking change no trip and no time.
 - Only one part at a time is offered as a trip, with no minutes filled in. Its end is ticked off only if the trip is saved, and ends there.
-- A round and its ticks last until the courier starts a new one.
+- A round, its ticks and its settings last until the courier starts a new one.
 - The app shows a round to nobody else, not even a dispatcher, or the next person to sign in on that phone. So no address has any of it.
+
+### Clock times on a round
+- An arrival that's shown is exactly Leave at, plus the walking up to that place, plus the door minutes of each remaining stop before it. Only that sum is rounded up to the minute, and it's shown on the 24-hour clock.
+- No arrival is shown while Leave at is empty or there's no plan, or if a leg on the way there has no time.
+- Arrivals follow each change to the plan at once, and never move just because time passes.
+- Minutes at each door is a whole number from 0 to 30. Anything else is refused with the reason, and the last good value stays.
+- Ticking off a stop, by Done or by saving its part, sets Leave at to the phone's local time without its seconds, unless it's empty. Undo brings back what it was just before that tick.
+- Neither setting changes the order, a part's minutes, the total, any trip or any learned time. The screen says that the doors count in the clock times, and not in the total.
 
 ### The map
 - Only a dispatcher or an admin changes the map.
@@ -85,6 +94,10 @@ The owner has settled these:
 - Stops are numbered in the order that they're made, so the plan's numbers go on from those that are done.
 - The start and the finish can be changed on the way, but not to a stop. Once the finish is ticked off, only Undo or a new round changes anything.
 - Stops can be ticked off while there's no plan. One that's done doesn't block the plan if it's removed or cut off, unless it's the latest, which the plan starts from.
+- A new round has an empty Leave at and 0 minutes at each door, and so does one from before there were clock times. Undoing one of that round's old ticks empties Leave at.
+- Undo replaces a Leave at that was entered after the tick, even with an empty one, and leaves the door minutes alone.
+- The finish isn't a stop, so ticking it off doesn't change Leave at.
+- Clock times have no date, and take no account of the clocks going forward or back.
 - Tapping a landmark on the Round screen's map makes it the start, or else adds it as a stop.
 - Starting a new round asks first, unless the old one is over or has no stops.
 - A closed path keeps its times, and a trip along it can still be reported.
