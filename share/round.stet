@@ -1,8 +1,10 @@
 // A courier's round as they entered it, and what they've ticked off. planning.stet finds its order.
 import json { Json }
+import ./clock { MinuteOfDay }
 import ./hill { LandmarkId }
 
 pub const most_stops = 10
+pub const most_door_minutes = 30
 
 // `after` is the stop where this one's parcel is collected.
 pub data Stop { key id: LandmarkId, after: LandmarkId? = none }
@@ -10,6 +12,8 @@ pub data Stop { key id: LandmarkId, after: LandmarkId? = none }
 pub type Finish = at_start | at(LandmarkId) | at_last_stop
 
 pub type Refusal = too_many | repeated | is_start | is_finish | is_stop | circle | not_left | over
+
+pub type DoorMinutes = Int where 0 <= it <= most_door_minutes
 
 type Few<T> = List<T> where it.size <= most_stops
 
@@ -20,6 +24,8 @@ pub type Round {
   pub readonly done: Few<LandmarkId> = [],  // as they were ticked off
   pub readonly is_finish_done: Bool = false,
   pub no_stairs: Bool = false,
+  pub readonly leave_at: MinuteOfDay? = none,  // when what's left begins
+  pub readonly door_minutes: DoorMinutes = 0,
 }
   // No stop is repeated, or is the start or the chosen finish.
   claim every i, stop in @stops {
@@ -156,6 +162,16 @@ fn Round.leads_back_to(self, id: LandmarkId, from: LandmarkId) -> Bool {
   }
 
   false
+}
+
+pub fn Round.set_leave_at(edit self, minute: MinuteOfDay?) {
+  if @is_finish_done { fail Refusal.over }
+  @leave_at = minute
+}
+
+pub fn Round.set_door_minutes(edit self, minutes: DoorMinutes) {
+  if @is_finish_done { fail Refusal.over }
+  @door_minutes = minutes
 }
 
 // ## Walking it

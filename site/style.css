@@ -70,7 +70,9 @@ b.untimed { font-weight: 400; color: var(--muted-foreground) }
 .slope.downhill { color: var(--downhill) }
 
 /* Rounds */
-.round-form fieldset { min-width: 0; margin: 0; padding: 0; border: 0 }
+.round-form fieldset, .clock-fields { min-width: 0; margin: 0; padding: 0; border: 0 }
+.clock-fields { display: grid; grid-template-columns: minmax(0, 1fr) auto minmax(0, 1fr); gap: .25rem; align-items: end }
+.clock-fields input { min-width: 0; width: 100% }
 .entered { display: grid; gap: .35rem; margin: 0; padding: 0; list-style: none }
 .entered li { display: grid; grid-template-columns: minmax(0, 1fr) minmax(0, 10.5rem) auto; gap: .5rem; align-items: center }
 .entered b { overflow-wrap: anywhere }

@@ -11,6 +11,7 @@ import ./hill_map { HillMap }
 import ./kept_round
 import ./layout { Shell }
 import ./map_labels { NumberedStop }
+import ./round_clock { ClockFields }
 import ./round_form { RoundForm, StartPicker }
 import ./round_plan { NoPlan, PartCard, Ticks, Total, UnplannedCard }
 
@@ -70,6 +71,7 @@ view CurrentRound(network: Network, round: Round) {
         <summary>"Start, stops and finish"</summary>
         <RoundForm network={network} round={round}/>
       </details>
+      <ClockFields round={round}/>
       <div class="stack" role="status">
         match @outlook {
           some(:planned(plan)) => <Total round={round} plan={plan}/>
