@@ -83,6 +83,7 @@ b.untimed { font-weight: 400; color: var(--muted-foreground) }
 .part > header, .part > .legs { margin: 0 }
 .part h2 { flex: 1; min-width: 0; margin: 0 }
 .part > header > b { white-space: nowrap }
+.arrival { font-weight: 600; color: var(--primary-text); font-variant-numeric: tabular-nums }
 .part, .ticks, .no-plan { overflow-wrap: anywhere }
 .part .badge { flex: none }
 .stop-number { flex: none; min-width: 1.6em; border-radius: 1em; font-weight: 700; line-height: 1.6; text-align: center; color: var(--background); background: var(--foreground) }

@@ -52,7 +52,8 @@ test "the usual round has an order for each kind of finish" {
   play(() => {
     tab = anns_round(usual_round)
     expect parts(tab) == "Clinic (11), Water Tank (15), Laundry (12), Depot (7)"
-    expect total(tab) == ["45 min"] and tab.is_visible("Time at the doors isn't counted.")
+    expect total(tab) == ["45 min"]
+    expect tab.is_visible("Time at the doors counts in the clock times, and not in this total.")
     expect tab.texts(css(".part .stop-number")) == ["1", "2", "3"]
     expect tab.texts(css(".next .legs li > div > span"))
       == ["Depot → Fish Market", "Fish Market → Clinic"]

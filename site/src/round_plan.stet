@@ -1,6 +1,7 @@
 // What's left of a round: its total and its parts, or else what's in the way.
 import icons { Icon }
 import locale
+import ../../share/clock { MinuteOfDay }
 import ../../share/hill { LandmarkId }
 import ../../share/network { Network }
 import ../../share/planning { Flag, Obstacle, Part, Plan }
@@ -21,7 +22,7 @@ pub view Total(round: Round, plan: Plan) {
       <strong class="untimed">"No total yet"</strong>
       <p>"There's no time for {plan.effort.untimed.with_noun("leg", "legs")} of it."</p>
     }
-    <p class="muted">"Time at the doors isn't counted."</p>
+    <p class="muted">"Time at the doors counts in the clock times, and not in this total."</p>
   </div>
 }
 
@@ -61,7 +62,7 @@ pub fn number_of(round: Round, part: Part, index: Int) -> Int? {
   if round.has_stop(part.to) { round.done.size + index + 1 } else { none }
 }
 
-pub view PartCard(network: Network, round: Round, part: Part, index: Int) {
+pub view PartCard(network: Network, round: Round, part: Part, index: Int, arrival: MinuteOfDay?) {
   <section class="card part" class.next={index == 0}>
     <header>
       if number_of(round, part, index) is some(number) {
@@ -72,6 +73,11 @@ pub view PartCard(network: Network, round: Round, part: Part, index: Int) {
       <h2>{network.name_of(part.to)}</h2>
       <b class.untimed={part.effort.total() is none}>{wording.minutes(part.effort.total())}</b>
     </header>
+    if arrival is some(minute) {
+      <p class="arrival">"Arrive about {wording.clock_time(minute)}"</p>
+    } else if round.leave_at is not none {
+      <p class="no-arrival muted">"No clock time, since a leg on the way has no time yet."</p>
+    }
     <Legs stretches={network.stretches(part.legs)}/>
     <DoneButton network={network} round={round} id={part.to}>
       if index == 0 {

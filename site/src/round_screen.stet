@@ -1,6 +1,7 @@
 // Planning a round of several stops, and following it.
 import widgets/dialog
 import widgets/toasts
+import ../../share/arrivals
 import ../../share/hill { LandmarkId }
 import ../../share/network { Network }
 import ../../share/planning { Part }
@@ -84,13 +85,15 @@ view CurrentRound(network: Network, round: Round) {
 
       // With the key, a double tap on Done can't tick off the part that takes this one's place.
       if @parts.first() is some(next) {
-        <PartCard key={next.to} network={network} round={round} part={next} index={0}/>
+        arrival = arrivals.at_end_of(round, @parts, 0)
+        <PartCard key={next.to} network={network} round={round} part={next} index={0} arrival={arrival}/>
       }
     </div>
     <RoundMap network={network} round={round} parts={@parts}/>
     <div class="stack">
       for index, part in @parts if index > 0 key part.to {
-        <PartCard network={network} round={round} part={part} index={index}/>
+        arrival = arrivals.at_end_of(round, @parts, index)
+        <PartCard network={network} round={round} part={part} index={index} arrival={arrival}/>
       }
       if @outlook is some(:blocked(flags)) {
         for id in round.ends_left() {
