@@ -26,6 +26,10 @@ pub type Round {
   pub no_stairs: Bool = false,
   pub readonly leave_at: MinuteOfDay? = none,  // when what's left begins
   pub readonly door_minutes: DoorMinutes = 0,
+
+  // What `leave_at` was just before each stop's tick. Ticks from before there were clock times have
+  // no entry, which reads as the empty time that they had.
+  earlier_leave_ats: List<MinuteOfDay?> = [],
 }
   // No stop is repeated, or is the start or the chosen finish.
   claim every i, stop in @stops {
@@ -183,7 +187,7 @@ pub fn Round.can_tick(self, id: LandmarkId) -> Bool {
 }
 
 // Does nothing unless it can be ticked off, as when another tab has done so first.
-pub fn Round.tick(edit self, id: LandmarkId) {
+pub fn Round.tick(edit self, id: LandmarkId, now: MinuteOfDay) {
   // Any stop that isn't waiting on another can be ticked off.
   claim every stop in old @stops {
     is_free = stop.after is not some(earlier) or (old @done).has(earlier)
@@ -191,9 +195,19 @@ pub fn Round.tick(edit self, id: LandmarkId) {
   }
 
   if not @can_tick(id) { return }
-  if @has_stop(id) { @done.push(id) } else { @is_finish_done = true }
+  if @has_stop(id) {
+    @done.push(id)
+    @earlier_leave_ats.push(@leave_at)
+    if @leave_at is not none { @leave_at = now }
+  } else {
+    @is_finish_done = true
+  }
 }
 
 pub fn Round.undo(edit self) {
-  if @is_finish_done { @is_finish_done = false } else { _ = @done.pop() }
+  if @is_finish_done {
+    @is_finish_done = false
+  } else if @done.pop() is not none {
+    @leave_at = @earlier_leave_ats.pop() else none
+  }
 }

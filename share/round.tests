@@ -15,7 +15,7 @@ test "an eleventh stop, a repeated one, the start and the chosen finish are refu
   expect round.add(0) fails Refusal.is_start
   expect round.add(20) fails Refusal.is_finish
   round.add(10)
-  round.tick(1)
+  round.tick(1, 0)
   expect round.add(11) fails Refusal.too_many
   expect round.set_start(3) fails Refusal.is_stop
   expect round.set_finish(:at(3)) fails Refusal.is_stop
@@ -35,9 +35,9 @@ test "a circle of any length is refused, until a stop in it is dropped" {
 test "stops are ticked off in any order that keeps each after, and then the finish" {
   var round = round_of([1, 2, 3])
   round.set_after(1, 2)
-  for id in [0, 1, 3, 3, 0, 2, 1] { round.tick(id) }
+  for id in [0, 1, 3, 3, 0, 2, 1] { round.tick(id, 0) }
   expect round.done == [3, 2, 1] and round.here() == 1 and not round.is_over()
-  round.tick(0)
+  round.tick(0, 0)
   expect round.is_over()
   expect round.add(4) fails Refusal.over
   round.undo()
@@ -50,9 +50,27 @@ test "stops are ticked off in any order that keeps each after, and then the fini
 
 test "a round with no stops can't be finished" {
   var round = round_of([])
-  round.tick(0)
+  round.tick(0, 0)
   round.undo()
   expect round == Round(0) and not round.is_over()
+}
+
+test "only a stop's tick sets Leave at, and the settings are fixed once the finish is ticked off" {
+  var round = round_of([1])
+  round.set_leave_at(540)
+  round.undo()
+  round.tick(0, 550)
+  expect round.leave_at == 540
+  round.tick(1, 560)
+  round.tick(1, 570)
+  round.tick(0, 580)
+  expect round.set_leave_at(none) fails Refusal.over
+  expect round.set_door_minutes(3) fails Refusal.over
+  expect round.leave_at == 560
+  round.undo()
+  expect round.leave_at == 560
+  round.undo()
+  expect round.leave_at == 540
 }
 
 // ## Whatever the courier does
@@ -68,7 +86,9 @@ pub type Step =
   | drop(Place)
   | after(Place, Place)
   | free(Place)
-  | tick(Place)
+  | leave_at(MinuteOfDay?)
+  | door_minutes(DoorMinutes)
+  | tick(Place, MinuteOfDay)
   | undo
 
 pub fn take_step(edit round: Round, step: Step) {
@@ -82,7 +102,9 @@ pub fn take_step(edit round: Round, step: Step) {
     :drop(id) => round.drop(id)
     :after(id, earlier) => round.set_after(id, earlier)
     :free(id) => round.set_after(id, none)
-    :tick(id) => round.tick(id)
+    :leave_at(minute) => round.set_leave_at(minute)
+    :door_minutes(minutes) => round.set_door_minutes(minutes)
+    :tick(id, now) => round.tick(id, now)
     :undo => round.undo()
   } catch _ {
     expect round == before
@@ -97,7 +119,7 @@ test "any round reads back as it was kept, and can be walked to its end" (steps:
   }
 
   for _ in 0..8 {
-    for id in 0..=6 { round.tick(id) }
+    for id in 0..=6 { round.tick(id, 0) }
   }
 
   expect round.is_over() == not round.stops.is_empty()
@@ -105,6 +127,18 @@ test "any round reads back as it was kept, and can be walked to its end" (steps:
   for stop in round.stops {
     if stop.after is some(earlier) {
       expect round.done[..round.done.find(stop.id) else never].has(earlier)
+    }
+  }
+}
+
+test "Undo brings back the Leave at from just before its tick" (steps: List<Step>) {
+  var round = round_of([1, 2, 3, 4]), before_ticks = List<Round>()
+  for step in steps {
+    before = copy round
+    take_step(edit round, step)
+    if step is :tick(_, _) and round != before { before_ticks.push(before) }
+    if step is :undo and before_ticks.pop() is some(earlier) {
+      expect round.leave_at == earlier.leave_at and round.door_minutes == before.door_minutes
     }
   }
 }

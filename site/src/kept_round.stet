@@ -1,7 +1,10 @@
 // The courier's round, which is kept in their browser and never sent to the server.
 import json { Json }
+import locale
 import storage
+import time
 import widgets/toasts
+import ../../share/clock
 import ../../share/hill { LandmarkId }
 import ../../share/network { Network }
 import ../../share/round { Refusal, Round, most_stops }
@@ -57,6 +60,13 @@ pub fn change(name: Str, make_change: pure fn(edit Round) fails Refusal) {
   }) catch refusal {
     toasts.show(reason(refusal, name), kind: :warning)
   }
+}
+
+pub fn tick(id: LandmarkId) {
+  now = Clock.now()
+  offset = locale.utc_offset(now) else panic("a browser knows its own time zone")
+  minute = clock.minute_of(time.time_of_day(now + offset))
+  change("", it => it.tick(id, minute))
 }
 
 fn reason(refusal: Refusal, name: Str) -> Text {

@@ -48,8 +48,7 @@ view PartEntry(network: Network, routes: List<List<LandmarkId>>, report: PartRep
   }
 
   fn return_to_round(saved: Stops) {
-    end = report.end
-    if saved.last() == end { kept_round.change("", it => it.tick(end)) }
+    if saved.last() == report.end { kept_round.tick(report.end) }
     kept_round.set_report(none)
     toasts.show("Trip saved.", kind: :success)
     router.return_to("/round")

@@ -106,7 +106,7 @@ view DoneButton(network: Network, round: Round, id: LandmarkId, children: view()
     <button
       aria-label="Done at {kept_round.name_of(network, id)}"
       disabled={not round.can_tick(id)}
-      on.click={kept_round.change("", it => it.tick(id))}
+      on.click={kept_round.tick(id)}
     >
       <Icon name={icons.check}/>"Done"
     </button>
