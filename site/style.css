@@ -71,7 +71,7 @@ b.untimed { font-weight: 400; color: var(--muted-foreground) }
 
 /* Rounds */
 .round-form fieldset, .clock-fields { min-width: 0; margin: 0; padding: 0; border: 0 }
-.clock-fields { display: grid; grid-template-columns: minmax(0, 1fr) auto minmax(0, 1fr); gap: .25rem; align-items: end }
+.clock-fields { display: grid; grid-template-columns: minmax(8.5rem, 1fr) auto minmax(0, 1fr); gap: .25rem; align-items: end }
 .clock-fields input { min-width: 0; width: 100% }
 .entered { display: grid; gap: .35rem; margin: 0; padding: 0; list-style: none }
 .entered li { display: grid; grid-template-columns: minmax(0, 1fr) minmax(0, 10.5rem) auto; gap: .5rem; align-items: center }
@@ -80,7 +80,7 @@ b.untimed { font-weight: 400; color: var(--muted-foreground) }
 .part { display: grid; gap: .5rem; grid-template-columns: minmax(0, 1fr) }
 .part.next { border: 2px solid var(--primary) }
 .part > header { display: flex; flex-wrap: nowrap; align-items: center; gap: .5rem }
-.part > header, .part > .legs { margin: 0 }
+.part > :is(header, .legs, .arrival, .no-arrival) { margin: 0 }
 .part h2 { flex: 1; min-width: 0; margin: 0 }
 .part > header > b { white-space: nowrap }
 .arrival { font-weight: 600; color: var(--primary-text); font-variant-numeric: tabular-nums }
