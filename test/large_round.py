@@ -1,7 +1,9 @@
 #!/usr/bin/env python3
-"""Plans ten stops on 100 landmarks in the built page, in Chromium. It compares the total with one
-that's worked out here, and measures how long the tenth stop keeps the page busy."""
+"""Plans ten stops on 100 landmarks in the built page, in Chromium. It compares the total and the
+clock times with ones that are worked out here, and measures how long the tenth stop keeps the page
+busy."""
 import contextlib
+import datetime
 import functools
 import itertools
 import json
@@ -85,6 +87,27 @@ def quickest_round(paths, start, stops):
     return rest(start, frozenset(stops))
 
 
+def texts(tab, selector):
+    return once_true(tab, f"[...document.querySelectorAll('{selector}')].map(it => it.textContent)")
+
+
+def check_clock_times(tab):
+    began = busy_seconds(tab)
+    for field, text in [("input[inputmode]", "30"), ("input[type=time]", "23:59")]:
+        once_true(tab, f"""(field => {{
+            field.value = '{text}'
+            for (const name of ['input', 'change']) field.dispatchEvent(new Event(name, {{bubbles: true}}))
+            return true
+        }})(document.querySelector('.clock-fields {field}'))""")
+    once_true(tab, "document.querySelectorAll('.arrival').length == 11")
+    print(f"The clock times took {busy_seconds(tab) - began:.2f} s to set and draw.")
+
+    walked = itertools.accumulate(float(text.split()[0]) for text in texts(tab, ".part > header > b"))
+    leaving = datetime.datetime(2027, 3, 1, 23, 59)
+    expected = [leaving + datetime.timedelta(minutes=math.ceil(it + 30 * doors)) for doors, it in enumerate(walked)]
+    assert texts(tab, ".arrival") == [f"Arrive about {it:%H:%M}" for it in expected]
+
+
 def check(tab):
     network = draw_and_time_map()
     start, *stops = chosen = dice.sample(network["landmarks"], 11)
@@ -114,6 +137,8 @@ def check(tab):
     assert once_true(tab, total) == f"{expected / 2:g} min"
     tab("Page.reload")
     assert once_true(tab, f"!window.isOldPage && {total}") == f"{expected / 2:g} min"
+    check_clock_times(tab)
+    assert once_true(tab, total) == f"{expected / 2:g} min"
 
 
 if __name__ == "__main__":
