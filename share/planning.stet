@@ -264,6 +264,14 @@ spec fn obstacle_to(
   if can_reach(network.paths, false, here, id) { :stairs } else { :cut_off }
 }
 
+// Leave at and the door minutes make no difference to the order, the parts or the total.
+pub proof fn ignores_the_clock(network: Network, one: Round, other: Round) {
+  require one.start == other.start and one.finish == other.finish and one.stops == other.stops
+  require one.done == other.done and one.is_finish_done == other.is_finish_done
+  require one.no_stairs == other.no_stairs
+  claim plan(network, one) == plan(network, other)
+}
+
 // ## Lemmas
 
 spec fn are_listed(paths: [Path], no_stairs: Bool, parts: Parts, efforts: Efforts) -> Bool {

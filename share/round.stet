@@ -169,11 +169,20 @@ fn Round.leads_back_to(self, id: LandmarkId, from: LandmarkId) -> Bool {
 }
 
 pub fn Round.set_leave_at(edit self, minute: MinuteOfDay?) {
+  claim succeeds == not @is_finish_done
+  claim identical(self, if succeeds { Round { ..old self, leave_at: minute } } else { old self })
+
   if @is_finish_done { fail Refusal.over }
   @leave_at = minute
 }
 
 pub fn Round.set_door_minutes(edit self, minutes: DoorMinutes) {
+  claim succeeds == not @is_finish_done
+  claim identical(
+    self,
+    if succeeds { Round { ..old self, door_minutes: minutes } } else { old self },
+  )
+
   if @is_finish_done { fail Refusal.over }
   @door_minutes = minutes
 }
@@ -194,6 +203,11 @@ pub fn Round.tick(edit self, id: LandmarkId, now: MinuteOfDay) {
     if stop.id == id and is_free and not (old @done).has(id) { @done == old @done + [id] }
   }
 
+  // Only a stop's tick sets Leave at, and an empty one stays empty.
+  claim @leave_at
+    == if @done != old @done and old @leave_at is not none { some(now) } else { old @leave_at }
+  claim @door_minutes == old @door_minutes
+
   if not @can_tick(id) { return }
   if @has_stop(id) {
     @done.push(id)
@@ -210,4 +224,29 @@ pub fn Round.undo(edit self) {
   } else if @done.pop() is not none {
     @leave_at = @earlier_leave_ats.pop() else none
   }
+}
+
+// Undo takes back the whole of a stop's tick, even if Leave at has been changed since.
+pub proof fn undo_takes_back_a_tick(
+  before: Round,
+  id: LandmarkId,
+  now: MinuteOfDay,
+  entered: MinuteOfDay?,
+) {
+  require before.can_tick(id) and before.has_stop(id)
+  claim if ticked_and_undone(before, id, now, entered) returns after { after == before }
+}
+
+// Only the proof calls this. A spec function couldn't take it that the tick returns.
+fn ticked_and_undone(
+  before: Round,
+  id: LandmarkId,
+  now: MinuteOfDay,
+  entered: MinuteOfDay?,
+) -> Round {
+  var round = before
+  round.tick(id, now)
+  round.leave_at = entered
+  round.undo()
+  round
 }

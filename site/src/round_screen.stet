@@ -86,7 +86,14 @@ view CurrentRound(network: Network, round: Round) {
       // With the key, a double tap on Done can't tick off the part that takes this one's place.
       if @parts.first() is some(next) {
         arrival = arrivals.at_end_of(round, @parts, 0)
-        <PartCard key={next.to} network={network} round={round} part={next} index={0} arrival={arrival}/>
+        <PartCard
+          key={next.to}
+          network={network}
+          round={round}
+          part={next}
+          index={0}
+          arrival={arrival}
+        />
       }
     </div>
     <RoundMap network={network} round={round} parts={@parts}/>
