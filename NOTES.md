@@ -97,6 +97,7 @@ The owner has settled these:
 - A new round has an empty Leave at and 0 minutes at each door, and so does one from before there were clock times. Undoing one of that round's old ticks empties Leave at.
 - Undo replaces a Leave at that was entered after the tick, even with an empty one, and leaves the door minutes alone.
 - The finish isn't a stop, so ticking it off doesn't change Leave at.
+- Leave at is the device's own time field, so it has AM and PM if the device does. Door minutes take effect on Enter or on leaving the field, and a blank is refused.
 - Clock times have no date, and take no account of the clocks going forward or back.
 - Tapping a landmark on the Round screen's map makes it the start, or else adds it as a stop.
 - Starting a new round asks first, unless the old one is over or has no stops.

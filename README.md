@@ -11,6 +11,8 @@ Open http://127.0.0.1:8081 and sign in with those. Draw the map, or press "Try a
 ## Rounds
 On the Round screen, choose a start, up to 10 stops and a finish. A stop can be set to come after another, and "No stairs" keeps a cart to the alleys, as it does on Routes. The plan follows each change at once. On the way, press Done at a stop, or "Report this part" to save that part as a trip and tick it off.
 
+Set "Leave at", and each place that's left says when to expect the courier, as in "Arrive about 09:26". "Minutes at each door" counts in those clock times, and not in the total. Ticking off a stop moves Leave at to the phone's time, and Undo moves it back. A place has no clock time if a leg on the way to it has no time yet.
+
 The page works out the plan, and keeps the round in the browser, under the courier's account. The server is never sent it, and it's in no address. So it doesn't follow them to another device, and an open Round screen goes on working with no signal. It outlasts a sign-out, and the app shows it to nobody else who signs in there, but someone who opens the browser's developer tools could read it.
 
 ## Removing a person
@@ -50,8 +52,11 @@ A removal ends an account only if an admin asks and the person is disabled. Each
 - If any such round has only timed, usable legs, the plan has a total, and no such round is quicker, by any order or any way.
 - Each stop or finish that has been removed or can't be reached is flagged with the right reason, nothing else is, and there's a plan only if none is.
 - Whichever code changes a round, no stop is repeated, or is the start or the chosen finish. None is ticked off twice or before the one that it comes after, and the finish is last. A new stop is accepted if there are fewer than ten and the finish isn't ticked off, and one that isn't waiting can be ticked off.
+- A part's end has an arrival just when Leave at is set and every leg up to there has a time. It's exactly Leave at, plus that walking, plus the door minutes for each stop that the plan makes before it, rounded up to the minute on the 24-hour clock.
+- Leave at and the door minutes make no difference to the plan, and setting one changes nothing else in the round.
+- Ticking off a stop sets Leave at to the time that it's given, unless it's empty. If nothing but Leave at has changed since, Undo brings back the round as it was before that tick.
 
-That planning never panics is only tested, and it rests on circles being refused, which is only tested too. So are the choice among orders that all have an untimed leg, the count of those legs, ties, that each part goes the very way that Routes gives, dropping and Undo, and reading off a round where it now begins and finishes.
+That planning never panics is only tested, and it rests on circles being refused, which is only tested too. So are the choice among orders that all have an untimed leg, the count of those legs, ties, that each part goes the very way that Routes gives, dropping, the rest of Undo, and reading off a round where it now begins and finishes. Reading the phone's clock and the two fields is only tested, and so is giving each arrival to the right stop on the screen.
 
 These stop at the values that the screens are given. Sending them to the page, and writing and drawing them, are only tested.
 
@@ -64,7 +69,7 @@ These stop at the values that the screens are given. Sending them to the page, a
 The second covers just those six exports, which src/privacy.stet names, and says nothing of how long a reply takes. Both let any export read the tallies, which have every trip's landmarks and minutes, and the trips' keys, which say who reported one and when. That no export sends those is only tested.
 
 ## What's checked as it runs
-That a landmark isn't given a name that reads like another's is checked on every save, and isn't proved. The proved rules about trips and the map are checked on every save too. A round's limit of ten stops is checked whenever they change, and its proved rules whenever it's read from the browser's storage.
+That a landmark isn't given a name that reads like another's is checked on every save, and isn't proved. The proved rules about trips and the map are checked on every save too. A round's limit of ten stops is checked whenever they change, and its proved rules and its settings' ranges whenever it's read from the browser's storage.
 
 ## What's only tested
 `stet test --thorough --scripts` runs the tests.
@@ -73,8 +78,9 @@ That a landmark isn't given a name that reads like another's is checked on every
 - Replies give away only the differences of other people's trips, until the caller has one that pairs with them.
 - No reply of any kind tells a courier, a dispatcher or an admin who reported, corrected or deleted someone else's trip, or tells them afterward when that was.
 - Nobody joins without an invitation, a visitor sees nothing, and only the right roles invite and disable people or give roles.
-- Plans are compared with trying every order, on small random maps, and the built page's total with Python's, on 100 landmarks.
-- A round lasts through reloads and a sign-out, is shown to nobody else, and changes no trip or time. Reporting a part ticks off only its end.
+- Plans are compared with trying every order, on small random maps, and the built page's total and clock times with Python's, on 100 landmarks.
+- A round and its settings last through reloads and a sign-out, are shown to nobody else, and change no trip or time. Reporting a part ticks off only its end.
+- Arrivals follow the plan and not the passing time, and a round from before there were clock times keeps its stops and ticks.
 - Everything that the page shows, including that the way that's offered when no route is known has the fewest untimed legs, and the suggested trips. No test looks for a screen that ranks people, but the page is never sent whose trip is whose.
 - Screens that are out of date, people acting at once, lost replies, crashes and restarts.
 
@@ -102,6 +108,7 @@ In Chromium, on the machine that it was built on, ten stops on 100 landmarks too
 | src/differences.stet, src/privacy.stet | What a time has to be, and what stays hidden. Only proofs use these |
 | share/directions.stet, share/quickest.stet | Finding a route, which the page does from the times that the server sends |
 | share/round, ordering and planning.stet | A round and its ticks, the best order for its stops, and its plan |
+| share/arrivals.stet, site/src/round_clock.stet | A round's clock times, and the fields for their two settings |
 | site/src/kept_round.stet | Keeping the round in the browser |
 | src/map, landmarks, paths and trips.stet | What the page calls |
 | site/src/ | The page, with a file for each screen |
