@@ -96,7 +96,7 @@ Whoever can read the server's disk can read every trip, and its log says who rep
 ## How much it holds
 The times are worked out afresh from every tally, each time that the map is read. With 100 landmarks, that took 0.06 s for 100,000 trips of 2 to 8 landmarks, and 0.4 s for 1.4 million. With 150,000 different trips of 60 landmarks, it needs more than the 256 MiB that a request may use, and then the map is refused to everyone. Nothing stops one courier from reporting that many, but People still works, and removing them brought the map back in about 3 s. If the trips fill the server's memory, nobody can sign in until it's given more. The owner accepts that.
 
-In Chromium, on the machine that it was built on, ten stops on 100 landmarks took 0.05 s to plan and draw with 300 paths, and 0.15 s with all 4,950 that could join them. It wasn't timed on a phone.
+In Chromium, on the machine that it was built on, ten stops on 100 landmarks took 0.05 s to plan and draw with 300 paths, and 0.15 s with all 4,950 that could join them. Changing Leave at or the door minutes takes about as long. It wasn't timed on a phone.
 
 ## Where things are
 | | |
