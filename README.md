@@ -24,17 +24,17 @@ Each label in turn takes the first of its places that's clear of the dots, the e
 The rule never moves a label to make room, so it may leave out one that could have fitted, and even an end's name or a number if dots fill all the space round it. A very short path's times may not fit at any zoom, but they're on the Times screen. Dots can overlap each other, and labels can lie over paths. The editor doesn't zoom, so pick a landmark there to see its name. Labels are measured in the browser, so they appear once the page's script has loaded.
 
 ## What's proved
-`stet prove --thorough` proves these for every input. The proofs trust Stet's store and its sign-in, and say nothing about a call that panics.
+`stet prove --thorough` proves these for every input. The proofs trust Stet's store and its sign-in, and say nothing about a call that panics or never ends.
 
-**Trips and the map,** whichever code makes the change, even code that's added later:
-- A trip is saved, corrected or deleted only in a change that's made as its courier, and a new trip follows the paths on the map. The only such changes that they don't make themselves are the ones that follow the removal of their account.
-- Each saved trip is tallied exactly once, and a deleted one isn't. A tally counts the trips that have just the same landmarks and minutes.
+**Trips and the map,** whichever code makes the change, even code that's added later, unless it's an upgrade that converts the saved data:
+- Only its courier saves, corrects or deletes a trip, except that their trips are deleted when their account is removed. A new trip follows the paths on the map.
+- Times are learned from *tallies*, which count the trips that have just the same landmarks and minutes. Each saved trip is tallied exactly once, and a deleted one isn't.
 - Only a dispatcher or an admin changes the map or someone else's name, and changing the map changes no trip.
 - A path joins two different landmarks that are on the map, with no second path between them.
 
 A report that follows the paths is accepted, and saved as it was sent. A correction changes only that trip's minutes, and a deletion removes only that trip. Neither is refused to a courier who has seen their trip as it now is. That a fair change to the map is accepted is only tested.
 
-A removal ends an account only if an admin asks and the person is disabled. Each batch that follows changes nobody else's trips and nothing on the map, and says that it's done just when none of theirs is left. That a fair removal is accepted, and that it finishes, are only tested.
+A removal ends an account only if an admin asks and the person is disabled. Deleting their trips changes nobody else's, and no landmark or path, and isn't called done until none of theirs is left. That a fair removal is accepted, and that it finishes, are only tested.
 
 **Times,** in the map that the server sends, which has every landmark and path as it's saved:
 - A leg's time is exactly the median of its positive differences, and is halfway between the middle two when there's no single middle one. Every pair of tallied trips in which one adds that leg to the other counts once, and nothing else counts. The numbers of differences, and of pairs left out, are right too.
@@ -43,30 +43,36 @@ A removal ends an account only if an admin asks and the person is disabled. Each
 
 **Routes,** which the page finds from that map:
 - The quickest known route is a chain of usable legs that each have a time in that direction, and no other such chain is quicker. If there is such a chain, one is found. A leg is usable unless it's closed, or is stairs under No stairs.
-- Otherwise a way along usable legs is offered, with no total, if there's any. Stairs are blamed just when there's a way with them and none without.
-- Its list of legs leaves none out. Each has the time and the slope of the direction that's walked, and the times add up to the route's total.
+- Otherwise a way along usable legs is offered, with no total, if there's any. A place "can't be reached without stairs" just when there's a way with them and none without.
+- A route's list of legs leaves none out. Each has the time and the slope of the direction that's walked, and the times add up to the total, if there is one.
 
 **Rounds,** for the stops that are left, from the latest that's done:
 - A plan makes each of them exactly once, keeps every "after", and then goes to the finish. Its parts join up, and take only usable legs.
 - A part has minutes only if each of its legs has a time, and they're the sum of those. The plan has a total just when every part has minutes, and it's their sum.
 - If any such round has only timed, usable legs, the plan has a total, and no such round is quicker, by any order or any way.
 - Each stop or finish that has been removed or can't be reached is flagged with the right reason, nothing else is, and there's a plan only if none is.
-- Whichever code changes a round, no stop is repeated, or is the start or the chosen finish. None is ticked off twice or before the one that it comes after, and the finish is last. A new stop is accepted if there are fewer than ten and the finish isn't ticked off, and one that isn't waiting can be ticked off.
+- Whichever code changes a round, no stop is repeated, or is the start or the chosen finish. None is ticked off twice or before the one that it comes after, and the finish is last.
+- Any landmark that isn't already in the round can be added as a stop, until there are ten or the finish is ticked off. A stop that isn't waiting on another can be ticked off.
 - A part's end has an arrival just when Leave at is set and every leg up to there has a time. It's exactly Leave at, plus that walking, plus the door minutes for each stop that the plan makes before it, rounded up to the minute on the 24-hour clock.
 - Leave at and the door minutes make no difference to the plan, and setting one changes nothing else in the round.
-- Ticking off a stop sets Leave at to the time that it's given, unless it's empty. If nothing but Leave at has changed since, Undo brings back the round as it was before that tick.
+- Ticking off a stop sets Leave at to the time of the tick, but an empty Leave at stays empty. If nothing but Leave at has changed since, Undo brings back the round as it was before that tick.
 
-That planning never panics is only tested, and it rests on circles being refused, which is only tested too. So are the choice among orders that all have an untimed leg, the count of those legs, ties, that each part goes the very way that Routes gives, dropping, the rest of Undo, and reading off a round where it now begins and finishes. Reading the phone's clock and the two fields is only tested, and so is giving each arrival to the right stop on the screen.
+These parts of a round are only tested:
+- That it keeps the start, the finish, each "after" and No stairs as the courier chose them, and that the plan is asked for from the right place and to the right finish.
+- Dropping a stop, ticking off the finish, and any other Undo.
+- That a circle of "afters" is refused, and that planning never panics, which depends on that.
+- Which order is chosen in a tie, or when every order has an untimed leg, and the count of those legs. That each part goes the very way that Routes gives.
+- Reading the phone's clock, Leave at and the door minutes, and showing each arrival at the right stop.
 
-These stop at the values that the screens are given. Sending them to the page, and writing and drawing them, are only tested.
+For times, routes and rounds alike, the proofs cover the answers and not the screens. Sending the map to the page, and writing and drawing the answers, are only tested.
 
-**Labels:** the areas that they're given never overlap each other or a dot's, or cross the edge, and a label is refused only if none of its places is free. Measuring the labels and dots, choosing their order and places, and drawing them there are only tested.
+**Labels** on the map are given spaces that never overlap each other or a space that's kept for a dot, and never cross the edge. The proof would allow leaving every label out, so it's only tested that one is shown when there's room. Keeping a space for each dot, measuring the labels, choosing their order and places, and drawing them there are only tested too.
 
 **Privacy:**
-- No export can open someone else's saved trip, and no index is keyed by what's in one. Only a report or a correction can make a row to compare one with.
+- No call to the server can open someone else's saved trip, or look one up by its landmarks or minutes. Only the code for reports and corrections can make a trip's record, so no other can test a guess against one.
 - Who made other people's trips, and when, makes no difference to the map, to a courier's trips and recent routes, or to the reply to a report, a correction or a deletion, even if it's a refusal. Nor do those three changes leave who or when anywhere in the app's tables but in the trip itself.
 
-The second covers just those six exports, which src/privacy.stet names, and says nothing of how long a reply takes. Both let any export read the tallies, which have every trip's landmarks and minutes, and the trips' keys, which say who reported one and when. That no export sends those is only tested.
+That second rule covers just those six calls, which src/privacy.stet names, and says nothing of how long a reply takes. Neither stops the server's code from reading the tallies, which have every trip's landmarks and minutes, or the keys that trips are saved under, which say who reported each and when. That no call sends those is only tested.
 
 ## What's checked as it runs
 That a landmark isn't given a name that reads like another's is checked on every save, and isn't proved. The proved rules about trips and the map are checked on every save too. A round's limit of ten stops is checked whenever they change, and its proved rules and its settings' ranges whenever it's read from the browser's storage.
