@@ -26,3 +26,31 @@ All of it was on the built server and in Chromium, at 1280 and 390 pixels wide. 
 - **The server.** A visitor, a courier and a dispatcher overreaching, a repeated report, the limits on trips and searches, and look-alike names. A courier was removed during eight streams of their own reports, and the server was then killed.
 - **The screens.** Forty landmarks with the longest names, emoji and markup, where no labels overlapped. Addresses with missing landmarks and pages.
 - **The proofs.** In a scratch copy, `stet prove --thorough` still passed with labels refused where there was room, with the dots ignored, and with a chosen "after" and finish thrown away. README.md now says that those are only tested.
+
+## 2027-01-09, a second look at the same code (cf1a8b2)
+This looked where the review above didn't. It found one more bug, which needs two landmarks that are close together on the screen. I saw no wrong time or lost trip. The code hasn't changed, so the bug above still stands.
+
+### Bug: a tap on a landmark's dot picks its neighbor
+- **Input.** On the sample map, add Pharmacy at 36 from the left and 26 from the foot, just right of Bakery, and join it to Depot. On a touch screen 390 by 800 pixels, open Report. Tap Depot, tap the very middle of Bakery's dot, enter 6 minutes and save.
+- **Right answer.** The trip is Depot → Bakery. Report says to "tap the landmarks that you passed on the map". README.md allows dots to overlap, but these two don't, and all of Bakery's can be seen, with its name beside it.
+- **What it did.** It marked Pharmacy, and saved Depot → Pharmacy in 6 minutes. The same tap makes Pharmacy the start of a route or a stop of a round. In the editor, dragging Bakery's dot moved Pharmacy, for everyone. It's the landmark that was added later that wins. With Pharmacy at 37 or 38, a tap in the middle is right, but one on the near side of Bakery's dot isn't. Tapping the name, or zooming in first, picks the right one. On a map of 40 landmarks, 27 of them placed at random, the middle of five dots belonged to a neighbor at that width.
+
+### For the owner to decide
+I saw each of these, on the sample map.
+- **The next person on a phone can see the landmarks of someone's trip.** Ann presses "Report it again" on a trip, opens Times and signs out. Bo signs in and presses Back, and Report lists that trip's landmarks, without its minutes. A trip that she entered and didn't save shows too. A round's parts are kept out of the history for this reason, and these aren't.
+- **Finish can say one thing while the plan does another.** Choose "At another landmark", and then none, or one that's refused because it's a stop. The field goes on saying that, while the plan and its total still go back to the start.
+- **"Start over" keeps the minutes.** Enter a trip and 44, press it, and tap another trip: 44 is filled in, ready to save.
+- **A reload while the sample is loading leaves part of it.** After the browser's warning, I was left with 11 landmarks and no paths, and the sample isn't offered again.
+- **An invitation that the mail relay refuses looks like one that was sent.** The call succeeds, and only the server's log says that it gave up.
+- **On a phone, a message covers the whole bar of links for 5 seconds.** A tap on Times then only clears the message. Adding three stops on the map stacks three messages, which hide Depot too.
+- **Typing again in a landmark field adds to the name that was just chosen.** Choose Laundry by Enter, click the field and type "Sch": it has "LaundrySch", and no matches. Leaving the field first avoids that.
+
+### What I tried
+All of it was on the built server and in Chromium, with mouse, keys and emulated touch. None was on a real phone. I didn't check the proofs, or try a backup.
+- **Accounts.** Inviting again at another rank, withdrawing, old and disabled links, odd addresses, and a session that ends during a report. The first admin didn't come back when I demoted, disabled or removed them and restarted with ADMIN_EMAIL still set.
+- **Mail.** A relay that's down across a restart, and refused and deferred addresses among good ones.
+- **The editor.** Dragging, also off the map, sliders on a slow network, and two tabs changing and removing one path.
+- **Reports and tables.** Sixteen ways to write minutes, odd addresses, deleting a page's last trip, searches, sorting, and three other locales and time zones.
+- **Rounds.** Leaving or signing out during a slow save, a part open in two tabs, full storage, and reopening the browser. A closure reached a frozen tab at once, and a silently dropped connection in 30 seconds.
+- **Installing.** Upgrades from 8156ff6 and 08dab87 with a half-entered report open kept the map, the trips, the typing and, from the later one, the round. Plain HTTP on a local name works, with nine tabs open. A journal that's cut short is refused, with the reason.
+- **Size.** With 484 landmarks and about 6,000 trips, no screen or change kept the page busy for over 0.4 s.
