@@ -1,10 +1,13 @@
 // Choosing a landmark by typing its name.
+import random
 import test_tabs { BrowserTab, css }
+import text_search
+import unicode
 import server/scenarios
-import ../share/hill { Spot }
+import ../share/hill { LandmarkName, Spot }
 import ../share/network { PathDetails }
 import ./account { joined, signed_in }
-import ./landmarks
+import ./landmarks { gaps, marks }
 import ./main { play }
 import ./paths
 import ./round_form { choose, entered }
@@ -47,5 +50,64 @@ test "School and Enter chooses School in each field, though there's an Old Schoo
     expect options(tab) == ["School", "Old School"]
     for name in [typed, "Old"] { choose(tab, "Add a stop", name) }
     expect entered(tab) == ["School", "Old School"]
+  })
+}
+
+// These are in alphabetical order. Most are inside another, at least if accents are ignored.
+const nested_names: List<LandmarkName> = [
+  "Blue Café", "Bus Stop", "Bus Stop 2", "Cafe", "Café", "Last Bus Stop", "Old School", "School",
+  "Stop",
+]
+
+// Returns the name with other capitals, extra spaces and invisible characters.
+fn retyped(name: Str, seed: Int) -> Text {
+  var dice = random.new(seed), typed = ""
+  for character in " {name} ".chars {
+    if character == ' ' {
+      for _ in 0..=dice.below(2) { typed.add(gaps[dice.below(gaps.size)]) }
+    } else {
+      typed.add(if dice.below(2) == 0 { "{character}" } else { unicode.upper("{character}") })
+    }
+
+    if dice.below(6) == 0 { typed.add(marks[dice.below(marks.size)]) }
+  }
+
+  typed
+}
+
+test "a name that's typed in full comes first and is chosen, whatever else it matches" (seed: u16) {
+  set_time_limit(5m)
+  play(() => {
+    admin = signed_in("admin")
+    var dice = random.new(seed), added = nested_names
+    dice.shuffle(edit added)
+    for i, name in added {
+      _ = admin.send(Server.landmarks.add(name, Spot { across: 10 * i, height: 0 }))
+    }
+
+    // The editor suggests neither the landmark itself nor one that it's joined to.
+    for id in 2..=4 {
+      admin.send(Server.paths.add(1, id, PathDetails { name: "", kind: :alley }))
+    }
+
+    tab = admin.open_tab("/")
+    for (address, field, suggested) in [
+      ("/", "From", added[..]),
+      ("/edit?landmark=1", "New path to", added[4..]),
+    ] {
+      tab.visit(address)
+      for name in added {
+        typed = if dice.below(2) == 0 { Text(name) } else { retyped(name, dice.below(1_000_000)) }
+        tab.type(field, "")
+        tab.paste(field, typed)
+        in_field = tab.value(field)
+        others = nested_names.filter(
+          it => it != name and suggested.has(it) and text_search.contains(it, in_field)
+        )
+        expect options(tab) == ([name] + others).map(it => Text(it))
+        tab.press("enter")
+        expect tab.value(field) == name
+      }
+    }
   })
 }

@@ -51,9 +51,9 @@ test "a stray space or an invisible character doesn't make a name a different on
 }
 
 // A browser draws any run of these as one gap, and draws nothing for the marks.
-const gaps: List<Text> = [" ", "\t", "\n", "\u{a0}", "\u{2009}", "\u{2028}", "\u{3000}"]
+pub const gaps: List<Text> = [" ", "\t", "\n", "\u{a0}", "\u{2009}", "\u{2028}", "\u{3000}"]
 
-const marks: List<Text> = [
+pub const marks: List<Text> = [
   "\u{1}",
   "\u{ad}",
   "\u{200b}",
