@@ -3,7 +3,7 @@
 A *path* is an alley or a stairway between two landmarks. A *leg* is a path walked in one direction, so each path has two. A *round* has a start, stops and perhaps a finish, and a *part* of it goes from one of those to the next.
 
 ## Open questions
-- What should be shown at and after a part that has no time? The ticket doesn't say. A leg without evidence is never given a time, so those places get no clock time, and the ones before them keep theirs.
+There are none.
 
 The owner has settled these:
 - Times stay exact and immediate, and what can be worked out from them is accepted.
@@ -14,6 +14,7 @@ The owner has settled these:
 - The log may say who changed a trip and when, admins may disable each other, and look-alike letters count as different.
 - A flood of trips can fill the server's memory, and watching a large removal hints at its size.
 - A round needn't follow its courier to another device, and someone who digs in the browser's storage could read it.
+- At and after a part with no time there's no clock time, and earlier places keep theirs. The other choices for clock times, below, stand too.
 
 ## Rules that must always hold
 ### Who may do what
@@ -72,6 +73,7 @@ The owner has settled these:
 - Only a dispatcher or an admin changes the map.
 - A path joins two different landmarks that are on the map, and no two paths join the same pair, since a report couldn't tell them apart.
 - No landmark is given a name that reads the same as another's on the map. Capitals, extra spaces and invisible characters make no difference.
+- In every landmark field, a name that reads the same as what's typed comes first, and Enter chooses it. The other matches follow in alphabetical order.
 - No name, time or stop's number covers another or is under a landmark's dot, and no name is cut off while the whole map is in view. Those that don't fit are left out, and the chosen route's or trip's take priority, its two ends first. A round's numbers come before any name.
 - Every landmark and path is drawn, and a closed path looks closed, even without its label.
 - Changing the map never changes or deletes anyone's trip.
@@ -103,6 +105,7 @@ The owner has settled these:
 - Starting a new round asks first, unless the old one is over or has no stops.
 - A closed path keeps its times, and a trip along it can still be reported.
 - A removed path has its old times again if it's put back. A landmark can only be removed once it has no paths, and one that's added again starts with no times.
+- "New path to" suggests neither the landmark itself nor those that it's joined to. One that's named in full is still chosen, and its path is refused with the reason.
 - A landmark can't be put at exactly the same spot as another.
 - The recent routes and the suggested trips on the Report screen come only from the courier's own trips.
 - The sample is offered to a dispatcher while the map is empty. It's saved like a real map, and its trips are that dispatcher's own.

@@ -7,6 +7,7 @@ import server/scenarios
 import ../share/hill { LandmarkName, Spot }
 import ../share/network { PathDetails }
 import ./account { joined, signed_in }
+import ./hillside { bakery, draw_hillside }
 import ./landmarks { gaps, marks }
 import ./main { play }
 import ./paths
@@ -109,5 +110,17 @@ test "a name that's typed in full comes first and is chosen, whatever else it ma
         expect tab.value(field) == name
       }
     }
+  })
+}
+
+test "a second path to a landmark that's named in full is refused, and isn't made to another" {
+  play(() => {
+    admin = draw_hillside()
+    _ = admin.send(Server.landmarks.add("Old School", Spot { across: 90, height: 20 }))
+    tab = admin.open_tab("/edit?landmark={bakery}")
+    choose(tab, "New path to", "School")
+    tab.click("Add path")
+    expect tab.has_text(css("main"), "A path already joins Bakery and School.")
+    expect tab.texts(css(".choices a")) == ["To Depot", "To Chapel", "To School"]
   })
 }

@@ -3,6 +3,7 @@ import calls { Edit, Seen }
 import unicode
 import server/backend { Staff }
 import ../share/hill { LandmarkId, LandmarkName, Spot }
+import ../share/reading { as_read }
 import ./access
 import ./state { Landmark, State }
 
@@ -46,7 +47,7 @@ export mutation remove(_: Staff, edit db: State, seen: Seen<(LandmarkId, Text)>)
 
 // Returns the name without its outer spaces, unless another landmark's reads the same.
 fn free_name(db: State, id: LandmarkId, typed: LandmarkName) -> LandmarkName {
-  key = state.as_read(typed)
+  key = as_read(typed)
   if key.is_empty() { fail calls.invalid("Enter a name.", field: "name") }
   for (other_id, other) in db.landmarks.all_with_key(it => it.name, key).to_list() {
     if other_id != id {

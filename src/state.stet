@@ -1,5 +1,4 @@
 // What the server saves, and the rules that every change has to follow.
-import unicode
 import server/members
 import server/private_rows { Private }
 import server/saved_state
@@ -8,6 +7,7 @@ import ../share/hill {
   Ends, LandmarkId, LandmarkName, Leg, Minutes, PathKind, PathName, Spot, Stops,
 }
 import ../share/network { PathDetails }
+import ../share/reading { as_read }
 import ./roles { Role }
 
 pub type UserName = Text
@@ -22,24 +22,6 @@ pub LandmarkIndexes is store.Indexes<LandmarkId, Landmark> {
   fn add_keys(edit self, _id: LandmarkId, landmark: Landmark) {
     if not landmark.is_removed { @name.add(as_read(landmark.name)) }
   }
-}
-
-// A name as a courier reads it, with no capitals, nothing invisible, and one space for each gap.
-pub fn as_read(name: Str) -> Text {
-  var visible = ""
-  for character in name.chars {
-    if character.is_space() {
-      if not visible.ends_with(" ") { visible.push(' ') }
-    } else if not is_invisible(character) {
-      visible.push_char(character)
-    }
-  }
-
-  unicode.name_key(visible)
-}
-
-fn is_invisible(character: Char) -> Bool {
-  unicode.is_default_ignorable(character) or unicode.category(character) is :control
 }
 
 pub data Path { name: PathName, kind: PathKind, is_closed: Bool = false }

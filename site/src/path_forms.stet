@@ -13,8 +13,6 @@ import ./layout { Field }
 // A landmark's paths, and a form for adding another.
 pub view PathsFrom(network: Network, landmark: Landmark) {
   live neighbors = network.neighbors(landmark.id)
-  live unjoined =
-    network.landmarks.filter(other => other.id != landmark.id and not @neighbors.has(other))
   var to: LandmarkId? = none
   var draft = Draft.of(PathDetails { name: "", kind: :alley })
 
@@ -41,7 +39,13 @@ pub view PathsFrom(network: Network, landmark: Landmark) {
         }
       </div>
     }
-    <LandmarkPicker label="New path to" landmarks={@unjoined} chosen={@to} on.pick={@to = value}/>
+    <LandmarkPicker
+      label="New path to"
+      landmarks={network.landmarks}
+      chosen={@to}
+      unsuggested={[landmark.id] + @neighbors.map(other => other.id)}
+      on.pick={@to = value}
+    />
     <PathFields draft={edit @draft}/>
     <button class="primary">"Add path"</button>
   </form>
