@@ -1,5 +1,6 @@
 // Which landmark a finger takes, when dots are close together.
-import test_tabs { BrowserTab, css, open_blank_tab, role }
+import random
+import test_tabs { BoundingBox, BrowserTab, css, open_blank_tab, role }
 import server/scenarios { wait }
 import ../share/hill { Percent, Spot }
 import ../share/network { PathDetails }
@@ -92,5 +93,92 @@ test "dragging a dot moves that landmark, and not its neighbor" {
       signed_in("admin").send(Server.map.show()).landmarks.filter(it => it.spot.height == 26)
     expect at_that_height.map(it => "{it.name} {it.spot.across}")
       == ["Bakery 20", "Fountain 64", "Pharmacy 36"]
+  })
+}
+
+const reach = 18.0  // A dot takes a tap from this many pixels away.
+
+// The browser rounds a touch, so one that's this near a border may go either way.
+const slack = 1.0
+
+fn distance(one: Point, other: Point) -> F64 {
+  (dx, dy) = (one.x - other.x, one.y - other.y)
+  (dx * dx + dy * dy).sqrt()
+}
+
+fn covers(box: BoundingBox, point: Point, margin: F64) -> Bool {
+  box.x - margin <= point.x <= box.x + box.width + margin
+    and box.y - margin <= point.y <= box.y + box.height + margin
+}
+
+// The landmark that a tap has to take, going by where the names and dots are drawn.
+fn meant(tab: BrowserTab, names: [Text], point: Point) -> Text? {
+  whole = tab.bounding_box(css(frame))
+  in_window = Point { x: whole.x + point.x, y: whole.y + point.y }
+  shown = tab.texts(css("button.pin > span"))
+  for i, box in tab.bounding_boxes(css("button.pin > span")) {
+    if covers(box, in_window, -2.0 * slack) { return shown[i] }
+    if covers(box, in_window, slack) { return none }
+  }
+
+  var dots = names.map(name => (distance(point, middle(tab, role(:button, name))), Text(name)))
+  dots.sort_with((one, other) => one.0 < other.0)
+  is_clear = dots[0].0 < reach - slack and dots[0].0 < dots[1].0 - 2.0 * slack
+  if is_clear { dots[0].1 } else { none }
+}
+
+test "a tap takes the name that it's on, or else the nearest dot, at any zoom" (seed: u16) {
+  set_time_limit(5m)
+  play(() => {
+    admin = signed_in("admin")
+    var dice = random.new(seed)
+    is_editor = seed % 5 == 4
+    zooms = if is_editor { 0 } else { Int(seed % 5) }
+
+    // One stands alone, and the rest are in a huddle that's in view at this zoom.
+    spread = [8, 5, 2, 1][zooms]
+    var spots = Set.of([Spot { across: 50 + 3 * spread, height: 50 + 2 * spread }])
+    while spots.size < 7 {
+      _ = spots.add(Spot {
+        across: 50 - spread + dice.below(2 * spread + 1),
+        height: 49 + dice.below(spread + 2),
+      })
+    }
+
+    var names = List<Text>()
+    for spot in spots {
+      name = "Door {names.size + 1}"
+      _ = admin.send(Server.landmarks.add(name, spot))
+      names.push(name)
+    }
+
+    tab = phone_of("admin", if is_editor { "/edit" } else { "/" })
+    for _ in 0..zooms { tab.click("Zoom in") }
+    wait(1s)
+    var tried = 0
+    while tried < 21 {
+      name = names[tried % names.size]
+      is_on_name = tried >= 14 and tab.texts(css("button.pin > span")).has(name)
+      aim = middle(
+        tab,
+        if is_on_name { css("button.pin > span", text: name) } else { role(:button, name) },
+      )
+      wander = if tried < 7 { 0.0 } else { 2.0 * reach }
+      point = Point {
+        x: aim.x + (dice.float() - 0.5) * wander,
+        y: aim.y + (dice.float() - 0.5) * wander,
+      }
+
+      expected = if tried < 7 { Text(name) } else { meant(tab, names, point) else continue }
+      tap_at(tab, point)
+      taken = if is_editor {
+        tab.value("Name")
+      } else {
+        tab.value(if tried % 2 == 0 { "From" } else { "To" })
+      }
+
+      expect taken == expected
+      tried += 1
+    }
   })
 }
