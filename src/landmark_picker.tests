@@ -76,8 +76,9 @@ fn retyped(name: Str, seed: Int) -> Text {
   typed
 }
 
-test "a name that's typed in full comes first and is chosen, whatever else it matches" (seed: u16) {
+test "a name that's typed in full comes first and is chosen, whatever else it matches" {
   set_time_limit(5m)
+  seed = each(0..6)
   play(() => {
     admin = signed_in("admin")
     var dice = random.new(seed), added = nested_names

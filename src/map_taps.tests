@@ -96,6 +96,25 @@ test "dragging a dot moves that landmark, and not its neighbor" {
   })
 }
 
+test "a tap at either end of a name picks its landmark, though the browser moves the click" {
+  play(() => {
+    admin = signed_in("admin")
+    for (name, across) in [("Bakery", 30), ("Pharmacy", 38)] {
+      _ = admin.send(Server.landmarks.add(name, Spot { across, height: 50 }))
+    }
+
+    tab = phone_of("admin", "/edit?landmark=1")
+    for side in [-1.0, 1.0] {
+      for name in ["Pharmacy", "Bakery"] {
+        label = css(".pin > span", text: name)
+        (center, width) = (middle(tab, label), tab.bounding_box(label).width)
+        tap_at(tab, Point { ..center, x: center.x + side * (width / 2.0 - 2.0) })
+        expect tab.value("Name") == name
+      }
+    }
+  })
+}
+
 const reach = 18.0  // A dot takes a tap from this many pixels away.
 
 // The browser rounds a touch, so one that's this near a border may go either way.
@@ -127,13 +146,14 @@ fn meant(tab: BrowserTab, names: [Text], point: Point) -> Text? {
   if is_clear { dots[0].1 } else { none }
 }
 
-test "a tap takes the name that it's on, or else the nearest dot, at any zoom" (seed: u16) {
+test "a tap takes the name that it's on, or else the nearest dot, at any zoom" {
   set_time_limit(5m)
+  seed = each(0..15)
   play(() => {
     admin = signed_in("admin")
     var dice = random.new(seed)
     is_editor = seed % 5 == 4
-    zooms = if is_editor { 0 } else { Int(seed % 5) }
+    zooms = if is_editor { 0 } else { seed % 5 }
 
     // One stands alone, and the rest are in a huddle that's in view at this zoom.
     spread = [8, 5, 2, 1][zooms]
@@ -148,7 +168,11 @@ test "a tap takes the name that it's on, or else the nearest dot, at any zoom" (
     var names = List<Text>()
     for spot in spots {
       name = "Door {names.size + 1}"
-      _ = admin.send(Server.landmarks.add(name, spot))
+      id = admin.send(Server.landmarks.add(name, spot))
+      if id > 1 {
+        admin.send(Server.paths.add(1, id, PathDetails { name: "", kind: :alley }))
+      }
+
       names.push(name)
     }
 

@@ -4,7 +4,7 @@ import ../../share/network { Landmark, Network }
 import ../../src/account
 import ../../src/landmarks
 import ../../src/map
-import ./hill_map { Drawing, Key, Pin }
+import ./hill_map { Drawing, Key }
 import ./landmark_forms { LandmarkEditor, NewLandmarkForm }
 import ./layout { Shell }
 import ./map_labels { Focus }
@@ -57,6 +57,11 @@ view MapEditor(saved: Network, edit selected: LandmarkId?) {
 
   live editing = @network.landmarks.first_where(landmark => landmark.id == @selected)
 
+  fn grab(id: LandmarkId) {
+    spot = @network.landmark(id)?.spot else return
+    @drag = Drag { id, start: spot, spot }
+  }
+
   fn drop() {
     held = @drag.take() else return
     if held.spot != held.start { Server.landmarks.move(held.id, held.spot) }
@@ -81,7 +86,12 @@ view MapEditor(saved: Network, edit selected: LandmarkId?) {
       }
     </div>
     <figure>
-      <div class="map-frame editing">
+      <div
+        class="map-frame editing"
+        on.pointermove={if edit @drag is some(held) { held.follow(event) }}
+        on.pointerup={drop()}
+        on.pointercancel={@drag = none}
+      >
         <Drawing
           network={@network}
           focus={
@@ -91,31 +101,10 @@ view MapEditor(saved: Network, edit selected: LandmarkId?) {
               Focus { new_spot: @new_spot }
             }
           }
-          on.click={
-            if event.target_is_self {
-              @selected = none
-              @new_spot = hill_map.spot_at(event.x / event.width, event.y / event.height)
-            }
-          }
-          on.pointermove={if edit @drag is some(held) { held.follow(event) }}
-          on.pointerup={drop()}
-          on.pointercancel={@drag = none}
-        >
-          view pin(landmark, placed) {
-            <Pin
-              placed={placed}
-              landmark={landmark}
-              is_marked={landmark.id == @selected}
-              on.pointerdown={
-                if event.button == 0 {
-                  @drag = Drag { id: landmark.id, start: landmark.spot, spot: landmark.spot }
-                }
-              }
-              on.pointermove={}
-              on.click={@selected = landmark.id}
-            />
-          }
-        </Drawing>
+          on.pick={@selected = value}
+          on.grab={grab(value)}
+          on.miss={(@selected, @new_spot) = (none, value)}
+        />
       </div>
       <Key/>
     </figure>

@@ -5,7 +5,7 @@
 .unzoomed { width: 100cqw; height: 100cqh; scale: calc(1 / var(--zoom)); transform-origin: 0 0 }
 
 .hill {
-  position: relative; overflow: clip;
+  position: relative; overflow: clip; isolation: isolate;
   width: calc(100cqw * var(--zoom, 1)); height: calc(100cqh * var(--zoom, 1));
   border-radius: var(--radius); user-select: none;
   background: light-dark(#e6f0f3, #161d24);
@@ -54,7 +54,8 @@ line.closed { opacity: .3 }
   content: ""; position: absolute; inset: .6rem; border: 3px solid var(--foreground);
   border-radius: 50%; background: var(--card); transition: inset .12s;
 }
-.pin:hover::before, .pin[aria-pressed=true]::before { inset: .45rem }
+.pin.hovered { z-index: 1 }
+.pin.hovered:hover::before, .pin[aria-pressed=true]::before { inset: .45rem }
 .pin[aria-pressed=true]::before { border-color: var(--card); background: var(--primary); box-shadow: 0 0 0 2px var(--primary) }
 .pin.new { pointer-events: none }
 .pin.new::before { inset: .35rem; border: 2px dashed var(--primary) }

@@ -1,9 +1,11 @@
 // The drawing of the network. Paths are lines in an SVG, and landmarks and times are HTML on top of
 // it, so that they can be read and pressed at any size.
 import browser
+import page { Rect }
 import extra/zoomable { Zoom, Zoomable }
 import ../../share/hill { LandmarkId, Leg, Spot }
 import ../../share/network { Landmark, Network, Stretch }
+import ./map_aim { Target }
 import ./map_labels { Extent, Focus, Label, NumberedStop, Placed }
 import ./wording
 
@@ -46,16 +48,7 @@ pub view HillMap(
         // Zooming would enlarge the labels too, and make no room. So the hill is laid out at its
         // zoomed size, and shrunk by as much as the frame enlarges it.
         <div class="unzoomed" style.--zoom={@zoom.scale}>
-          <Drawing network={network} focus={@focus}>
-            view pin(landmark, placed) {
-              <Pin
-                landmark={landmark}
-                placed={placed}
-                is_marked={marked.has(landmark.id)}
-                on.click={on.pick(landmark.id)}
-              />
-            }
-          </Drawing>
+          <Drawing network={network} focus={@focus} on.pick={on.pick(value)}/>
         </div>
       </Zoomable>
     </div>
@@ -64,12 +57,22 @@ pub view HillMap(
 }
 
 // The hill, its paths and its landmarks. A label that's left out is still laid out, unseen, so that
-// it can be measured.
-pub view Drawing(network: Network, focus: Focus, pin: view(Landmark, Placed?), ...div) {
+// it can be measured. `on.grab` hears a press on a landmark begin, and `on.miss` a click on the
+// ground.
+pub view Drawing(
+  network: Network,
+  focus: Focus,
+  on.pick: LandmarkId,
+  on.grab: LandmarkId,
+  on.miss: Spot,
+) {
   var drawing: HTMLElement? = none
   var extent = Extent { width: 0, height: 0 }
   var pin_width = 0
   var sizes = Map<Label, Extent>()
+  var hovered: LandmarkId? = none  // Its button goes on top, so that it's the one that lights up.
+  var touched: LandmarkId? = none  // The browser gave the press to this button, maybe from afar.
+  var pressed: LandmarkId? = none  // The latest press was on this landmark.
 
   live both_ways = network.paths.filter_map(path => network.both_ways(path.ends))
   live placed = map_labels.lay_out(network, focus, @extent, @pin_width, @sizes)
@@ -107,7 +110,45 @@ pub view Drawing(network: Network, focus: Focus, pin: view(Landmark, Placed?), .
     measure()
   }
 
-  <div class="hill" role="presentation" on.mount={watch(element)} ...>
+  fn landmark_at(event: PointerEvent) -> LandmarkId? {
+    pins = (try @drawing).query_selector_all("button.pin")
+    var targets = List<Target>()
+    for i, landmark in network.landmarks {
+      pin = pins.get(i) else continue
+      name = pin.query_selector("span:not(.left-out)")
+      targets.push(Target { id: landmark.id, button: rect_of(pin), name: name.map(rect_of) })
+    }
+
+    map_aim.landmark_at(targets, event.client_x, event.client_y)
+  }
+
+  // This settles which landmark it is, since the click that follows a touch may have been moved.
+  fn press(event: PointerEvent) {
+    @pressed = landmark_at(event) else @touched
+    @hovered = @pressed
+    @touched = none
+    if event.button == 0 and @pressed is some(id) { on.grab(id) }
+  }
+
+  // A key's click has no count, and goes to the button that has the focus.
+  fn follows_press(event: PointerEvent) -> Bool { event.click_count > 0 and @pressed is not none }
+
+  fn click(event: PointerEvent) {
+    if follows_press(event) and @pressed is some(id) {
+      event.prevent_default()  // It may have been moved to a path's times, which are a link.
+      on.pick(id)
+    } else if event.target_is_self {
+      on.miss(spot_at(event.x / event.width, event.y / event.height))
+    }
+  }
+
+  <div
+    class="hill"
+    role="presentation"
+    on.mount={watch(element)}
+    on.pointerdown={press(event)}
+    on.click={click(event)}
+  >
     <Terraces/>
     <svg aria-hidden="true">
       for (up, _) in @both_ways key up.path.ends {
@@ -134,7 +175,17 @@ pub view Drawing(network: Network, focus: Focus, pin: view(Landmark, Placed?), .
     for (up, down) in @both_ways key up.path.ends {
       <TimeTag up={up} down={down} route={focus.route} placed={@placed.get(:times(up.path.ends))}/>
     }
-    for landmark in network.landmarks { pin(landmark, @placed.get(:name(landmark.id))) }
+    for landmark in network.landmarks {
+      <Pin
+        landmark={landmark}
+        placed={@placed.get(:name(landmark.id))}
+        is_marked={focus.marked.has(landmark.id)}
+        class.hovered={@hovered == landmark.id}
+        on.pointerdown={@touched = landmark.id}
+        on.pointermove={@hovered = landmark_at(event)}
+        on.click={if not follows_press(event) { on.pick(landmark.id) }}
+      />
+    }
     for stop in focus.stops {
       <StopNumber stop={stop} placed={@placed.get(:number(stop.id))}/>
     }
@@ -146,6 +197,11 @@ pub view Drawing(network: Network, focus: Focus, pin: view(Landmark, Placed?), .
 
 fn extent_of(element: HTMLElement) -> Extent {
   Extent { width: element.offset_width, height: element.offset_height }
+}
+
+fn rect_of(element: Element) -> Rect {
+  box = element.get_bounding_client_rect()
+  Rect { x: box.x, y: box.y, width: box.width, height: box.height }
 }
 
 view Terraces() {
@@ -216,7 +272,7 @@ view TaggedTime(stretch: Stretch, route: List<Leg>) {
   </span>
 }
 
-pub view Pin(landmark: Landmark, placed: Placed?, is_marked: Bool, ...button) {
+view Pin(landmark: Landmark, placed: Placed?, is_marked: Bool, ...button) {
   <button
     type="button"
     class="plain pin"
