@@ -2,56 +2,16 @@
 """Plans ten stops on 100 landmarks in the built page, in Chromium. It compares the total and the
 clock times with ones that are worked out here, and measures how long the tenth stop keeps the page
 busy."""
-import contextlib
 import datetime
 import functools
 import itertools
-import json
 import math
 import os
-import shutil
-import subprocess
-import time
 
-from busy_hill import ADMIN, URL, call, dice, draw_map, running_server
+from busy_hill import URL, call, dice, draw_map
+from chromium import once_true, run, sign_in_as_admin, texts
 
-CHROMIUM = os.environ.get("CHROME_PATH") or shutil.which("chromium") or shutil.which("google-chrome")
 SHORTCUTS = int(os.environ.get("SHORTCUTS", 120))  # Paths besides the grid's 180.
-
-
-@contextlib.contextmanager
-def open_tab():
-    """Gives a function that sends the tab a DevTools command. Chromium takes those on pipes 3 and 4."""
-    flags = ["--headless", "--no-sandbox", "--remote-debugging-pipe", "--user-data-dir=profile"]
-    shell = ["sh", "-c", 'exec "$@" 3<&0 4>&1 >chromium.log 2>&1', "sh"]
-    chromium = subprocess.Popen(shell + [CHROMIUM] + flags, stdin=subprocess.PIPE, stdout=subprocess.PIPE)
-    ids = itertools.count(1)
-
-    def send(session, method, **params):
-        command = {"id": next(ids), "method": method, "params": params} | session
-        chromium.stdin.write(json.dumps(command).encode() + b"\0")
-        chromium.stdin.flush()
-        while True:
-            text = b"".join(itertools.takewhile(lambda byte: byte > b"\0", iter(lambda: chromium.stdout.read(1), b"")))
-            reply = json.loads(text)
-            if reply.get("id") == command["id"]:
-                return reply.get("result", {})
-
-    try:
-        target = send({}, "Target.createTarget", url="about:blank")
-        yield functools.partial(send, send({}, "Target.attachToTarget", flatten=True, **target))
-    finally:
-        chromium.terminate()
-        chromium.wait()
-
-
-def once_true(tab, script):
-    for _ in range(600):
-        reply = tab("Runtime.evaluate", expression=script, awaitPromise=True, returnByValue=True)
-        if value := reply.get("result", {}).get("value"):
-            return value
-        time.sleep(0.1)
-    raise SystemExit(f"never true: {script}")
 
 
 def busy_seconds(tab):
@@ -87,10 +47,6 @@ def quickest_round(paths, start, stops):
     return rest(start, frozenset(stops))
 
 
-def texts(tab, selector):
-    return once_true(tab, f"[...document.querySelectorAll('{selector}')].map(it => it.textContent)")
-
-
 def check_clock_times(tab):
     began = busy_seconds(tab)
     for field, text in [("input[inputmode]", "30"), ("input[type=time]", "23:59")]:
@@ -112,9 +68,7 @@ def check(tab):
     network = draw_and_time_map()
     start, *stops = chosen = dice.sample(network["landmarks"], 11)
 
-    tab("Page.navigate", url=f"{URL}/healthz")
-    request = {"method": "POST", "headers": {"Content-Type": "application/json"}, "body": json.dumps(ADMIN)}
-    once_true(tab, f"fetch('/_calls/account/sign_in', {json.dumps(request)}).then(reply => reply.ok)")
+    sign_in_as_admin(tab)
     tab("Page.navigate", url=f"{URL}/round")
     once_true(tab, "!!document.querySelector('.pin > span:not(.left-out)')")
 
@@ -142,9 +96,4 @@ def check(tab):
 
 
 if __name__ == "__main__":
-    if not CHROMIUM:
-        with open(os.environ["SKIP_FILE"], "w") as skip:
-            skip.write("Chromium isn't installed.")
-    else:
-        with running_server(), open_tab() as tab:
-            check(tab)
+    run(check)
