@@ -3,8 +3,8 @@
 is in the right order even when they point backward."""
 import re
 
-from busy_hill import call
-from chromium import become_phone, once_true, run, sign_in_as_admin, tap, texts, visit
+from busy_hill import call, dice
+from chromium import become_phone, enter, once_true, run, sign_in_as_admin, tap, texts, visit
 
 DEPOT, BAKERY, CHAPEL = "المخزن", "المخبز", "الكنيسة"
 
@@ -30,8 +30,8 @@ def letters(name):
     return "".join(filter(str.isalnum, name))
 
 
-def arrows_as_drawn(tab, names):
-    """Each text that has arrows, as its names and arrows from left to right and line by line."""
+def read_arrows(tab, names):
+    """Each text's names and arrows as they're written, and as they're drawn from left to right, line by line."""
     words = {letters(name): name for name in names} | {"→": "→"}
     pattern = "|".join(sorted(words, key=len, reverse=True))
     found = []
@@ -41,14 +41,14 @@ def arrows_as_drawn(tab, names):
         places = [(round((y - top) / 20), x) for _, x, y in characters]
         drawn = sorted((places[i], it.start(), it[0]) for it in re.finditer(pattern, written) for i in range(*it.span()))
         runs = [word for i, (_, start, word) in enumerate(drawn) if i == 0 or drawn[i - 1][1] != start]
-        found.append(" ".join(words[word] for word in runs))
+        found.append([" ".join(words[word] for word in order) for order in [re.findall(pattern, written), runs]])
     return found
 
 
 def expect_arrows(tab, names, *expected):
     """`expected` has a digit for each landmark, so "12" is the leg from the first to the second."""
     wanted = [" ".join(" → ".join(names[int(id) - 1] for id in trail) for trail in it.split()) for it in expected]
-    drawn = arrows_as_drawn(tab, names)
+    drawn = [drawn for _, drawn in read_arrows(tab, names)]
     assert sorted(drawn) == sorted(wanted), f"{names!a}: {drawn!a} were drawn, and not {wanted!a}"
 
 
@@ -68,10 +68,44 @@ def check_screens(tab, names):
     expect_arrows(tab, names, "12", "123", "21", "321", "23", "23", "32", "32")
 
 
+def expect_forward(tab, names):
+    for written, drawn in read_arrows(tab, names):
+        assert drawn == written != "→", f"{written!a} was drawn as {drawn!a}"
+
+
+def check_sentences(tab, names):
+    """The suggestions, the thanks for a trip that times two legs, and the two dialogs about one."""
+    visit(tab, "/report")
+    once_true(tab, "!!document.querySelector('.pin > span:not(.left-out)') && !!document.querySelector('.helpful')")
+    expect_forward(tab, names)
+    for id in [1, 2, 3]:
+        once_true(tab, f"document.querySelectorAll('.pin')[{id - 1}].click(), true")
+    enter(tab, "Minutes for the whole trip", "11")
+    tap(tab, "Save trip")
+    assert once_true(tab, "document.querySelector('.alert').textContent").count("→") == 2
+    expect_forward(tab, names)
+
+    for choice in ["Correct the minutes", "Delete the trip"]:
+        visit(tab, "/trips")
+        tap(tab, once_true(tab, "document.querySelector('tbody button').ariaLabel"))
+        tap(tab, choice)
+        once_true(tab, "document.querySelector('dialog[open]').textContent.includes('→')")
+        expect_forward(tab, names)
+
+
+# A name may begin or end with a number, a bracket or a control of its own, which it needn't close.
+WORDS = [[DEPOT, "מחסן", "Depot", "倉庫"], [BAKERY, "מאפייה", "Bakery", "ߓߎߙߎ"], [CHAPEL, "קפלה", "Chapel", "𞤀𞤣𞤤"]]
+EDGES = ["", "", "2 ", " ٣", "(", ")", "\u200f", "\u202b", "\u202c", "\u202e", "\u2067", "\u2068", "\u2069", "\u2069\u202e", "\u2029", "\x1c"]
+
+
+def odd_names():
+    return [dice.choice(EDGES) + dice.choice(words) + dice.choice(EDGES) for words in WORDS]
+
+
 def rename(names, new_names):
-    for id, (was, now) in enumerate(zip(names, new_names), 1):
-        call("landmarks/rename", id=id, name={"was": was, "now": now})
-    return new_names
+    """Returns the names as they're saved."""
+    changes = enumerate(zip(names, new_names), 1)
+    return [call("landmarks/rename", id=id, name={"was": was, "now": now}) for id, (was, now) in changes]
 
 
 def check(tab):
@@ -93,6 +127,16 @@ def check(tab):
     for bakery in [BAKERY, "מאפייה 2", "Bakery"]:
         names = rename(names, [DEPOT, bakery, CHAPEL])
         check_screens(tab, names)
+
+    for _ in range(12):
+        names = rename(names, odd_names())
+        check_screens(tab, names)
+
+    # With this, the climb from Depot to Chapel times both of its legs.
+    call("trips/report", stops=[2, 3], minutes=7)
+    for new_names in [[DEPOT, BAKERY, CHAPEL], odd_names(), odd_names()]:
+        names = rename(names, new_names)
+        check_sentences(tab, names)
 
 
 if __name__ == "__main__":
