@@ -76,6 +76,7 @@ The owner has settled these:
 - In every landmark field, a name that reads the same as what's typed comes first, and Enter chooses it. The other matches follow in alphabetical order.
 - On every map, at any zoom, a tap or a drag takes the landmark whose name it's on, or else the one whose dot has the nearest middle, of those within reach. The order that they were added in makes no difference.
 - No name, time or stop's number covers another or is under a landmark's dot, and no name is cut off while the whole map is in view. Those that don't fit are left out, and the chosen route's or trip's take priority, its two ends first. A round's numbers come before any name.
+- An arrow between two landmarks points from the earlier to the later as it's drawn, in any script or mix of scripts. Legs and trips run from left to right. That changes no saved name, search or order.
 - Every landmark and path is drawn, and a closed path looks closed, even without its label.
 - Changing the map never changes or deletes anyone's trip.
 

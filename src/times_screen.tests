@@ -1,7 +1,9 @@
 // The table of times, and each path's own screen.
+import calls { Edit }
 import test_tabs { BrowserTab, css }
-import server/scenarios
+import server/scenarios { wait }
 import ./hillside { bakery, chapel, depot, report, school, tank, walk_hillside }
+import ./landmarks
 import ./main { play }
 import ./paths
 
@@ -41,5 +43,26 @@ test "a path's screen gives the evidence for each direction" {
 
     tab.visit("/paths/{depot}/{chapel}")
     expect tab.is_visible("That path isn't on the map")
+  })
+}
+
+test "legs with Arabic names are sorted and found by those, even by what's copied from a row" {
+  play(() => {
+    dispatcher = walk_hillside()
+    _ = dispatcher.send(Server.landmarks.rename(depot, Edit.of("Depot", "المخزن")))
+    _ = dispatcher.send(Server.landmarks.rename(bakery, Edit.of("Bakery", "المخبز")))
+    tab = dispatcher.open_tab("/times")
+    legs = tab.texts(css("tbody a"))
+    expect legs[0] == "Chapel → School" and legs[11].replace("\u{2066}", "").starts_with("المخزن")
+    for search in ["المخزن", "المخزن → المخبز", legs[11]] {
+      tab.type("Search", search)
+      wait(1s)
+      expect tab.texts(css("tbody td:nth-child(2)")) == ["2 min", "No time yet"]
+    }
+
+    tab.click("My trips")
+    tab.type("Search", "المخزن")
+    wait(1s)
+    expect tab.texts(css("tbody tr > :nth-child(2)")) == ["10", "16", "12", "11", "4"]
   })
 }

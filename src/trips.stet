@@ -5,6 +5,7 @@ import text_search
 import extra/data_table { Query, ServerPage }
 import server/backend { Tx, User }
 import server/private_rows { Private }
+import ../share/arrows
 import ../share/hill { LandmarkId, Leg, Minutes, Stops, longest_search }
 import ./access
 import ./learning
@@ -73,7 +74,10 @@ fn listed(
     reported_at: saved.reported_at,
     helps_to_time: taught
       .filter(leg => paths.has(hill.ends(leg.from, leg.to)))
-      .map(leg => "{map.name_of(landmarks, leg.from)} → {map.name_of(landmarks, leg.to)}"),
+      .map(leg => arrows.between([
+        map.name_of(landmarks, leg.from),
+        map.name_of(landmarks, leg.to),
+      ])),
   }
 }
 

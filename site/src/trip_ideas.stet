@@ -1,5 +1,6 @@
 // Trips that a courier can enter with one tap: those they've made lately, and those that would
 // help.
+import ../../share/arrows
 import ../../share/hill { LandmarkId }
 import ../../share/network { Network }
 import ../../share/suggestions
@@ -36,5 +37,5 @@ pub view TripIdeas(network: Network, routes: List<List<LandmarkId>>, on.choose: 
 }
 
 fn trail(network: Network, stops: [LandmarkId]) -> Text {
-  stops.map(id => network.name_of(id)).join(" → ")
+  arrows.between(stops.map(id => network.name_of(id)))
 }

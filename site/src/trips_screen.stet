@@ -6,6 +6,7 @@ import locale
 import extra/data_table { Query }
 import widgets/dialog
 import widgets/menus
+import ../../share/arrows
 import ../../share/hill { longest_search }
 import ../../src/trips { ListedTrip }
 import ./layout { Field, Shell }
@@ -76,7 +77,7 @@ view TripsScreen(
   }
 }
 
-fn trail(row: ListedTrip) -> Text { row.stop_names.join(" → ") }
+fn trail(row: ListedTrip) -> Text { arrows.between(row.stop_names) }
 
 view Lessons(legs: List<Text>) {
   if legs.is_empty() { <span class="muted">"Waiting for a match"</span> }

@@ -1,4 +1,5 @@
 // How times, evidence and legs are written.
+import ../../share/arrows
 import ../../share/clock { MinuteOfDay }
 import ../../share/hill { HalfMinutes }
 import ../../share/network { Stretch, Timing }
@@ -21,7 +22,7 @@ pub fn evidence(timing: Timing) -> Text {
   timing.differences.with_noun("difference", "differences")
 }
 
-pub fn leg(stretch: Stretch) -> Text { "{stretch.from.name} → {stretch.to.name}" }
+pub fn leg(stretch: Stretch) -> Text { arrows.between([stretch.from.name, stretch.to.name]) }
 
 expect minutes(8) == "4 min" and minutes(9) == "4.5 min" and minutes(none) == "No time yet"
 expect [0, 566, 1439].map(clock_time) == ["00:00", "09:26", "23:59"]
