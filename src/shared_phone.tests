@@ -1,10 +1,13 @@
 // What the next person on a phone can find of the last one's trips.
+import random
 import test_tabs { BrowserTab, css, role }
-import server/scenarios { wait }
+import server/scenarios { becomes_true, wait }
 import ./account { joined, sign_in_by_form }
-import ./hillside { report, walk_hillside }
+import ./hillside { chapel, report, school, tank, walk_hillside }
 import ./main { play }
 import ./map_taps { phone_of }
+import ./people { invited }
+import ./round_form { enter_round }
 import ./sample { load_sample }
 
 with scenarios, test_tabs
@@ -110,5 +113,86 @@ test "Ann's own Back and reload keep her trip and her search, and the bar's link
     expect trail(tab) == []
     tab.click("My trips")
     expect tab.value("Search") == "" and tab.count(css("tbody tr")) == 11
+  })
+}
+
+// Every way that a courier has to bring a trip onto the screen.
+type Doing =
+  | report_again
+  | tap_in
+  | take_idea
+  | report_lookup
+  | report_part
+  | search_trips
+  | correct_trip
+
+fn act(tab: BrowserTab, doing: Doing) {
+  match doing {
+    :report_again | :correct_trip => {
+      tab.click("My trips")
+      tab.click("Change School → Chapel → Tank, 14 min")
+      tab.click(if doing is :report_again { "Report it again" } else { "Correct the minutes" })
+    }
+    :tap_in => {
+      tab.click("Report")
+      for name in ["Depot", "Bakery"] { tab.click(role(:button, name)) }
+    }
+    :take_idea => {
+      tab.click("Report")
+      tab.click(css(".recent button"))
+    }
+    :report_lookup => {
+      tab.click("Routes")
+      for name in ["Bakery", "School"] { tab.click(role(:button, name)) }
+      tab.click("Report this trip")
+    }
+    :report_part => {
+      tab.click("Round")
+      enter_round(tab, ["Chapel"])
+      tab.click("Report this part")
+    }
+    :search_trips => tab.click("My trips")
+  }
+
+  if doing is :search_trips { tab.type("Search", "Tank") } else { tab.type(minutes_field, "37") }
+  wait(1s)
+}
+
+test "whatever Ann did, each page of her history is just what Bo would see on his own phone" {
+  set_time_limit(5m)
+  seed = each(0..Doing.all.size)
+  play(() => {
+    (admin, (ann, anns_id)) = (walk_hillside(), invited("ann"))
+    own_phone = joined("bo").open_tab("/")
+    own_phone.resize(390, 800)
+    report(ann, [school, chapel, tank], 14)
+    tab = phone_of("ann", first_screen)
+
+    // Each doing is the last for one seed.
+    var dice = random.new(seed), doings = Doing.all.filter(it => Int(it) != seed)
+    dice.shuffle(edit doings)
+    for doing in doings[..3] {
+      act(tab, doing)
+      if doing is :correct_trip { tab.click("Cancel") }
+      if dice.below(3) == 0 { tab.reload() }
+    }
+
+    act(tab, Doing.all[seed])
+    if seed % 2 == 1 {
+      hand_to_bo(tab)
+    } else {
+      admin.send(Server.people.set_disabled(anns_id, true))
+      expect becomes_true(1m, () => tab.is_visible("Your session has ended."))
+      sign_in_by_form(tab, "bo", "a-password")
+    }
+
+    walk_history(tab, () => {
+      // A lookup on Routes isn't a trip.
+      expect tab.address().starts_with("/?from=")
+        or tab.address().bytes.all(byte => byte is 'a'..='z' | '/')
+      own_phone.visit(tab.address())
+      wait(1s)
+      expect tab.screen() == own_phone.screen() and tab.title() == own_phone.title()
+    })
   })
 }
