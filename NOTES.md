@@ -26,6 +26,7 @@ The owner has settled these:
 
 ### Trips
 - Nobody is shown another person's trips, and no reply says who made a trip. That goes for dispatchers and admins too.
+- The next person on a phone finds nothing of the last one's trips, saved or not, or of their search of My trips. So no address or title has any of those. A lookup on Routes isn't a trip, and is in its address.
 - No reply says when someone else's trip was reported, corrected or deleted, though the times change as it happens.
 - No screen promises more privacy than there is. Report and My trips say that trips may be worked out from the times, and lead to an explanation, which can be read without losing a half-entered trip.
 - No screen ranks people by speed, or shows a name beside a time.
@@ -86,6 +87,7 @@ The owner has settled these:
 - With an even number of differences, the median is halfway between the middle two, so a time can end in .5.
 - A courier can correct a trip's minutes. To change its landmarks, they delete it and report it again.
 - A trip's landmarks can't be changed on the Report screen while it's being saved.
+- A tab keeps one half-entered trip and one search of My trips, through a reload or Back, until a sign-out. The bar's links to those screens start afresh. Minutes that may have been saved don't come back.
 - A search of one's trips may have up to 200 characters.
 - The trips of someone who has been disabled still count, until they're removed for good.
 - Before a removal, the admin is told that it can't be undone, that all the person's trips go, and that the change in the times may show what they reported.

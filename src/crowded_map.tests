@@ -9,6 +9,7 @@ import ./hillside { report }
 import ./landmarks
 import ./main { play }
 import ./paths
+import ./report_screen { entering }
 import ./round_form { choose, enter_round }
 import ./sample { load_sample }
 
@@ -62,6 +63,15 @@ fn expect_readable(tab: BrowserTab) {
   }
 }
 
+// On Report, this enters the trip. It goes by keys, since the dots may overlap.
+fn visit(tab: BrowserTab, address: Str, trip: [Int]) {
+  tab.visit(address)
+  if address == "/report" {
+    for id in trip { tab.press_in(css("button.pin:nth-of-type({id})"), "enter") }
+    expect tab.count(css(".trail li")) == trip.size
+  }
+}
+
 test "a route across forty landmarks can be read, on a desk or a phone" {
   set_time_limit(3m)
   play(() => {
@@ -106,8 +116,8 @@ test "the sample has room for all of its names and times on a desk" {
   set_time_limit(3m)
   play(() => {
     tab = load_sample()
-    for address in ["/", "/?from=1&to=13", "/report?via=1&via=4&via=8", "/edit"] {
-      tab.visit(address)
+    for address in ["/", "/?from=1&to=13", "/report", "/edit"] {
+      visit(tab, address, trip: [1, 4, 8])
       for height in [720, 900] {
         tab.resize(1280, height)
         expect_readable(tab)
@@ -125,7 +135,7 @@ test "a closed path is taped off, even with no room for its label and a trip alo
     }
 
     add_timed_path(admin, 1, 2)
-    tab = admin.open_tab("/report?via=1&via=2")
+    tab = entering(admin, ["Gate 1", "Gate 2"])
     expect tab.count(css(".hill .tape")) == 0
     admin.send(Server.paths.set_closed((1, 2), true))
     wait(5s)
@@ -227,8 +237,8 @@ test "any map can be read, wherever it's drawn" (seed: u16) {
   play(() => {
     tab = draw_at_random(seed).open_tab("/")
     tab.resize(if seed % 2 == 0 { 320 + seed % 200 } else { 520 + seed % 1000 }, 800)
-    for address in ["/?from=1&to=3", "/report?via=3&via=4&via=5", "/paths/6/7", "/edit"] {
-      tab.visit(address)
+    for address in ["/?from=1&to=3", "/report", "/paths/6/7", "/edit"] {
+      visit(tab, address, trip: [3, 4, 5])
       expect_readable(tab)
     }
   })

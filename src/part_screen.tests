@@ -1,5 +1,5 @@
 // Reporting a part of a round, through the page.
-import test_tabs { BrowserTab, css }
+import test_tabs { BrowserTab, css, role }
 import server/scenarios { TestClient, becomes_true, wait }
 import ./account { joined, sign_in_by_form, signed_in }
 import ./hillside { bakery, chapel, depot, trips_of, walk_hillside }
@@ -91,7 +91,8 @@ test "a trip ticks off the part's end only if it ends there, by whatever way" {
 test "a trip from the ordinary Report screen ticks nothing" {
   play(() => {
     (ann, tab) = reporting()
-    tab.visit("/report?via={depot}&via={bakery}&via={chapel}")
+    tab.click("Report")
+    for name in ["Depot", "Bakery", "Chapel"] { tab.click(role(:button, name)) }
     save(tab, "11")
     tab.click("Round")
     expect order(tab) == "Chapel, School, Depot" and trips_of(ann).size == 1

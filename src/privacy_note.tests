@@ -1,8 +1,9 @@
 // What the screens tell a courier about who can learn of their trips.
 import test_tabs { css, role }
 import server/scenarios
-import ./hillside { bakery, depot, walk_hillside }
+import ./hillside { walk_hillside }
 import ./main { play }
+import ./report_screen { entering }
 
 with scenarios, test_tabs
 
@@ -10,7 +11,9 @@ const true_promise = "The app shows your trips to nobody else, but someone who s
 
 test "Report and My trips say that trips may be worked out from the shared times" {
   play(() => {
-    tab = walk_hillside().open_tab(each("/report?via={depot}&via={bakery}", "/report", "/trips"))
+    tab = entering(walk_hillside(), ["Depot", "Bakery"])
+    expect tab.screen().contains(true_promise)
+    tab.click(each("Report", "My trips"))
     expect tab.screen().contains(true_promise)
   })
 }
@@ -21,7 +24,7 @@ const words_of_secrecy: List<Text> = [
 
 test "no screen promises secrecy in any other words" {
   play(() => {
-    tab = walk_hillside().open_tab("/report?via={depot}&via={bakery}")
+    tab = entering(walk_hillside(), ["Depot", "Bakery"])
     var said = tab.texts(css("main :is(h1, h2, p, small, li, label)"))
     for link in tab.texts(css("header nav a")).map(name => css("header nav a", text: name))
         + ["Your account"] {

@@ -2,7 +2,7 @@
 import calls { Seen }
 import test_tabs { BrowserTab, css, role }
 import extra/data_table { Query }
-import server/scenarios { becomes_true, wait }
+import server/scenarios { TestClient, becomes_true, wait }
 import ../share/network { PathDetails }
 import ./account { joined }
 import ./hillside { bakery, chapel, depot, draw_hillside, report, school, trips_of, walk_hillside }
@@ -19,6 +19,13 @@ fn trail(tab: BrowserTab) -> List<Text> { tab.texts(css(".trail li")) }
 fn save(tab: BrowserTab, minutes: Str) {
   tab.type(minutes_field, minutes)
   tab.click("Save trip")
+}
+
+// Opens Report, and taps these landmarks.
+pub fn entering(courier: TestClient, names: [Str]) -> BrowserTab {
+  tab = courier.open_tab("/report")
+  for name in names { tab.click(role(:button, name)) }
+  tab
 }
 
 test "a courier enters a trip a landmark at a time, and is told what it helps to time" {
@@ -63,7 +70,7 @@ test "a route that was looked up can be reported, and a trip with no match says 
 test "a skipped landmark and impossible minutes are explained, and nothing is lost" {
   play(() => {
     ann = draw_hillside()
-    tab = ann.open_tab("/report?via={depot}")
+    tab = entering(ann, ["Depot"])
     tab.click(role(:button, "Chapel"))
     expect tab.is_visible("No path joins Depot and Chapel. Tap each landmark on the way.")
     tab.click("On to Bakery")
@@ -76,7 +83,7 @@ test "a skipped landmark and impossible minutes are explained, and nothing is lo
 test "a trip along a path that has just been removed is refused, and says which" {
   play(() => {
     dispatcher = draw_hillside()
-    tab = joined("ann").open_tab("/report?via={depot}&via={bakery}")
+    tab = entering(joined("ann"), ["Depot", "Bakery"])
     flour_lane = PathDetails { name: "Flour Lane", kind: :alley }
     dispatcher.send(Server.paths.remove(Seen.of(((depot, bakery), flour_lane))))
     wait(2s)
@@ -89,7 +96,7 @@ test "a trip along a path that has just been removed is refused, and says which"
 test "a trip is saved once, whatever the network does" {
   play(() => {
     ann = draw_hillside()
-    tab = ann.open_tab("/report?via={depot}&via={bakery}")
+    tab = entering(ann, ["Depot", "Bakery"])
     tab.type(minutes_field, "4")
     tab.set_network(each(:lost_request(1), :lost_reply(1), :repeat(5s)))
     tab.click("Save trip")
@@ -101,7 +108,7 @@ test "a trip is saved once, whatever the network does" {
 test "a landmark that's tapped during a slow save isn't shown and then lost" {
   play(() => {
     ann = draw_hillside()
-    tab = ann.open_tab("/report?via={depot}&via={bakery}")
+    tab = entering(ann, ["Depot", "Bakery"])
     tab.set_network(:late_request(5s))
     save(tab, "4")
     tab.click(role(:button, "Chapel"))
@@ -131,7 +138,7 @@ test "whatever is pressed during a save, the trip that's shown is saved or stays
   presses = List.filled_by(each(1, 2), _ => each(Press.pin, :next_button, :undo, :start_over))
   play(() => {
     ann = draw_hillside()
-    tab = ann.open_tab("/report?via={depot}&via={bakery}")
+    tab = entering(ann, ["Depot", "Bakery"])
     tab.set_network(:late_request(20s))
     save(tab, "4")
     for press in presses { press_if_offered(tab, press) }
@@ -145,7 +152,7 @@ test "whatever is pressed during a save, the trip that's shown is saved or stays
 
 test "the landmarks are locked while a trip is being saved, and not once that has failed" {
   play(() => {
-    tab = draw_hillside().open_tab("/report?via={depot}&via={bakery}")
+    tab = entering(draw_hillside(), ["Depot", "Bakery"])
     tab.set_network(:offline)
     save(tab, "4")
     wait(10s)
@@ -179,5 +186,28 @@ test "a courier is offered their own recent routes, and trips that would time a 
 
     dispatcher.send(Server.paths.set_closed((bakery, chapel), true))
     expect becomes_true(5s, () => tab.count(css(".helpful")) == 0)
+  })
+}
+
+test "a reload keeps the minutes, unless they may have been saved" {
+  play(() => {
+    ann = draw_hillside()
+    tab = entering(ann, ["Depot", "Bakery"])
+    tab.type(minutes_field, "4")
+    tab.reload()
+    expect trail(tab) == ["Depot", "Bakery"] and tab.value(minutes_field) == "4"
+    tab.click("Save trip")
+    for name in ["Depot", "Bakery"] { tab.click(role(:button, name)) }
+    expect trips_of(ann).size == 1 and tab.value(minutes_field) == ""
+
+    is_refused = each(true, false)
+    tab.set_network(if is_refused { :offline } else { :lost_reply(1) })
+    save(tab, "5")
+    if is_refused { wait(45s) }
+    tab.set_network(:ok)
+    if is_refused { wait(15s) }
+    tab.reload()
+    expect trail(tab) == ["Depot", "Bakery"]
+    expect tab.value(minutes_field) == if is_refused { "5" } else { "" }
   })
 }

@@ -196,3 +196,25 @@ test "whatever Ann did, each page of her history is just what Bo would see on hi
     })
   })
 }
+
+test "an address that an older version left in the history shows no trip and no search" {
+  play(() => {
+    tab = walk_hillside().open_tab("/report?via={school}&via={chapel}")
+    expect tab.is_visible("Where did you start?") and trail(tab) == []
+    tab.visit("/trips?search=Tank")
+    expect tab.value("Search") == "" and tab.count(css("tbody tr")) == 11
+  })
+}
+
+test "a trip can be entered and searched for on a phone whose storage is full" {
+  play(() => {
+    tab = walk_hillside().open_tab("/report")
+    tab.set_storage_full(true)
+    for name in ["Depot", "Bakery", "Chapel"] { tab.click(role(:button, name)) }
+    expect trail(tab) == ["Depot", "Bakery", "Chapel"]
+    tab.click("My trips")
+    tab.type("Search", "Tank")
+    wait(1s)
+    expect tab.count(css("tbody tr")) == 3
+  })
+}

@@ -1,6 +1,6 @@
 // A courier's list of trips, through the page.
 import test_tabs { BrowserTab, css }
-import server/scenarios { TestClient }
+import server/scenarios { TestClient, wait }
 import ./account { joined }
 import ./hillside { bakery, chapel, depot, draw_hillside, report, school, tank, trips_of }
 import ./main { play }
@@ -27,7 +27,8 @@ test "the list has just the courier's own trips, newest first, with what each he
     expect column(tab, 2) == ["5", "11"]
     expect column(tab, 3) == ["Waiting for a match", "Bakery → Chapel"]
 
-    tab.visit("/trips?search=chap")
+    tab.type("Search", "chap")
+    wait(1s)
     expect column(tab, 2) == ["11"]
     expect tab.attribute(css("input[type=search]"), "maxlength") == "200"
     expect joined("cy").open_tab("/trips").is_visible("You haven't reported a trip yet.")

@@ -10,8 +10,9 @@ import ../../share/network { Network }
 import ../../share/round { Refusal, Round, most_stops }
 
 // A part that's being reported. It's fixed when Report opens, since the plan may change meanwhile.
-// `via` has the landmarks that Report shows, which the courier may correct.
-pub data PartReport { key id: Text, end: LandmarkId, via: List<LandmarkId> }
+// `via` has the landmarks that Report shows, which the courier may correct, and `minutes` what
+// they've typed.
+pub data PartReport { key id: Text, end: LandmarkId, via: List<LandmarkId>, minutes: Text = "" }
 
 // `names` has what each landmark was called when it was chosen, in case it's removed from the map.
 data Kept { round: Round? = none, names: Map<LandmarkId, Text> = Map(), report: PartReport? = none }

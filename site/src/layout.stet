@@ -5,6 +5,7 @@ import router
 import widgets/dialog
 import widgets/toasts
 import ../../src/account
+import ./kept_trip
 import ./sign_in { SignInAgain }
 
 const app_name = "Minutes Up the Hill"
@@ -56,8 +57,12 @@ pub view Shell(children: view()) in Layout {
       <nav>
         <NavLink section=""><Icon name={icons.route}/>"Routes"</NavLink>
         <NavLink section="round"><Icon name={icons.package}/>"Round"</NavLink>
-        <NavLink section="report"><Icon name={icons.circle_plus}/>"Report"</NavLink>
-        <NavLink section="trips"><Icon name={icons.footprints}/>"My trips"</NavLink>
+        <NavLink section="report" on.click={kept_trip.begin([])}>
+          <Icon name={icons.circle_plus}/>"Report"
+        </NavLink>
+        <NavLink section="trips" on.click={kept_trip.set_search("")}>
+          <Icon name={icons.footprints}/>"My trips"
+        </NavLink>
         <NavLink section="times"><Icon name={icons.timer}/>"Times"</NavLink>
         if @is_dispatcher {
           <NavLink section="edit"><Icon name={icons.map_pin_pen}/>"Edit map"</NavLink>
@@ -85,13 +90,13 @@ pub view Shell(children: view()) in Layout {
   <toasts.ToastList/>
 }
 
-view NavLink(section: Str, children: view()) {
+view NavLink(section: Str, children: view(), ...a) {
   live is_current = (router.segments().first() else "") == section
 
   // A hole can't be empty.
   live address: Href = if section.is_empty() { "/" } else { "/{section}" }
 
-  <a href={@address} aria-current={if @is_current { "page" }}>
+  <a href={@address} aria-current={if @is_current { "page" }} ...>
     children()
   </a>
 }

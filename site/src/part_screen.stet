@@ -38,15 +38,6 @@ view PartScreen() at "/report/part" in Shell {
 }
 
 view PartEntry(network: Network, routes: List<List<LandmarkId>>, report: PartReport) {
-  var via = report.via
-
-  // This misses the clearing that follows a save, which is as it should be: the report is over.
-  task keep_through_a_reload {
-    restart on @via
-
-    kept_round.set_report(PartReport { ..report, via: @via })
-  }
-
   fn return_to_round(saved: Stops) {
     if saved.last() == report.end { kept_round.tick(report.end) }
     kept_round.set_report(none)
@@ -54,7 +45,15 @@ view PartEntry(network: Network, routes: List<List<LandmarkId>>, report: PartRep
     router.return_to("/round")
   }
 
-  <TripEntry network={network} routes={routes} via={edit @via} on.save={return_to_round(value)}>
+  <TripEntry
+    network={network}
+    routes={routes}
+    via={report.via}
+    on.change={kept_round.set_report(PartReport { ..report, via: value })}
+    minutes={report.minutes}
+    on.type={kept_round.set_report(PartReport { ..report, minutes: value })}
+    on.save={return_to_round(value)}
+  >
     <p class="muted">
       "Leave out any time at the doors. If the trip ends at {kept_round.name_of(network, report.end)}, saving it ticks that off. "
       <button type="button" class="link" on.click={router.return_to("/round")}>

@@ -2,7 +2,7 @@
 import calls
 import icons { Icon }
 import locale
-import web
+import router
 import widgets/toasts
 import ../../share/hill { LandmarkId, Leg, Minutes, Stops, most_stops }
 import ../../share/network { Network }
@@ -10,32 +10,43 @@ import ../../src/map
 import ../../src/trips
 import ./empty_map { EmptyMap }
 import ./hill_map { HillMap }
+import ./kept_trip
 import ./landmark_picker { LandmarkPicker }
 import ./layout { Field, Shell }
 import ./privacy_note { PrivacyNote }
 import ./trip_ideas { TripIdeas }
 import ./wording
 
-// The address of this screen, with these landmarks already entered.
-pub fn report_link(stops: List<LandmarkId>) -> Href {
-  var link: Href = "/report"
-  for id in stops { link = web.add_query_param(link, "via", "{id}") }
-  link
+// Goes to this screen, with these landmarks already entered.
+pub fn open(stops: List<LandmarkId>) {
+  kept_trip.begin(stops)
+  router.push("/report")
 }
 
-// The landmarks are kept in the address, so they last through a reload.
-view ReportScreen(edit via: List<LandmarkId> = []) at "/report" in Shell {
+view ReportScreen() at "/report" in Shell {
   live network = await Server.map.show()
   live routes = await Server.trips.recent_routes()
 
-  <TripEntry network={@network} routes={@routes} via={edit @via}/>
+  <TripEntry
+    network={@network}
+    routes={@routes}
+    via={kept_trip.via}
+    minutes={kept_trip.minutes}
+    on.change={kept_trip.set_via(value)}
+    on.type={kept_trip.set_minutes(value)}
+    on.save={kept_trip.begin([])}
+  />
 }
 
+// The caller keeps the landmarks and the typed minutes, and clears them once they're saved.
 // `children` go under the heading.
 pub view TripEntry(
   network: Network,
   routes: List<List<LandmarkId>>,
-  edit via: List<LandmarkId>,
+  via: List<LandmarkId>,
+  minutes: Text,
+  on.change: List<LandmarkId>,
+  on.type: Text,
   on.save: Stops,
   children: view(),
 ) {
@@ -43,16 +54,16 @@ pub view TripEntry(
   live is_saving = not Server.trips.report.pending.is_empty()
 
   fn pass(id: LandmarkId) {
-    if @via.last() == id { return }
+    if via.last() == id { return }
     if @is_saving {
       toasts.show("Wait until this trip has been saved.", kind: :warning)
-    } else if @via.size >= most_stops {
+    } else if via.size >= most_stops {
       toasts.show("A trip can pass up to {most_stops} landmarks.", kind: :warning)
-    } else if @via.last() is some(last) and network.stretch(Leg { from: last, to: id }) is none {
+    } else if via.last() is some(last) and network.stretch(Leg { from: last, to: id }) is none {
       (from, to) = (network.name_of(last), network.name_of(id))
       toasts.show("No path joins {from} and {to}. Tap each landmark on the way.", kind: :warning)
     } else {
-      @via.push(id)
+      on.change(via + [id])
     }
   }
 
@@ -64,24 +75,42 @@ pub view TripEntry(
       <div class="stack">
         <h1>"Report a trip"</h1>
         children()
-        <Trail network={network} via={edit @via} is_locked={@is_saving} on.pass={pass(value)}/>
-        <MinutesForm network={network} via={edit @via} on.save={await on.save(value)}/>
+        <Trail
+          network={network}
+          via={via}
+          is_locked={@is_saving}
+          on.change={on.change(value)}
+          on.pass={pass(value)}
+        />
+        <MinutesForm
+          network={network}
+          via={via}
+          kept={minutes}
+          on.type={on.type(value)}
+          on.save={await on.save(value)}
+        />
         <PrivacyNote/>
-        if @via.is_empty() {
-          <TripIdeas network={network} routes={routes} on.choose={@via = value}/>
+        if via.is_empty() {
+          <TripIdeas network={network} routes={routes} on.choose={on.change(value)}/>
         }
       </div>
-      <HillMap network={network} route={hill.legs_of(@via)} marked={@via} on.pick={pass(value)}/>
+      <HillMap network={network} route={hill.legs_of(via)} marked={via} on.pick={pass(value)}/>
     </div>
   }
 }
 
 // The landmarks so far, and those that could come next.
-view Trail(network: Network, edit via: List<LandmarkId>, is_locked: Bool, on.pass: LandmarkId) {
+view Trail(
+  network: Network,
+  via: List<LandmarkId>,
+  is_locked: Bool,
+  on.change: List<LandmarkId>,
+  on.pass: LandmarkId,
+) {
   <div class="stack" tabindex="-1">
-    if @via.last() is some(last) {
+    if via.last() is some(last) {
       <ol class="trail" aria-label="Landmarks passed">
-        for i, id in @via key i { <li>{network.name_of(id)}</li> }
+        for i, id in via key i { <li>{network.name_of(id)}</li> }
       </ol>
       <fieldset disabled={is_locked}>
         <legend>"Where next?"</legend>
@@ -95,10 +124,10 @@ view Trail(network: Network, edit via: List<LandmarkId>, is_locked: Bool, on.pas
         </div>
       </fieldset>
       <div class="row">
-        <button class="ghost small" disabled={is_locked} on.click={_ = @via.pop()}>
+        <button class="ghost small" disabled={is_locked} on.click={on.change(via[..via.size - 1])}>
           <Icon name={icons.undo_2}/>"Undo"
         </button>
-        <button class="ghost small" disabled={is_locked} on.click={@via.clear()}>
+        <button class="ghost small" disabled={is_locked} on.click={on.change([])}>
           <Icon name={icons.x}/>"Start over"
         </button>
       </div>
@@ -114,25 +143,41 @@ view Trail(network: Network, edit via: List<LandmarkId>, is_locked: Bool, on.pas
   </div>
 }
 
-view MinutesForm(network: Network, edit via: List<LandmarkId>, on.save: Stops) {
+view MinutesForm(
+  network: Network,
+  via: List<LandmarkId>,
+  kept: Text,
+  on.type: Text,
+  on.save: Stops,
+) {
+  var first_minutes = kept
   var taught: List<Leg>? = none  // what the trip that was last saved helps to time
 
   task forget_last_trip {
-    run while not @via.is_empty()
+    run while not via.is_empty()
 
     @taught = none
   }
 
   fn save(minutes: Minutes) {
-    stops = Stops.of(@via) else fail calls.invalid("Choose from 2 to {most_stops} landmarks first.")
-    @taught = await Server.trips.report(stops, minutes)
-    @via.clear()
+    stops = Stops.of(via) else fail calls.invalid("Choose from 2 to {most_stops} landmarks first.")
+
+    // Minutes that may have been saved don't come back after a reload, ready to be saved twice.
+    on.type("")
+    @taught = await Server.trips.report(stops, minutes) catch error {
+      if error.kind is not :uncertain { on.type("{minutes}") }
+      fail error
+    }
+
+    @first_minutes = ""
     await on.save(stops)
   }
 
+  // allow(unchecked-edit): The minutes are a new trip's, so nothing saved is replaced.
   <form
     class="card"
-    hidden={@via.size < 2}
+    hidden={via.size < 2}
+    data-never-store=""
     on.submit={
       await save(form)
       form.reset()
@@ -141,6 +186,8 @@ view MinutesForm(network: Network, edit via: List<LandmarkId>, on.save: Stops) {
     <Field
       label="Minutes for the whole trip"
       name="minutes"
+      value={@first_minutes}
+      on.input={on.type(value)}
       inputmode="numeric"
       autocomplete="off"
       required

@@ -9,7 +9,7 @@ import ./empty_map { EmptyMap }
 import ./hill_map { HillMap }
 import ./landmark_picker { LandmarkPicker }
 import ./layout { Shell }
-import ./report_screen { report_link }
+import ./report_screen
 import ./route_details { KnownRoute, Legs, UntimedRoute }
 
 view RouteScreen(
@@ -94,7 +94,7 @@ view RouteFinder(
         if not @legs.is_empty() { <Legs stretches={network.stretches(@legs)}/> }
       </div>
       if not @legs.is_empty() {
-        <a class="button" href={report_link(hill.stops_along(@legs))}>"Report this trip"</a>
+        <button on.click={report_screen.open(hill.stops_along(@legs))}>"Report this trip"</button>
       }
       if @found is none { <Progress network={network}/> }
     </div>

@@ -9,31 +9,28 @@ import widgets/menus
 import ../../share/arrows
 import ../../share/hill { longest_search }
 import ../../src/trips { ListedTrip }
+import ./kept_trip
 import ./layout { Field, Shell }
 import ./privacy_note { PrivacyNote }
-import ./report_screen { report_link }
+import ./report_screen
 
 view TripsScreen(
-  edit search: Text = "",
   edit filter: Text = "",
   edit sort: Text = "",
   edit page: Int = 1,
   edit page_size: Int = 25,
 ) at "/trips" in Shell {
   live query = Query {
-    search: @search,
+    search: kept_trip.search,
     filter: @filter,
     sort: @sort,
     page: @page,
     page_size: @page_size,
   }
 
-  live found = await Server.trips.mine(Query {
-    search: @search,
-    sort: @sort,
-    page: @page,
-    page_size: @page_size,
-  })
+  // An awaited query can take only what's in the address, and the search mustn't be there.
+  live latest = Server.trips.mine(Query { ..@query, filter: "" })
+  live found = calls.keep_previous(@latest)
 
   live columns = [
     data_table.column("stop_names", "Trip", sortable: false, cell_class: "wrap"),
@@ -43,22 +40,28 @@ view TripsScreen(
     data_table.actions_column("Actions"),
   ]
   live table = data_table.table(
-    @found.rows,
+    @found.value?.rows,
     row => row.trip.id,
     @columns,
     @query,
     default_sort: "-reported_at",
-    server_total: @found.total,
-    on.query: (@search, @filter, @sort, @page, @page_size) = value.parts(),
+    server_total: @found.value?.total else 0,
+    on.query: show(value),
   )
   var correcting: Text? = none  // a trip's id
+
+  fn show(next: Query) {
+    kept_trip.set_search(next.search)
+    (@filter, @sort, @page, @page_size) = (next.filter, next.sort, next.page, next.page_size)
+  }
 
   <title>"My trips"</title>
   <header>
     <h1>"My trips"</h1>
-    <a class="button primary" href="/report">"Report a trip"</a>
+    <a class="button primary" href="/report" on.click={kept_trip.begin([])}>"Report a trip"</a>
   </header>
   <PrivacyNote/>
+  if @latest.failure is some(error) { <p class="alert danger" role="alert">{error.message}</p> }
   <data_table.Search table={@table} maxlength={longest_search}/>
   <data_table.Table table={@table} label="My trips" empty="You haven't reported a trip yet.">
     view cell(row, field) {
@@ -72,7 +75,7 @@ view TripsScreen(
     }
   </data_table.Table>
   <data_table.Footer table={@table}/>
-  if @found.rows.first_where(row => row.trip.id == @correcting) is some(row) {
+  if @found.value?.rows.first_where(row => row.trip.id == @correcting) is some(row) {
     <Correction row={row} on.close={@correcting = none}/>
   }
 }
@@ -101,7 +104,7 @@ view TripMenu(row: ListedTrip, on.correct) {
 
   <menus.Menu class="ghost icon" aria-label="Change {trail(row)}, {row.trip.minutes} min">
     view label() { <Icon name={icons.ellipsis}/> }
-    <menus.MenuLink href={report_link(row.trip.stops)}>"Report it again"</menus.MenuLink>
+    <menus.MenuItem on.click={report_screen.open(row.trip.stops)}>"Report it again"</menus.MenuItem>
     <menus.MenuItem on.click={on.correct()}>"Correct the minutes"</menus.MenuItem>
     <menus.MenuItem on.click={await delete()}>"Delete the trip"</menus.MenuItem>
   </menus.Menu>
