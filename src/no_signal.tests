@@ -1,13 +1,13 @@
 // A round, while the server is out of reach or slow to answer.
 import test_server
-import test_tabs { BrowserTab, css }
+import test_tabs { BrowserTab, css, role }
 import server/scenarios { becomes_true, wait }
 import ./account { joined, signed_in }
-import ./hillside { trips_of }
+import ./hillside { trips_of, walk_hillside }
 import ./main { play }
 import ./map_taps { phone_of }
 import ./round_form { enter_round }
-import ./round_screen { order, total, usual_round }
+import ./round_screen { close_path, order, total, usual_round }
 import ./sample { load_sample }
 
 with scenarios, test_tabs
@@ -68,5 +68,50 @@ test "Back to the round doesn't wait for a save, and the stop is ticked off when
     tab.set_network(:ok)
     expect becomes_true(30s, () => total(tab) == ["34 min"]) and tab.is_visible("Done: Clinic.")
     expect trips_of(signed_in("ann")).map(trip => Int(trip.minutes)) == [13]
+  })
+}
+
+type Trouble = no_signal | silence | save_waiting
+
+test "from any screen and in any trouble, Round has the round at once, on the map as last seen" {
+  set_time_limit(5m)
+  screens = ["Routes", "Report", "Times", "Edit map", "My trips", "People", "Your account"]
+  (index, trouble) = (each(0..screens.size), each(Trouble.no_signal, :silence, :save_waiting))
+  play(() => {
+    _ = walk_hillside()
+    tab = phone_of("admin", "/round")
+    enter_round(tab, ["School"])
+    expect tab.texts(css(".next .legs li > div > span")).size == 3
+
+    // The first four screens show the map, and so the closure. With the others, Round does.
+    if index < 4 { tab.tap(screens[index]) }
+    close_path("Bakery", "Chapel")
+    wait(2s)
+    tab.tap(screens[index])
+    if (index + Int(trouble)) % 2 == 0 { tab.reload() }
+    wait(5s)
+
+    if trouble is :save_waiting {
+      tab.tap("Report")
+      for name in ["Depot", "Bakery"] { tab.tap(role(:button, name)) }
+      tab.set_network(:lost_reply(test_server.every_time))
+      save(tab, "4")
+    } else {
+      tab.set_network(
+        if trouble is :no_signal { :offline } else { :lost_request(test_server.every_time) },
+        only: if trouble is :silence { "/_calls/" } else { "" },
+      )
+    }
+
+    for pause in [0s, 5s, 1m] {
+      tab.tap(screens[index])
+      wait(pause)
+      tab.tap("Round")
+      expect becomes_true(
+        2s,
+        () => tab.texts(css(".next .legs li > div > span"))
+          == ["Depot → Bakery", "Bakery → School"],
+      )
+    }
   })
 }
