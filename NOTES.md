@@ -58,7 +58,8 @@ The owner has settled these:
 - Of equal orders, the plan is the one whose first stop was entered earliest, then its second, and so on.
 - If a remaining stop or the finish can't be reached, or has been removed, each such one is flagged and there's no plan.
 - Planning and ticking change no trip and no time.
-- Only one part at a time is offered as a trip, with no minutes filled in. Its end is ticked off only if the trip is saved, and ends there.
+- Only one part at a time is offered as a trip, with no minutes filled in. Its end is ticked off only once the trip is known to be saved, and only if it ends there.
+- Once Round has been open in a tab, the Round link and "Back to the round" bring it back within 2 seconds, with no signal or while a save is waiting. It's planned on the map as that tab last saw it, on any screen.
 - A round, its ticks and its settings last until the courier starts a new one.
 - The app shows a round to nobody else, not even a dispatcher, or the next person to sign in on that phone. So no address has any of it.
 
@@ -106,6 +107,8 @@ The owner has settled these:
 - Leave at is the device's own time field, so it has AM and PM if the device does. Door minutes take effect on Enter or on leaving the field, and a blank is refused.
 - Clock times have no date, and take no account of the clocks going forward or back.
 - Tapping a landmark on the Round screen's map makes it the start, or else adds it as a stop.
+- "Report this part" opens its form with no signal, but is off while a save is waiting. A save that's answered after a new round has been started ticks nothing.
+- On a phone, messages stand above the bar of links.
 - Starting a new round asks first, unless the old one is over or has no stops.
 - A closed path keeps its times, and a trip along it can still be reported.
 - A removed path has its old times again if it's put back. A landmark can only be removed once it has no paths, and one that's added again starts with no times.

@@ -1,4 +1,5 @@
 // The map as everyone sees it. Nothing in it is about a person.
+import json { Json }
 import ./hill { Ends, HalfMinutes, LandmarkId, LandmarkName, Leg, PathKind, PathName, Spot }
 
 pub data Landmark { key id: LandmarkId, name: LandmarkName, spot: Spot }
@@ -19,6 +20,8 @@ pub data Path {
 }
 
 pub data Network { landmarks: List<Landmark>, paths: List<Path> }
+
+pub Network is Json
 
 // Whether each path joins two different landmarks that are on the map, and no other path does.
 pub spec fn Network.is_sound(self) -> Bool {

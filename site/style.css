@@ -19,6 +19,10 @@
 @media (48rem < width < 54rem) { .shell > header nav svg { display: none } }
 @media (width < 24rem) { .shell > header nav a { min-width: 0; padding-inline: 0; font-size: .65rem } }
 
+/* Messages stand above a phone's bar, where one about a lost signal would cover the link to Round.
+   The look sets this itself only for a shell that's directly in the body. */
+@media (width <= 48rem) { :root:has(.shell) { --look-bottom-bar: calc(3.5rem + env(safe-area-inset-bottom)) } }
+
 /* Signing in */
 .doorway {
   display: flex; flex-wrap: wrap; gap: 2rem 5rem; align-content: center; align-items: center;

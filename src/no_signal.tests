@@ -115,3 +115,64 @@ test "from any screen and in any trouble, Round has the round at once, on the ma
     }
   })
 }
+
+// Ann's round goes to Chapel and then School. She has saved its first part, and gone back.
+fn with_a_save_waiting(network: test_server.NetworkMode) -> BrowserTab {
+  (_, tab) = (walk_hillside(), joined("ann").open_tab("/round"))
+  enter_round(tab, ["Chapel", "School"])
+  tab.click("Report this part")
+  tab.set_network(network)
+  save(tab, "11")
+  wait(1s)
+  tab.click("Back to the round")
+  wait(1s)
+  tab
+}
+
+test "a part can't be reported again while its save is waiting, and the round stays" {
+  play(() => {
+    tab = with_a_save_waiting(:lost_reply(test_server.every_time))
+    expect tab.is_disabled("Report this part")
+    expect tab.is_visible("You can't report it until your last trip has been saved.")
+    expect order(tab) == "Chapel, School, Depot"
+    tab.set_network(:ok)
+    expect becomes_true(30s, () => order(tab) == "School, Depot")
+    expect tab.is_enabled("Report this part")
+  })
+}
+
+test "a late reply ticks off nothing in a new round, and no second stop in the same one" {
+  play(() => {
+    tab = with_a_save_waiting(:lost_reply(test_server.every_time))
+    is_new = each(true, false)
+    if is_new { enter_round(tab, ["Chapel"]) } else { tab.click("Done at Chapel") }
+    tab.set_network(:ok)
+    wait(30s)
+    expect order(tab) == if is_new { "Chapel, Depot" } else { "School, Depot" }
+    expect tab.address() == "/round" and trips_of(signed_in("ann")).size == 1
+  })
+}
+
+test "a save that fails after the courier has gone back says so, and ticks nothing" {
+  play(() => {
+    tab = with_a_save_waiting(:offline)
+    wait(1m)
+    expect tab.has_text(css("#notices"), "can't be reached")
+    tab.set_network(:ok)
+    wait(30s)
+    expect order(tab) == "Chapel, School, Depot" and trips_of(signed_in("ann")) == []
+  })
+}
+
+test "Back brings the round up to date with a closure that another screen has shown" {
+  play(() => {
+    tab = walk_hillside().open_tab("/round")
+    enter_round(tab, ["School"])
+    for screen in ["My trips", "Times"] { tab.click(screen) }
+    close_path("Bakery", "Chapel")
+    wait(2s)
+    tab.set_network(:offline)
+    for _ in 0..2 { tab.back() }
+    expect tab.texts(css(".next .legs li > div > span")) == ["Depot → Bakery", "Bakery → School"]
+  })
+}

@@ -45,9 +45,12 @@ def check(tab):
     once_true(tab, "!!document.querySelector('.pin > span:not(.left-out)')")
     for name in ["Corner 0 0", "Corner 0 2"]:
         tap(tab, name)
-    time.sleep(6)  # The message about the new stop covers the bar.
 
+    # The signal goes as soon as the page has loaded, before it could fetch anything more.
     tab("Network.enable")
+    tab("Network.clearBrowserCache")
+    visit(tab, "/round")
+    once_true(tab, "!!document.querySelector('.part.next')")
     set_offline(tab, True)
     wander_off_and_back(tab)
     set_offline(tab, False)

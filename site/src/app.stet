@@ -15,8 +15,8 @@ import ./sign_in { SignInForm }
 import ./times_screen
 import ./trips_screen
 
-// The page's settings, which an ordinary app leaves as they are.
-const config = site.Config {}
+// The screens come in one download, since the signal may have gone when the next one is wanted.
+const config = site.Config { split_by_screen: false }
 
 // This takes a screen's place if there's no such address, or if a query that the screen awaits is
 // refused.

@@ -6,11 +6,11 @@ import ../../src/landmarks
 import ../../src/map
 import ./hill_map { Drawing, Key }
 import ./landmark_forms { LandmarkEditor, NewLandmarkForm }
-import ./layout { Shell }
+import ./last_map { MapShell }
 import ./map_labels { Focus }
 import ./path_forms { PathsFrom }
 
-view EditScreen(edit landmark: LandmarkId? = none) at "/edit" in Shell {
+view EditScreen(edit landmark: LandmarkId? = none) at "/edit" in MapShell {
   live network = await Server.map.show()
   live is_dispatcher = await Server.account.is_dispatcher()
 

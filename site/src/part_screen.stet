@@ -6,13 +6,22 @@ import widgets/toasts
 import ../../share/hill { LandmarkId, Stops }
 import ../../share/network { Network }
 import ../../share/planning { Part }
-import ../../src/map
 import ../../src/trips
 import ./kept_round { PartReport }
-import ./layout { Shell }
+import ./last_map { MapShell, WithMap }
 import ./report_screen { TripEntry }
 
-pub fn open(part: Part) {
+// No part is offered while a save is waiting, since that may be this very part's.
+pub view ReportButton(part: Part) {
+  live is_saving = not Server.trips.report.pending.is_empty()
+
+  <button class="primary" disabled={@is_saving} on.click={open(part)}>"Report this part"</button>
+  if @is_saving {
+    <small class="muted">"You can't report it until your last trip has been saved."</small>
+  }
+}
+
+fn open(part: Part) {
   kept_round.set_report(PartReport {
     id: page.uuid(),
     end: part.to,
@@ -22,13 +31,17 @@ pub fn open(part: Part) {
   router.push("/report/part")
 }
 
-view PartScreen() at "/report/part" in Shell {
-  live network = await Server.map.show()
-  live routes = await Server.trips.recent_routes()
+// Like Round, this awaits no query.
+view PartScreen() at "/report/part" in MapShell {
+  live routes = Server.trips.recent_routes()
 
   if kept_round.report is some(report) {
-    // Each opening has its own id, or the page would put back minutes that were typed for the last.
-    <PartEntry key={report.id} network={@network} routes={@routes} report={report}/>
+    <WithMap>
+      view screen(network) {
+        // Each opening has its own id, so that the form starts afresh.
+        <PartEntry key={report.id} network={network} routes={@routes else []} report={report}/>
+      }
+    </WithMap>
   } else {
     <div class="empty">
       <h1>"There's no part to report"</h1>
@@ -39,7 +52,8 @@ view PartScreen() at "/report/part" in Shell {
 
 view PartEntry(network: Network, routes: List<List<LandmarkId>>, report: PartReport) {
   fn return_to_round(saved: Stops) {
-    if saved.last() == report.end { kept_round.tick(report.end) }
+    // While the save was on its way, they may have gone back and begun a new round.
+    if saved.last() == report.end and kept_round.report is not none { kept_round.tick(report.end) }
     kept_round.set_report(none)
     toasts.show("Trip saved.", kind: :success)
     router.return_to("/round")

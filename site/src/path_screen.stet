@@ -5,11 +5,11 @@ import ../../share/network { Network, Stretch }
 import ../../src/account
 import ../../src/map
 import ./hill_map { HillMap }
-import ./layout { Shell }
+import ./last_map { MapShell }
 import ./path_forms { PathEditor }
 import ./wording
 
-view PathScreen(one: LandmarkId, other: LandmarkId) at "/paths/{one}/{other}" in Shell {
+view PathScreen(one: LandmarkId, other: LandmarkId) at "/paths/{one}/{other}" in MapShell {
   live network = await Server.map.show()
   live is_dispatcher = await Server.account.is_dispatcher()
 

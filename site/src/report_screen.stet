@@ -12,7 +12,8 @@ import ./empty_map { EmptyMap }
 import ./hill_map { HillMap }
 import ./kept_trip
 import ./landmark_picker { LandmarkPicker }
-import ./layout { Field, Shell }
+import ./last_map { MapShell }
+import ./layout { Field }
 import ./privacy_note { PrivacyNote }
 import ./trip_ideas { TripIdeas }
 import ./wording
@@ -23,7 +24,7 @@ pub fn open(stops: List<LandmarkId>) {
   router.push("/report")
 }
 
-view ReportScreen() at "/report" in Shell {
+view ReportScreen() at "/report" in MapShell {
   live network = await Server.map.show()
   live routes = await Server.trips.recent_routes()
 

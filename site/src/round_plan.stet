@@ -7,7 +7,7 @@ import ../../share/network { Network }
 import ../../share/planning { Flag, Obstacle, Part, Plan }
 import ../../share/round { Round }
 import ./kept_round
-import ./part_screen
+import ./part_screen { ReportButton }
 import ./route_details { Legs }
 import ./wording
 
@@ -80,9 +80,7 @@ pub view PartCard(network: Network, round: Round, part: Part, index: Int, arriva
     }
     <Legs stretches={network.stretches(part.legs)}/>
     <DoneButton network={network} round={round} id={part.to}>
-      if index == 0 {
-        <button class="primary" on.click={part_screen.open(part)}>"Report this part"</button>
-      }
+      if index == 0 { <ReportButton part={part}/> }
     </DoneButton>
   </section>
 }

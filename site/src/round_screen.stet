@@ -6,34 +6,38 @@ import ../../share/hill { LandmarkId }
 import ../../share/network { Network }
 import ../../share/planning { Part }
 import ../../share/round { Round, most_stops }
-import ../../src/map
 import ./empty_map { EmptyMap }
 import ./hill_map { HillMap }
 import ./kept_round
-import ./layout { Shell }
+import ./last_map { MapShell, WithMap }
 import ./map_labels { NumberedStop }
 import ./round_clock { ClockFields }
 import ./round_form { RoundForm, StartPicker }
 import ./round_plan { NoPlan, PartCard, Ticks, Total, UnplannedCard }
 
-view RoundScreen() at "/round" in Shell {
-  live network = await Server.map.show()
-
+// This awaits no query, since a link to it would then wait for the signal, or for a save.
+view RoundScreen() at "/round" in MapShell {
   <title>"Your round"</title>
+  <WithMap>
+    view screen(network) { <RoundOrStart network={network}/> }
+  </WithMap>
+}
+
+view RoundOrStart(network: Network) {
   if kept_round.current is some(round) {
-    <CurrentRound network={@network} round={round}/>
-  } else if @network.landmarks.is_empty() {
+    <CurrentRound network={network} round={round}/>
+  } else if network.landmarks.is_empty() {
     <EmptyMap/>
   } else {
     <div class="beside-map">
       <div class="stack">
         <h1>"Plan a round"</h1>
-        <StartPicker network={@network} start={none}/>
+        <StartPicker network={network} start={none}/>
         <p class="muted">
           "Choose where you start, and then up to {most_stops} stops, here or on the map. The app finds the quickest order, and keeps the round on this device."
         </p>
       </div>
-      <HillMap network={@network} on.pick={kept_round.choose(@network, :start, value)}/>
+      <HillMap network={network} on.pick={kept_round.choose(network, :start, value)}/>
     </div>
   }
 }

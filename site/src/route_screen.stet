@@ -8,7 +8,7 @@ import ../../src/map
 import ./empty_map { EmptyMap }
 import ./hill_map { HillMap }
 import ./landmark_picker { LandmarkPicker }
-import ./layout { Shell }
+import ./last_map { MapShell }
 import ./report_screen
 import ./route_details { KnownRoute, Legs, UntimedRoute }
 
@@ -16,7 +16,7 @@ view RouteScreen(
   edit from: LandmarkId? = none,
   edit to: LandmarkId? = none,
   edit no_stairs: Bool = false,
-) at "/" in Shell {
+) at "/" in MapShell {
   live network = await Server.map.show()
   live is_dispatcher = await Server.account.is_dispatcher()
 

@@ -4,7 +4,7 @@ import extra/data_table { DataTable }
 import ../../share/hill { HalfMinutes, LandmarkId }
 import ../../share/network { Network, Stretch }
 import ../../src/map
-import ./layout { Shell }
+import ./last_map { MapShell }
 import ./wording
 
 data LegRow {
@@ -41,7 +41,7 @@ table status(is_closed: Bool, has_time: Bool) -> Str {
   false | false => "Needs trips"
 }
 
-view TimesScreen() at "/times" in Shell {
+view TimesScreen() at "/times" in MapShell {
   live network = await Server.map.show()
   live rows = @network.all_stretches().map(stretch => LegRow(stretch))
   live columns = [
