@@ -88,7 +88,7 @@ The owner has settled these:
 - With an even number of differences, the median is halfway between the middle two, so a time can end in .5.
 - A courier can correct a trip's minutes. To change its landmarks, they delete it and report it again.
 - A trip's landmarks can't be changed on the Report screen while it's being saved.
-- A tab keeps one half-entered trip and one search of My trips, through a reload or Back, until a sign-out. The bar's links to those screens start afresh. Minutes that may have been saved don't come back.
+- A tab keeps one half-entered trip and one search of My trips, through a reload or Back, until a sign-out. The bar's links to those screens start afresh, unless the trip is being saved. Minutes that may have been saved don't come back.
 - A search of one's trips may have up to 200 characters.
 - The trips of someone who has been disabled still count, until they're removed for good.
 - Before a removal, the admin is told that it can't be undone, that all the person's trips go, and that the change in the times may show what they reported.

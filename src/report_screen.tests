@@ -211,3 +211,17 @@ test "a reload keeps the minutes, unless they may have been saved" {
     expect tab.value(minutes_field) == if is_refused { "5" } else { "" }
   })
 }
+
+test "the bar's link doesn't clear a trip that's being saved, in case that fails" {
+  play(() => {
+    tab = entering(draw_hillside(), ["Depot", "Bakery"])
+    tab.set_network(:offline)
+    save(tab, "4")
+    wait(5s)
+    tab.click("Report")
+    wait(45s)
+    tab.set_network(:ok)
+    wait(15s)
+    expect trail(tab) == ["Depot", "Bakery"] and tab.value(minutes_field) == "4"
+  })
+}

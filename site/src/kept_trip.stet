@@ -2,6 +2,7 @@
 // browser's history would show that to the next person.
 import json { Json }
 import ../../share/hill { LandmarkId }
+import ../../src/trips
 
 data Kept { via: List<LandmarkId> = [], minutes: Text = "", search: Text = "" }
 
@@ -21,6 +22,11 @@ pub live search = @kept.search
 
 // Begins another trip, with no minutes.
 pub fn begin(via: List<LandmarkId>) { keep(Kept { via, search: @search }) }
+
+// For a link to Report. A trip that's being saved stays, in case that fails.
+pub fn start_afresh() {
+  if Server.trips.report.pending.is_empty() { begin([]) }
+}
 
 pub fn set_via(via: List<LandmarkId>) { keep(Kept { ..@kept, via }) }
 pub fn set_minutes(minutes: Text) { keep(Kept { ..@kept, minutes }) }

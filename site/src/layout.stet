@@ -57,7 +57,7 @@ pub view Shell(children: view()) in Layout {
       <nav>
         <NavLink section=""><Icon name={icons.route}/>"Routes"</NavLink>
         <NavLink section="round"><Icon name={icons.package}/>"Round"</NavLink>
-        <NavLink section="report" on.click={kept_trip.begin([])}>
+        <NavLink section="report" on.click={kept_trip.start_afresh()}>
           <Icon name={icons.circle_plus}/>"Report"
         </NavLink>
         <NavLink section="trips" on.click={kept_trip.set_search("")}>
