@@ -13,7 +13,18 @@ On the Round screen, choose a start, up to 10 stops and a finish. A stop can be 
 
 Set "Leave at", and each place that's left says when to expect the courier, as in "Arrive about 09:26". "Minutes at each door" counts in those clock times, and not in the total. Ticking off a stop moves Leave at to the phone's time, and Undo moves it back. A place has no clock time if a leg on the way to it has no time yet.
 
-The page works out the plan, and keeps the round in the browser, under the courier's account. The server is never sent it, and it's in no address. So it doesn't follow them to another device, and an open Round screen goes on working with no signal. It outlasts a sign-out, and the app shows it to nobody else who signs in there, but someone who opens the browser's developer tools could read it.
+The page works out the plan, and keeps the round in the browser, under the courier's account. The server is never sent it, and it's in no address. So it doesn't follow them to another device. It outlasts a sign-out, and the app shows it to nobody else who signs in there, but someone who opens the browser's developer tools could read it.
+
+### With no signal
+Once Round has been open in a tab, it goes on working there, and the Round link and "Back to the round" bring it back at once, even while a save is waiting. It's planned on the map as that tab last saw it, so it misses later closures and times until the signal returns. "Report this part" opens its form, unless an earlier trip is still being saved. A save ticks off its stop only when the server says that it worked, and Done needs no signal.
+
+There are limits:
+- Reloading, or opening another tab, needs the signal, and the other screens may too.
+- Trips aren't queued. A save is tried for 30 seconds, and then says that it failed, and the courier has to report it again. If it may have reached the server, the page waits for the signal to find out.
+- If the page is reloaded or closed while a save is waiting, the trip may be saved without its stop being ticked off.
+
+## A shared phone
+A half-entered trip and the search of My trips are kept in the tab, under the courier's account, and are in no address or title. They last through a reload, and are erased when the courier signs out or someone else signs in. A lookup on Routes is in its address, and so in the history. Addresses that an earlier version left there may have a trip's landmarks or a search. The app ignores those, but only clearing the browser's history removes them.
 
 ## Removing a person
 Disabling someone leaves their trips counting. An admin can then press "Remove for good" in People, which ends the account at once. The server deletes all their trips in the background, a thousand at a time, and goes on after a crash. The times follow as the trips go, and what the person drew stays. Their address can be invited afresh, which makes a new account with no trips. Backups keep what they had, and the store's files may for a day.
@@ -22,6 +33,8 @@ Disabling someone leaves their trips counting. An admin can then press "Remove f
 Each label in turn takes the first of its places that's clear of the dots, the edge and the labels before it, or else is left out. A name tries below its dot, above it and to each side, and a path's times try five places along it. The order is a round's stop numbers; the ends of the route, the trip or the round's next part, or the landmark that's picked; the other stops' names; the route's other names; its times, or those of the picked landmark's paths; "Closed"; other names; and other times. An end's name or a stop's number may also stand up to 200 pixels off, with a line to its dot. Zooming in, up to 8 times, spreads the landmarks and keeps the labels' size. A closed path is striped, with or without its label.
 
 The rule never moves a label to make room, so it may leave out one that could have fitted, and even an end's name or a number if dots fill all the space round it. A very short path's times may not fit at any zoom, but they're on the Times screen. Dots can overlap each other, and labels can lie over paths. The editor doesn't zoom, so pick a landmark there to see its name. Labels are measured in the browser, so they appear once the page's script has loaded.
+
+A tap or a drag takes the landmark whose name it's on, or else the nearest dot within 18 pixels, even if dots overlap.
 
 ## What's proved
 `stet prove --thorough` proves these for every input. The proofs trust Stet's store and its sign-in, and say nothing about a call that panics or never ends.
@@ -87,6 +100,10 @@ That a landmark isn't given a name that reads like another's is checked on every
 - Plans are compared with trying every order, on small random maps, and the built page's total and clock times with Python's, on 100 landmarks.
 - A round and its settings last through reloads and a sign-out, are shown to nobody else, and change no trip or time. Reporting a part ticks off only its end.
 - Arrivals follow the plan and not the passing time, and a round from before there were clock times keeps its stops and ticks.
+- The next person on a phone finds nothing of the last one's trips or searches, on a screen or in the history.
+- Round comes back from each screen, with no signal, with no answers and with a save waiting. In the built page, that's timed against 2 seconds.
+- Taps in huddles of dots take the right landmark at each zoom, and a name that's typed in full is the one that's chosen. Touch is Chromium's emulation, and not a real phone's.
+- Arrows point forward where Chromium draws them, between names that mix scripts, numbers and direction controls.
 - Everything that the page shows, including that the way that's offered when no route is known has the fewest untimed legs, and the suggested trips. No test looks for a screen that ranks people, but the page is never sent whose trip is whose.
 - Screens that are out of date, people acting at once, lost replies, crashes and restarts.
 
@@ -115,7 +132,9 @@ In Chromium, on the machine that it was built on, ten stops on 100 landmarks too
 | share/directions.stet, share/quickest.stet | Finding a route, which the page does from the times that the server sends |
 | share/round, ordering and planning.stet | A round and its ticks, the best order for its stops, and its plan |
 | share/arrivals.stet, site/src/round_clock.stet | A round's clock times, and the fields for their two settings |
-| site/src/kept_round.stet | Keeping the round in the browser |
+| site/src/kept_round, kept_trip and last_map.stet | Keeping the round, a half-entered trip and the map in the browser |
+| site/src/map_aim.stet, share/reading.stet | Which landmark a press or a typed name means |
+| share/arrows.stet | Writing a leg or a trip with arrows |
 | src/map, landmarks, paths and trips.stet | What the page calls |
 | site/src/ | The page, with a file for each screen |
 
