@@ -71,7 +71,7 @@ pub view Drawing(
   var pin_width = 0
   var sizes = Map<Label, Extent>()
   var hovered: LandmarkId? = none  // Its button goes on top, so that it's the one that lights up.
-  var touched: LandmarkId? = none  // The browser gave the press to this button, maybe from afar.
+  var touched: LandmarkId? = none  // The browser chose this button, even if it's a near miss.
   var pressed: LandmarkId? = none  // The latest press was on this landmark.
 
   live both_ways = network.paths.filter_map(path => network.both_ways(path.ends))
@@ -176,6 +176,7 @@ pub view Drawing(
       <TimeTag up={up} down={down} route={focus.route} placed={@placed.get(:times(up.path.ends))}/>
     }
     for landmark in network.landmarks {
+      // With both pointer handlers, it follows a drag in the editor even off the map.
       <Pin
         landmark={landmark}
         placed={@placed.get(:name(landmark.id))}
