@@ -4,12 +4,13 @@ import server/scenarios { TestClient, anonymous }
 import server/two_worlds
 import ../share/hill { Spot }
 import ../share/network { PathDetails }
-import ./account { joined, signed_in }
-import ./hillside { bakery, chapel, depot, draw_hillside, report, tank, trips_of }
-import ./main { play }
-import ./people { invited }
-import ./paths
+import ./helpers/accounts { invited, joined, signed_in }
+import ./helpers/hillside { bakery, chapel, depot, draw_hillside, tank }
+import ./helpers/requests { report, trips_of }
 import ./landmarks
+import ./main { play }
+import ./paths
+import ./people
 import ./trips
 
 // This fails if a user can see or change what's another's, or use what's only for staff. It finds

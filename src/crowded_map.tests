@@ -4,19 +4,19 @@ import test_tabs { BoundingBox, BrowserTab, css, role }
 import server/scenarios { TestClient, wait }
 import ../share/hill { LandmarkName, Spot }
 import ../share/network { PathDetails }
-import ./account { signed_in }
-import ./hillside { report }
+import ./helpers/accounts { signed_in }
+import ./helpers/hillside { bakery, depot, tank, walk_hillside }
+import ./helpers/requests { report }
+import ./helpers/sample_map { load_sample }
+import ./helpers/tabs { choose, enter_round, entering, trail }
 import ./landmarks
 import ./main { play }
 import ./paths
-import ./report_screen { entering }
-import ./round_form { choose, enter_round }
-import ./sample { load_sample }
 
 with scenarios, test_tabs
 
 // Has the admin draw five uneven rows of eight, from the bottom left, and returns them.
-pub fn draw_corner_shops() -> TestClient {
+fn draw_corner_shops() -> TestClient {
   admin = signed_in("admin")
   for i in 0..40 {
     spot = Spot { across: 13 * (i % 8) + i * 5 % 9, height: 23 * (i / 8) + i * 7 % 9 }
@@ -68,7 +68,7 @@ fn visit(tab: BrowserTab, address: Str, trip: [Int]) {
   tab.visit(address)
   if address == "/report" {
     for id in trip { tab.press_in(css("button.pin:nth-of-type({id})"), "enter") }
-    expect tab.count(css(".trail li")) == trip.size
+    expect trail(tab).size == trip.size
   }
 }
 
@@ -145,8 +145,7 @@ test "a closed path is taped off, even with no room for its label and a trip alo
 
 test "on a phone, a route's map comes between its total and its legs" {
   play(() => {
-    tab = hillside.walk_hillside()
-      .open_tab("/?from={each(hillside.bakery, hillside.depot)}&to={hillside.tank}")
+    tab = walk_hillside().open_tab("/?from={each(bakery, depot)}&to={tank}")
     tab.resize(390, 800)
     [total, map, legs] =
       [".route-total", ".hill", ".legs"].map(it => tab.bounding_box(css(it))) else never

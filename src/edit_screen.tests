@@ -2,8 +2,8 @@
 import test_tabs { css, role }
 import server/scenarios { TestClient, wait }
 import ../share/hill { Spot }
-import ./account { joined, signed_in }
-import ./hillside { bakery, chapel, depot, draw_hillside }
+import ./helpers/accounts { joined, signed_in }
+import ./helpers/hillside { bakery, chapel, depot, draw_hillside }
 import ./main { play }
 import ./map
 

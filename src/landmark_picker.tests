@@ -6,13 +6,14 @@ import unicode
 import server/scenarios
 import ../share/hill { LandmarkName, Spot }
 import ../share/network { PathDetails }
-import ./account { joined, signed_in }
-import ./hillside { bakery, draw_hillside }
-import ./landmarks { gaps, marks }
+import ./helpers/accounts { joined, signed_in }
+import ./helpers/hillside { bakery, draw_hillside }
+import ./helpers/odd_characters { gaps, marks }
+import ./helpers/sample_map { load_sample }
+import ./helpers/tabs { choose, entered, trail }
+import ./landmarks
 import ./main { play }
 import ./paths
-import ./round_form { choose, entered }
-import ./sample { load_sample }
 
 with scenarios, test_tabs
 
@@ -34,7 +35,7 @@ test "School and Enter chooses School in each field, though there's an Old Schoo
 
     tab.click("Report")
     choose(tab, "Where did you start?", typed)
-    expect tab.texts(css(".trail li")) == ["School"]
+    expect trail(tab) == ["School"]
 
     tab.click("Round")
     choose(tab, "Start", typed)

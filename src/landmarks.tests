@@ -1,5 +1,6 @@
 import server/scenarios { TestClient, anonymous }
-import ./account { joined, signed_in }
+import ./helpers/accounts { joined, signed_in }
+import ./helpers/odd_characters { gaps, marks }
 import ./main { play }
 import ./map
 
@@ -49,20 +50,6 @@ test "a stray space or an invisible character doesn't make a name a different on
       and e.message == "Bus Stop is already on the map."
   })
 }
-
-// A browser draws any run of these as one gap, and draws nothing for the marks.
-pub const gaps: List<Text> = [" ", "\t", "\n", "\u{a0}", "\u{2009}", "\u{2028}", "\u{3000}"]
-
-pub const marks: List<Text> = [
-  "\u{1}",
-  "\u{ad}",
-  "\u{200b}",
-  "\u{200d}",
-  "\u{200f}",
-  "\u{2060}",
-  "\u{fe0f}",
-  "\u{feff}",
-]
 
 type Disguise = gap(at: u8, which: u8) | mark(at: u8, which: u8) | capital(at: u8)
 type Disguises = List<Disguise> where it.size <= 12

@@ -5,39 +5,26 @@ import server/scenarios {
 }
 import ../share/hill { Spot }
 import ../share/network { PathDetails, Timing }
-import ./account { joined, mailed_code, signed_in }
-import ./hillside { bakery, chapel, depot, draw_hillside, report, trips_of }
+import ./account
+import ./helpers/accounts { invited, mailed_code, signed_in }
+import ./helpers/hillside { Team, after_bo_left, bakery, bell_steps, chapel, depot, draw_hillside }
+import ./helpers/requests { report, trips_of }
 import ./landmarks
 import ./main { play }
 import ./map
 import ./paths
-import ./people { invited }
+import ./people
 import ./reset
 import ./trips
 
 with scenarios
 
-pub data Team { admin: TestClient, ann: TestClient, bo_id: Text }
-
-// Ann has 22 fair trips. Bo has 3, of which two are mistyped, and has been disabled.
-pub fn after_bo_left() -> Team {
-  (admin, ann, (bo, bo_id)) = (draw_hillside(), joined("ann"), invited("bo"))
-  report(ann, [depot, bakery], 10)
-  report(ann, [bakery, depot], 2)
-  for _ in 0..20 { report(ann, [depot, bakery, chapel], 12) }
-  for _ in 0..2 { report(bo, [depot, bakery], 1) }
-  report(bo, [chapel, bakery, depot], 6)
-  admin.send(Server.people.set_disabled(bo_id, true))
-  Team { admin, ann, bo_id }
-}
-
 // Bakery → Chapel and back, in half minutes.
 const with_bo = (Timing { time: 2 * 11, differences: 60 }, Timing { time: 2 * 4, differences: 1 })
 const without_bo = (Timing { time: 2 * 2, differences: 20 }, Timing {})
 
-fn bell_steps(user: TestClient) -> (Timing, Timing) {
-  network = user.send(Server.map.show())
-  path = network.paths.first_where(it => it.ends == (bakery, chapel)) else never
+fn both_timings(user: TestClient) -> (Timing, Timing) {
+  path = bell_steps(user)
   (path.forward, path.back)
 }
 
@@ -48,12 +35,12 @@ test "removing a leaver takes their trips out of the times, and leaves everyone 
     Team { admin, ann, bo_id } = after_bo_left()
     her_trips = trips_of(ann)
     wait(1m)
-    expect bell_steps(ann) == with_bo and her_trips.size == 22
+    expect both_timings(ann) == with_bo and her_trips.size == 22
 
     admin.send(Server.people.remove(bo_id))
     wait(100ms)
     for _ in 0..2 {
-      expect bell_steps(ann) == without_bo and trips_of(ann) == her_trips
+      expect both_timings(ann) == without_bo and trips_of(ann) == her_trips
       expect names(admin) == ["Admin", "ann"]
       expect stored_rows("trips").size == 22 and stored_rows("names").size == 2
       kill()
@@ -77,7 +64,7 @@ test "only an admin removes someone, and only while they're disabled" {
     dispatcher.send(Server.people.set_disabled(bo_id, false))
     expect admin.send(removal) fails e and e.kind is :invalid
     wait(1m)
-    expect trips_of(signed_in("bo")).size == 3 and bell_steps(ann) == with_bo
+    expect trips_of(signed_in("bo")).size == 3 and both_timings(ann) == with_bo
   })
 }
 
@@ -142,7 +129,8 @@ test "someone who is enabled and removed at once keeps all of their trips, or no
     [is_removed, is_enabled, is_reported] = replies.map(reply => reply.status() == 200) else never
     expect is_removed != is_enabled and is_reported
     expect stored_rows("trips").size == if is_removed { 23 } else { 26 }
-    expect bell_steps(ann).1 == Timing { time: 2 * 4, differences: if is_removed { 1 } else { 2 } }
+    expect bell_steps(ann).back
+      == Timing { time: 2 * 4, differences: if is_removed { 1 } else { 2 } }
   })
 }
 
@@ -158,10 +146,10 @@ test "after a crash or a failing disk, either nothing was removed or the removal
 
     if names(admin).has("bo") {
       wait(1m)
-      expect reply.end is not :status(200) and bell_steps(ann) == with_bo
+      expect reply.end is not :status(200) and both_timings(ann) == with_bo
       expect stored_rows("trips").size == 25
     } else {
-      expect becomes_true(2m, () => bell_steps(ann) == without_bo)
+      expect becomes_true(2m, () => both_timings(ann) == without_bo)
       expect stored_rows("trips").size == 22
     }
   })

@@ -2,20 +2,15 @@ import calls { Edit, Seen }
 import tasks
 import server/scenarios { TestClient, kill, start }
 import ../share/network { PathDetails }
-import ./account { joined }
-import ./hillside { bakery, chapel, depot, draw_hillside, report, trips_of }
+import ./helpers/accounts { invited, joined }
+import ./helpers/hillside { bakery, bell_steps, chapel, depot, draw_hillside }
+import ./helpers/requests { report, trips_of }
 import ./main { play }
 import ./paths
-import ./people { invited }
+import ./people
 import ./trips
 
 with scenarios
-
-// Bell Steps goes forward from the bakery up to the chapel.
-fn bell_steps(user: TestClient) -> Path {
-  paths = user.send(Server.map.show()).paths
-  copy (paths.first_where(path => path.ends == (bakery, chapel)) else never)
-}
 
 test "two couriers' trips time a leg, and the time follows a correction and a deletion" {
   play(() => {

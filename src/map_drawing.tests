@@ -1,11 +1,12 @@
 // What the drawing of the network shows.
 import test_tabs { BrowserTab, css }
 import server/scenarios { becomes_true }
-import ./account { joined }
-import ./hillside { bakery, chapel, depot, report, school, tank, walk_hillside }
+import ./helpers/accounts { joined }
+import ./helpers/hillside { bakery, chapel, depot, school, tank, walk_hillside }
+import ./helpers/requests { report }
+import ./helpers/tabs { enter_round }
 import ./main { play }
 import ./paths
-import ./round_form { enter_round }
 
 with scenarios, test_tabs
 

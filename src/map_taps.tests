@@ -4,25 +4,15 @@ import test_tabs { BoundingBox, BrowserTab, css, open_blank_tab, role }
 import server/scenarios { wait }
 import ../share/hill { Percent, Spot }
 import ../share/network { PathDetails }
-import ./account { sign_in_by_form, signed_in }
+import ./helpers/accounts { signed_in }
+import ./helpers/sample_map { load_sample }
+import ./helpers/tabs { entered, phone_of, trail }
 import ./landmarks
 import ./main { play }
 import ./map
 import ./paths
-import ./round_form { entered }
-import ./sample { load_sample }
 
 with scenarios, test_tabs
-
-// Signs someone in on a touch screen of 390 by 800 pixels.
-pub fn phone_of(name: Str, address: Str) -> BrowserTab {
-  tab = open_blank_tab(browser: "phone")
-  tab.add_touch_screen()
-  tab.resize(390, 800)
-  tab.visit(address)
-  sign_in_by_form(tab, name, "a-password")
-  tab
-}
 
 // In pixels, from the top left corner of the map's frame.
 data Point { x: F64, y: F64 }
@@ -59,7 +49,7 @@ test "the middle of a dot picks that landmark, on Report, Routes and Round" {
     add_pharmacy(each(36, 33))
     (tab, name) = (phone_of("admin", "/report"), each("Bakery", "Pharmacy"))
     for tapped in ["Depot", name] { tap_dot(tab, tapped) }
-    expect tab.texts(css(".trail li")) == ["Depot", name]
+    expect trail(tab) == ["Depot", name]
     tab.tap("Routes")
     for tapped in ["Depot", name] { tap_dot(tab, tapped) }
     expect tab.value("From") == "Depot" and tab.value("To") == name

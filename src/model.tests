@@ -4,12 +4,13 @@ import calls { Edit, Seen }
 import server/scenarios { TestClient, kill, start, wait }
 import ../share/hill { LandmarkId, Leg, Stops }
 import ../share/network { PathDetails, Timing }
-import ./account { joined }
-import ./hillside { bakery, chapel, depot, draw_hillside, trips_of }
+import ./helpers/accounts { id_of, joined }
+import ./helpers/hillside { bakery, chapel, depot, draw_hillside }
+import ./helpers/requests { report, trips_of }
 import ./main { play }
 import ./map
 import ./paths
-import ./people { id_of }
+import ./people
 import ./trips
 
 type Courier = ann | bo
@@ -71,7 +72,7 @@ fn act(
 ) {
   match action {
     :report(courier, route, minutes) => {
-      hillside.report(clients[Int(courier)], route.stops(), minutes)
+      report(clients[Int(courier)], route.stops(), minutes)
       model.push(ModelTrip { courier, stops: route.stops(), minutes })
     }
     :correct_latest(courier, minutes) => {

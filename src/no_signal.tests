@@ -2,17 +2,14 @@
 import test_server
 import test_tabs { BrowserTab, css, role }
 import server/scenarios { becomes_true, wait }
-import ./account { joined, signed_in }
-import ./hillside { trips_of, walk_hillside }
+import ./helpers/accounts { joined, signed_in }
+import ./helpers/hillside { walk_hillside }
+import ./helpers/requests { close_path, trips_of }
+import ./helpers/sample_map { load_sample, usual_round }
+import ./helpers/tabs { enter_round, next_legs, order, phone_of, save, total, trail }
 import ./main { play }
-import ./map_taps { phone_of }
-import ./round_form { enter_round }
-import ./round_screen { close_path, order, total, usual_round }
-import ./sample { load_sample }
 
 with scenarios, test_tabs
-
-const minutes_field = "Minutes for the whole trip"
 
 fn on_the_usual_round() -> BrowserTab {
   load_sample().close()
@@ -22,18 +19,13 @@ fn on_the_usual_round() -> BrowserTab {
   tab
 }
 
-fn save(tab: BrowserTab, minutes: Str) {
-  tab.type(minutes_field, minutes)
-  tab.tap("Save trip")
-}
-
 test "with no signal, Report this part opens, and Round brings the round back" {
   set_time_limit(2m)
   play(() => {
     tab = on_the_usual_round()
     tab.set_network(:offline)
     tab.tap("Report this part")
-    expect becomes_true(2s, () => tab.texts(css(".trail li")) == ["Depot", "Fish Market", "Clinic"])
+    expect becomes_true(2s, () => trail(tab) == ["Depot", "Fish Market", "Clinic"])
     tab.tap("Times")
     wait(each(1s, 1m))
     tab.tap("Round")
@@ -45,7 +37,7 @@ test "with no signal, Report this part opens, and Round brings the round back" {
     tab.set_network(:ok)
     wait(15s)
     tab.tap("Report this part")
-    save(tab, "16")
+    save(tab, "16", by_touch: true)
     expect tab.is_visible("Done: Clinic and Water Tank.") and trips_of(signed_in("ann")).size == 1
   })
 }
@@ -58,7 +50,7 @@ test "Back to the round doesn't wait for a save, and the stop is ticked off when
 
     // The page sends a save again if it hears nothing, so every reply has to be kept from it.
     tab.set_network(:lost_reply(test_server.every_time))
-    save(tab, "13")
+    save(tab, "13", by_touch: true)
     wait(1s)
     tab.tap("Back to the round")
     expect becomes_true(2s, () => total(tab) == ["45 min"])
@@ -81,7 +73,7 @@ test "from any screen and in any trouble, Round has the round at once, on the ma
     _ = walk_hillside()
     tab = phone_of("admin", "/round")
     enter_round(tab, ["School"])
-    expect tab.texts(css(".next .legs li > div > span")).size == 3
+    expect next_legs(tab).size == 3
 
     // The first four screens show the map, and so the closure. With the others, Round does.
     if index < 4 { tab.tap(screens[index]) }
@@ -95,7 +87,7 @@ test "from any screen and in any trouble, Round has the round at once, on the ma
       tab.tap("Report")
       for name in ["Depot", "Bakery"] { tab.tap(role(:button, name)) }
       tab.set_network(:lost_reply(test_server.every_time))
-      save(tab, "4")
+      save(tab, "4", by_touch: true)
     } else {
       tab.set_network(
         if trouble is :no_signal { :offline } else { :lost_request(test_server.every_time) },
@@ -107,11 +99,7 @@ test "from any screen and in any trouble, Round has the round at once, on the ma
       tab.tap(screens[index])
       wait(pause)
       tab.tap("Round")
-      expect becomes_true(
-        2s,
-        () => tab.texts(css(".next .legs li > div > span"))
-          == ["Depot → Bakery", "Bakery → School"],
-      )
+      expect becomes_true(2s, () => next_legs(tab) == ["Depot → Bakery", "Bakery → School"])
     }
   })
 }
@@ -122,7 +110,7 @@ fn with_a_save_waiting(network: test_server.NetworkMode) -> BrowserTab {
   enter_round(tab, ["Chapel", "School"])
   tab.click("Report this part")
   tab.set_network(network)
-  save(tab, "11")
+  save(tab, "11", by_touch: true)
   wait(1s)
   tab.click("Back to the round")
   wait(1s)
@@ -173,6 +161,6 @@ test "Back brings the round up to date with a closure that another screen has sh
     wait(2s)
     tab.set_network(:offline)
     for _ in 0..2 { tab.back() }
-    expect tab.texts(css(".next .legs li > div > span")) == ["Depot → Bakery", "Bakery → School"]
+    expect next_legs(tab) == ["Depot → Bakery", "Bakery → School"]
   })
 }

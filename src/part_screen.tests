@@ -1,22 +1,16 @@
 // Reporting a part of a round, through the page.
 import test_tabs { BrowserTab, css, role }
 import server/scenarios { TestClient, becomes_true, wait }
-import ./account { joined, sign_in_by_form, signed_in }
-import ./hillside { bakery, chapel, depot, trips_of, walk_hillside }
+import ./helpers/accounts { joined, signed_in }
+import ./helpers/hillside { bakery, chapel, depot, walk_hillside }
+import ./helpers/requests { close_path, trips_of }
+import ./helpers/sample_map { anns_round, usual_round }
+import ./helpers/tabs {
+  enter_round, minutes_field, order, parts, save, sign_in_by_form, total, trail,
+}
 import ./main { play }
-import ./round_form { enter_round }
-import ./round_screen { anns_round, close_path, order, parts, total, usual_round }
 
 with scenarios, test_tabs
-
-const minutes_field = "Minutes for the whole trip"
-
-fn trail(tab: BrowserTab) -> List<Text> { tab.texts(css(".trail li")) }
-
-fn save(tab: BrowserTab, minutes: Str) {
-  tab.type(minutes_field, minutes)
-  tab.click("Save trip")
-}
 
 // Ann's round goes to Chapel, by Bakery, and then to School. She has opened its first part.
 fn reporting() -> (TestClient, BrowserTab) {

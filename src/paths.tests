@@ -1,16 +1,14 @@
 import tasks
 import server/scenarios { TestClient }
-import ./account { joined }
-import ./hillside { bakery, chapel, depot, draw_hillside, tank }
+import ./helpers/accounts { invited, joined }
+import ./helpers/hillside { bakery, chapel, depot, draw_hillside, flour_lane, tank }
 import ./landmarks
 import ./main { play }
 import ./map
-import ./people { invited }
 
 with scenarios
 
 const alley = PathDetails { name: "", kind: :alley }
-const flour_lane = PathDetails { name: "Flour Lane", kind: :alley }
 
 fn first_path(user: TestClient) -> network.Path { copy user.send(Server.map.show()).paths[0] }
 

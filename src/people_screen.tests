@@ -1,11 +1,11 @@
 // Removing a person for good, through the page.
 import test_tabs { BrowserTab, css }
 import server/scenarios { becomes_true, wait }
-import ./account { signed_in }
-import ./hillside { trips_of }
-import ./leavers { Team, after_bo_left }
+import ./helpers/accounts { invited, signed_in }
+import ./helpers/hillside { Team, after_bo_left }
+import ./helpers/requests { trips_of }
 import ./main { play }
-import ./people { invited }
+import ./people
 
 with scenarios, test_tabs
 

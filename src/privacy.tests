@@ -2,11 +2,11 @@
 // server, and fail if any route then sends an outsider something different.
 import server/scenarios { Reply, TestClient, anonymous, wait }
 import server/two_worlds
-import ../share/network { Timing }
-import ./account { joined }
-import ./hillside { bakery, chapel, depot, draw_hillside, report, school, tank, trips_of }
+import ./helpers/accounts { invited, joined }
+import ./helpers/hillside { bakery, bell_steps, chapel, depot, draw_hillside, school, tank }
+import ./helpers/requests { report, trips_of }
 import ./main { play }
-import ./people { invited }
+import ./people
 
 with scenarios
 
@@ -136,11 +136,6 @@ test "removing someone tells nobody which trips they had, or how many" {
 // ## What isn't hidden
 // README.md owns up to this. If it stops being true, say so there.
 
-fn bell_steps_up(user: TestClient) -> Timing {
-  paths = user.send(Server.map.show()).paths
-  copy (paths.first_where(path => path.ends == (bakery, chapel)) else never).forward
-}
-
 test "by correcting one trip again and again, a courier can work out the minutes of many others" {
   play(() => {
     (_, ann, bo) = (draw_hillside(), joined("ann"), joined("bo"))
@@ -149,10 +144,10 @@ test "by correcting one trip again and again, a courier can work out the minutes
 
     // The count of differences is the number of Ann's trips that took longer than Bo's.
     report(bo, [depot, bakery], 1)
-    var worked_out = List<Int>(), slower = bell_steps_up(bo).differences
+    var worked_out = List<Int>(), slower = bell_steps(bo).forward.differences
     for minutes in 2..=24 {
       _ = correct_latest(bo, minutes)
-      still_slower = bell_steps_up(bo).differences
+      still_slower = bell_steps(bo).forward.differences
       worked_out.grow_by(slower - still_slower, minutes)
       slower = still_slower
     }
@@ -170,6 +165,6 @@ test "by disabling the other couriers, a dispatcher can tell whose trip is whose
 
     expect report(bo, [depot, bakery, chapel], 9) fails e and e.kind is :signed_out
     report(ann, [depot, bakery, chapel], 11)
-    expect bell_steps_up(dispatcher).time == 2 * (11 - 1)
+    expect bell_steps(dispatcher).forward.time == 2 * (11 - 1)
   })
 }

@@ -1,9 +1,9 @@
 // What the screens tell a courier about who can learn of their trips.
 import test_tabs { css, role }
 import server/scenarios
-import ./hillside { walk_hillside }
+import ./helpers/hillside { walk_hillside }
+import ./helpers/tabs { entering, minutes_field, trail }
 import ./main { play }
-import ./report_screen { entering }
 
 with scenarios, test_tabs
 
@@ -44,7 +44,7 @@ test "both screens lead to one explanation, and reading it keeps a half-entered 
   play(() => {
     tab = walk_hillside().open_tab("/report")
     for name in ["Depot", "Bakery"] { tab.click(role(:button, name)) }
-    tab.type("Minutes for the whole trip", "4")
+    tab.type(minutes_field, "4")
     tab.click("What others can work out")
     [explanation] = tab.texts(css("dialog")) else never
     for point in [
@@ -57,8 +57,8 @@ test "both screens lead to one explanation, and reading it keeps a half-entered 
     }
 
     tab.click("Close")
-    expect tab.texts(css(".trail li")) == ["Depot", "Bakery"]
-    expect tab.value("Minutes for the whole trip") == "4"
+    expect trail(tab) == ["Depot", "Bakery"]
+    expect tab.value(minutes_field) == "4"
 
     tab.click("My trips")
     tab.click("What others can work out")

@@ -3,30 +3,17 @@ import calls { Seen }
 import test_tabs { BrowserTab, css, role }
 import extra/data_table { Query }
 import server/scenarios { TestClient, becomes_true, wait }
-import ../share/network { PathDetails }
-import ./account { joined }
-import ./hillside { bakery, chapel, depot, draw_hillside, report, school, trips_of, walk_hillside }
+import ./helpers/accounts { joined }
+import ./helpers/hillside {
+  bakery, chapel, depot, draw_hillside, flour_lane, school, walk_hillside,
+}
+import ./helpers/requests { report, trips_of }
+import ./helpers/tabs { entering, minutes_field, save, trail }
 import ./main { play }
 import ./paths
 import ./trips
 
 with scenarios, test_tabs
-
-const minutes_field = "Minutes for the whole trip"
-
-fn trail(tab: BrowserTab) -> List<Text> { tab.texts(css(".trail li")) }
-
-fn save(tab: BrowserTab, minutes: Str) {
-  tab.type(minutes_field, minutes)
-  tab.click("Save trip")
-}
-
-// Opens Report, and taps these landmarks.
-pub fn entering(courier: TestClient, names: [Str]) -> BrowserTab {
-  tab = courier.open_tab("/report")
-  for name in names { tab.click(role(:button, name)) }
-  tab
-}
 
 test "a courier enters a trip a landmark at a time, and is told what it helps to time" {
   play(() => {
@@ -84,7 +71,6 @@ test "a trip along a path that has just been removed is refused, and says which"
   play(() => {
     dispatcher = draw_hillside()
     tab = entering(joined("ann"), ["Depot", "Bakery"])
-    flour_lane = PathDetails { name: "Flour Lane", kind: :alley }
     dispatcher.send(Server.paths.remove(Seen.of(((depot, bakery), flour_lane))))
     wait(2s)
     save(tab, "4")

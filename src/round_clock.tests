@@ -2,12 +2,15 @@
 import test_tabs { BrowserTab, css, open_blank_tab }
 import time
 import server/scenarios { becomes_true, wait }
-import ./account { joined, sign_in_by_form, signed_in }
-import ./hillside { trips_of, walk_hillside }
+import ./helpers/accounts { joined, signed_in }
+import ./helpers/hillside { bakery, chapel, walk_hillside }
+import ./helpers/requests { close_path, report, trips_of }
+import ./helpers/sample_map { anns_round, usual_round }
+import ./helpers/tabs {
+  choose, enter_round, minutes_field, parts, set_after, sign_in_by_form, total,
+}
 import ./main { play }
 import ./map
-import ./round_form { choose, enter_round }
-import ./round_screen { anns_round, close_path, parts, total, usual_round }
 
 with scenarios, test_tabs
 
@@ -113,12 +116,12 @@ test "there's no clock time beyond an untimed leg until it's timed, or while the
     tab = joined("ann").open_tab("/round")
     choose(tab, "Start", "Chapel")
     for name in ["Depot", "Bakery"] { choose(tab, "Add a stop", name) }
-    round_form.set_after(tab, "Bakery", "Depot")
+    set_after(tab, "Bakery", "Depot")
     set_clock(tab, "10:00", "2")
     expect parts(tab) == "Depot (5), Bakery (No time yet), Chapel (7.5)"
     expect arrivals(tab) == "10:05"
     expect tab.texts(css(".part:has(.no-arrival) h2")) == ["Bakery", "Chapel"]
-    hillside.report(admin, [hillside.bakery, hillside.chapel], 7)
+    report(admin, [bakery, chapel], 7)
     expect becomes_true(5s, () => arrivals(tab) == "10:05 10:12 10:21")
     close_path("Depot", "Bakery")
     expect becomes_true(5s, () => tab.is_visible("There's no plan.") and arrivals(tab) == "")
@@ -173,7 +176,7 @@ test "saving a part sets Leave at to when it's saved, and the trip has no door m
     tab = anns_round(usual_round)
     set_clock(tab, "09:00", "3")
     tab.click("Report this part")
-    tab.type("Minutes for the whole trip", "13")
+    tab.type(minutes_field, "13")
     wait_until("09:15:00")
     tab.click("Save trip")
     wait(5s)

@@ -1,36 +1,13 @@
 // Entering a round, through the page.
 import test_tabs { BrowserTab, css, role }
 import server/scenarios { becomes_true }
-import ./account { joined, sign_in_by_form }
-import ./hillside { walk_hillside }
+import ./helpers/accounts { invited, joined }
+import ./helpers/hillside { chapel, walk_hillside }
+import ./helpers/tabs { choose, enter_round, entered, finish_at, set_after, sign_in_by_form }
 import ./main { play }
-import ./people { invited }
+import ./people
 
 with scenarios, test_tabs
-
-pub fn choose(tab: BrowserTab, field: Str, name: Str) {
-  tab.type(field, name)
-  tab.press("enter")
-}
-
-// Begins a round at Depot, in place of any that the tab is showing.
-pub fn enter_round(tab: BrowserTab, stops: [Str]) {
-  if tab.is_visible("New round") { tab.click("New round") }
-  if tab.is_visible("Clear it") { tab.click("Clear it") }
-  choose(tab, "Start", "Depot")
-  for name in stops { choose(tab, "Add a stop", name) }
-}
-
-pub fn set_after(tab: BrowserTab, stop: Str, earlier: Str) {
-  tab.type("When to stop at {stop}", "After {earlier}")
-}
-
-pub fn finish_at(tab: BrowserTab, name: Str) {
-  tab.type("Finish", "At another landmark")
-  choose(tab, "Finish at", name)
-}
-
-pub fn entered(tab: BrowserTab) -> List<Text> { tab.texts(css(".entered b")) }
 
 test "a stop that's repeated, or is the start or the finish, is refused with the reason" {
   play(() => {
@@ -60,7 +37,7 @@ test "a circle is refused, and dropping a stop frees the one that waited on it" 
     expect tab.is_visible("That would make a circle, in which School waits on itself.")
     expect tab.value("When to stop at School") == ""
     tab.reload()
-    expect tab.value("When to stop at Bakery") == "{hillside.chapel}"
+    expect tab.value("When to stop at Bakery") == "{chapel}"
     tab.click("Drop Chapel")
     expect entered(tab) == ["Bakery", "School"] and tab.value("When to stop at Bakery") == ""
   })

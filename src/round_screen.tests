@@ -3,42 +3,16 @@ import calls { Seen }
 import test_tabs { BrowserTab, css }
 import server/scenarios { becomes_true, wait }
 import ../share/hill { Spot }
-import ./account { joined, signed_in }
-import ./hillside { trips_of }
+import ./helpers/accounts { joined, signed_in }
+import ./helpers/hillside { bakery, chapel, walk_hillside }
+import ./helpers/requests { close_path, report, trips_of }
+import ./helpers/sample_map { anns_round, usual_round }
+import ./helpers/tabs { choose, enter_round, finish_at, next_legs, order, parts, set_after, total }
 import ./landmarks
 import ./main { play }
 import ./map
-import ./paths
-import ./round_form { choose, enter_round, finish_at, set_after }
-import ./sample { load_sample }
 
 with scenarios, test_tabs
-
-pub const usual_round: [Str] = ["Laundry", "Water Tank", "Clinic"]
-
-// Has the admin load the sample, and returns Ann's tab, with these stops entered.
-pub fn anns_round(stops: [Str]) -> BrowserTab {
-  load_sample().close()
-  tab = joined("ann").open_tab("/round")
-  enter_round(tab, stops)
-  tab
-}
-
-pub fn close_path(one: Str, other: Str) {
-  dispatcher = signed_in("admin")
-  shown = dispatcher.send(Server.map.show()).landmarks
-  [first, second] = shown.filter(it => it.name == one or it.name == other) else never
-  dispatcher.send(Server.paths.set_closed((first.id, second.id), true))
-}
-
-pub fn total(tab: BrowserTab) -> List<Text> { tab.texts(css(".route-total strong")) }
-pub fn order(tab: BrowserTab) -> Text { tab.texts(css(".part h2")).join(", ") }
-
-pub fn parts(tab: BrowserTab) -> Text {
-  times = tab.texts(css(".part > header > b"))
-  names = tab.texts(css(".part h2"))
-  List.filled_by(times.size, i => "{names[i]} ({times[i].replace(" min", "")})").join(", ")
-}
 
 fn untimed_legs(tab: BrowserTab) -> List<Text> {
   tab.texts(css(".legs li:has(b.untimed) > div > span"))
@@ -55,8 +29,7 @@ test "the usual round has an order for each kind of finish" {
     expect total(tab) == ["45 min"]
     expect tab.is_visible("Time at the doors counts in the clock times, and not in this total.")
     expect tab.texts(css(".part .stop-number")) == ["1", "2", "3"]
-    expect tab.texts(css(".next .legs li > div > span"))
-      == ["Depot → Fish Market", "Fish Market → Clinic"]
+    expect next_legs(tab) == ["Depot → Fish Market", "Fish Market → Clinic"]
     tab.type("Finish", "At whichever stop comes last")
     expect order(tab) == "Clinic, Water Tank, Laundry" and total(tab) == ["38 min"]
     finish_at(tab, "Football Pitch")
@@ -78,7 +51,7 @@ test "a stop waits for the one that it's after, even if the way passes through i
     enter_round(tab, ["Bakery", "Chapel"])
     set_after(tab, "Bakery", "Chapel")
     expect parts(tab) == "Chapel (11.5), Bakery (3), Depot (2)"
-    expect tab.texts(css(".next .legs li > div > span")) == ["Depot → Bakery", "Bakery → Chapel"]
+    expect next_legs(tab) == ["Depot → Bakery", "Bakery → Chapel"]
   })
 }
 
@@ -125,7 +98,7 @@ test "stops that only stairs can reach are flagged, and there's no plan" {
 
 test "a stop, a finish or a start that's cut off or removed is named" {
   play(() => {
-    dispatcher = hillside.walk_hillside()
+    dispatcher = walk_hillside()
     well = dispatcher.send(Server.landmarks.add("Well", Spot { across: 90, height: 10 }))
     _ = dispatcher.send(Server.landmarks.add("Gate", Spot { across: 90, height: 30 }))
     tab = joined("ann").open_tab("/round")
@@ -165,7 +138,7 @@ test "a stop can be ticked off out of order, and undone, and no trip or time cha
 
 test "stops are added and dropped on the way, and the finish ends the round" {
   play(() => {
-    tab = hillside.walk_hillside().open_tab("/round")
+    tab = walk_hillside().open_tab("/round")
     enter_round(tab, ["Bakery", "Tank"])
     tab.double_click("Done at Bakery")
     expect order(tab) == "Tank, Depot" and tab.is_disabled("Done at Depot")
@@ -188,7 +161,7 @@ test "stops are added and dropped on the way, and the finish ends the round" {
 
 test "two tabs share a round, and neither loses the other's ticks" {
   play(() => {
-    ann = hillside.walk_hillside()
+    ann = walk_hillside()
     one = ann.open_tab("/round")
     enter_round(one, ["Bakery", "Chapel", "School"])
     other = ann.open_tab("/round")
@@ -201,11 +174,11 @@ test "two tabs share a round, and neither loses the other's ticks" {
 
 test "what's left follows a new time at once" {
   play(() => {
-    admin = hillside.walk_hillside()
+    admin = walk_hillside()
     tab = joined("ann").open_tab("/round")
     enter_round(tab, ["Chapel"])
     expect parts(tab) == "Chapel (No time yet), Depot (5)"
-    hillside.report(admin, [hillside.bakery, hillside.chapel], 7)
+    report(admin, [bakery, chapel], 7)
     expect becomes_true(5s, () => parts(tab) == "Chapel (12), Depot (5)")
     expect total(tab) == ["17 min"]
   })
@@ -213,7 +186,7 @@ test "what's left follows a new time at once" {
 
 test "planning and ticking need nothing of the server, so they work with no signal" {
   play(() => {
-    tab = hillside.walk_hillside().open_tab("/round")
+    tab = walk_hillside().open_tab("/round")
     tab.set_network(:offline)
     enter_round(tab, ["Chapel", "Bakery"])
     set_after(tab, "Bakery", "Chapel")

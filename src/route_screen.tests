@@ -1,20 +1,15 @@
 // Finding a route, through the page.
 import test_tabs { BrowserTab, css, role }
 import server/scenarios { becomes_true }
-import ./account { joined }
-import ./hillside { bakery, chapel, depot, school, tank, walk_hillside }
+import ./helpers/accounts { joined }
+import ./helpers/hillside { bakery, chapel, depot, school, tank, walk_hillside }
+import ./helpers/sample_map { load_sample }
+import ./helpers/tabs { choose, total }
 import ./main { play }
 import ./paths
-import ./sample { load_sample }
 
 with scenarios, test_tabs
 
-fn choose(tab: BrowserTab, field: Str, typed: Str) {
-  tab.type(field, typed)
-  tab.press("enter")
-}
-
-fn total(tab: BrowserTab) -> List<Text> { tab.texts(css(".route-total strong")) }
 fn legs(tab: BrowserTab) -> List<Text> { tab.texts(css(".legs li > div > span")) }
 fn leg_times(tab: BrowserTab) -> List<Text> { tab.texts(css(".legs b")) }
 

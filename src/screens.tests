@@ -1,7 +1,8 @@
 // Tests that go across the screens. Couriers use phones, often in a hurry.
 import test_tabs { css }
 import server/scenarios
-import ./hillside { bakery, chapel, school, walk_hillside }
+import ./helpers/hillside { bakery, chapel, school, walk_hillside }
+import ./helpers/tabs { trail }
 import ./main { play }
 
 with scenarios, test_tabs
@@ -32,7 +33,7 @@ test "a finger can enter a trip on the map" {
     tab = walk_hillside().open_tab("/report")
     tab.resize(360, 740)
     for name in ["Depot", "Bakery", "Chapel"] { tab.tap(css(".pin", text: name)) }
-    expect tab.texts(css(".trail li")) == ["Depot", "Bakery", "Chapel"]
+    expect trail(tab) == ["Depot", "Bakery", "Chapel"]
   })
 }
 

@@ -2,19 +2,15 @@
 import random
 import test_tabs { BrowserTab, css, role }
 import server/scenarios { becomes_true, wait }
-import ./account { joined, sign_in_by_form }
-import ./hillside { chapel, report, school, tank, walk_hillside }
+import ./helpers/accounts { invited, joined }
+import ./helpers/hillside { chapel, school, tank, walk_hillside }
+import ./helpers/requests { report }
+import ./helpers/sample_map { load_sample }
+import ./helpers/tabs { enter_round, minutes_field, phone_of, sign_in_by_form, trail }
 import ./main { play }
-import ./map_taps { phone_of }
-import ./people { invited }
-import ./round_form { enter_round }
-import ./sample { load_sample }
+import ./people
 
 with scenarios, test_tabs
-
-const minutes_field = "Minutes for the whole trip"
-
-fn trail(tab: BrowserTab) -> List<Text> { tab.texts(css(".trail li")) }
 
 // A walk through the history ends here, and nothing else goes to this screen.
 const first_screen = "/account"

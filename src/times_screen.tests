@@ -2,7 +2,8 @@
 import calls { Edit }
 import test_tabs { BrowserTab, css }
 import server/scenarios { wait }
-import ./hillside { bakery, chapel, depot, report, school, tank, walk_hillside }
+import ./helpers/hillside { bakery, chapel, depot, school, tank, walk_hillside }
+import ./helpers/requests { report }
 import ./landmarks
 import ./main { play }
 import ./paths

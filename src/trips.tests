@@ -1,7 +1,7 @@
 import server/scenarios { anonymous, kill, start }
-import ../share/network { PathDetails }
-import ./account { joined }
-import ./hillside { bakery, chapel, depot, draw_hillside, report, school, trips_of }
+import ./helpers/accounts { joined }
+import ./helpers/hillside { bakery, chapel, depot, draw_hillside, flour_lane, school }
+import ./helpers/requests { report, trips_of }
 import ./landmarks
 import ./main { play }
 import ./paths
@@ -58,7 +58,6 @@ test "a trip outlasts its path and its landmark, and can still be corrected" {
   play(() => {
     (dispatcher, ann) = (draw_hillside(), joined("ann"))
     report(ann, [depot, bakery], 4)
-    flour_lane = PathDetails { name: "Flour Lane", kind: :alley }
     dispatcher.send(Server.paths.remove(Seen.of(((depot, bakery), flour_lane))))
     dispatcher.send(Server.landmarks.remove(Seen.of((depot, "Depot"))))
 

@@ -1,8 +1,10 @@
 // A courier's list of trips, through the page.
 import test_tabs { BrowserTab, css }
 import server/scenarios { TestClient, wait }
-import ./account { joined }
-import ./hillside { bakery, chapel, depot, draw_hillside, report, school, tank, trips_of }
+import ./helpers/accounts { joined }
+import ./helpers/hillside { bakery, chapel, depot, draw_hillside, school, tank }
+import ./helpers/requests { report, trips_of }
+import ./helpers/tabs { minutes_field, trail }
 import ./main { play }
 
 with scenarios, test_tabs
@@ -40,7 +42,7 @@ test "a courier corrects one trip, deletes another, and reports the first again"
     tab = ann_with_trips().open_tab("/trips")
     tab.click("Change Depot → Bakery → Chapel, 11 min")
     tab.click("Correct the minutes")
-    tab.type("Minutes for the whole trip", "4")
+    tab.type(minutes_field, "4")
     tab.click("Save")
     expect column(tab, 2) == ["5", "4"] and column(tab, 3)[1] == "Waiting for a match"
 
@@ -51,7 +53,7 @@ test "a courier corrects one trip, deletes another, and reports the first again"
 
     tab.click("Change Depot → Bakery → Chapel, 4 min")
     tab.click("Report it again")
-    expect tab.texts(css(".trail li")) == ["Depot", "Bakery", "Chapel"]
+    expect trail(tab) == ["Depot", "Bakery", "Chapel"]
   })
 }
 
@@ -62,7 +64,7 @@ test "a correction doesn't overwrite one from another device unasked" {
     for i, tab in tabs {
       tab.click("Change Tank → School, 5 min")
       tab.click("Correct the minutes")
-      tab.type("Minutes for the whole trip", "{6 + i}")
+      tab.type(minutes_field, "{6 + i}")
     }
 
     for tab in tabs { tab.click("Save") }

@@ -1,4 +1,4 @@
-// The neighborhood that most tests use, and the helpers that they share.
+// The neighborhood that most tests use.
 //
 //                 tank
 //                /    \
@@ -7,20 +7,23 @@
 //          bakery ---
 //          /
 //     depot
-import extra/data_table
 import server/scenarios { TestClient }
-import ../share/hill { LandmarkId, PathKind, PathName, Minutes, Spot, Stops }
-import ../share/network { PathDetails }
-import ./account { signed_in }
-import ./landmarks
-import ./paths
-import ./trips
+import ../../share/hill { LandmarkId, PathKind, PathName, Spot }
+import ../../share/network { Path, PathDetails }
+import ../landmarks
+import ../map
+import ../paths
+import ../people
+import ./accounts { invited, joined, signed_in }
+import ./requests { report }
 
 pub const depot = 1
 pub const bakery = 2
 pub const chapel = 3
 pub const school = 4
 pub const tank = 5
+
+pub const flour_lane = PathDetails { name: "Flour Lane", kind: :alley }
 
 // Has the admin draw the map, and returns them.
 pub fn draw_hillside() -> TestClient {
@@ -43,15 +46,6 @@ fn join(admin: TestClient, from: LandmarkId, to: LandmarkId, kind: PathKind, nam
   admin.send(Server.paths.add(from, to, PathDetails { name, kind }))
 }
 
-pub fn report(courier: TestClient, stops: Stops, minutes: Minutes) {
-  _ = courier.send(Server.trips.report(stops, minutes))
-}
-
-// The courier's latest trips, newest first.
-pub fn trips_of(courier: TestClient) -> List<trips.Trip> {
-  courier.send(Server.trips.mine(data_table.Query {})).rows.map(row => row.trip)
-}
-
 // Has the admin draw the map and walk it, and returns them. That gives these times:
 //
 //     depot  → bakery  none, and back 2
@@ -71,4 +65,24 @@ pub fn walk_hillside() -> TestClient {
   report(admin, [school, chapel, bakery, depot], 10)
   for minutes in [11, 10, 12] { report(admin, [school, chapel, tank], minutes) }
   admin
+}
+
+// Bell Steps goes forward from the bakery up to the chapel.
+pub fn bell_steps(user: TestClient) -> Path {
+  paths = user.send(Server.map.show()).paths
+  copy (paths.first_where(path => path.ends == (bakery, chapel)) else never)
+}
+
+pub data Team { admin: TestClient, ann: TestClient, bo_id: Text }
+
+// Ann has 22 fair trips. Bo has 3, of which two are mistyped, and has been disabled.
+pub fn after_bo_left() -> Team {
+  (admin, ann, (bo, bo_id)) = (draw_hillside(), joined("ann"), invited("bo"))
+  report(ann, [depot, bakery], 10)
+  report(ann, [bakery, depot], 2)
+  for _ in 0..20 { report(ann, [depot, bakery, chapel], 12) }
+  for _ in 0..2 { report(bo, [depot, bakery], 1) }
+  report(bo, [chapel, bakery, depot], 6)
+  admin.send(Server.people.set_disabled(bo_id, true))
+  Team { admin, ann, bo_id }
 }
