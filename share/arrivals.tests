@@ -1,5 +1,6 @@
 import ./directions { Effort }
-import ./round { DoorMinutes, round_of }
+import ./helpers { round_of }
+import ./round { DoorMinutes }
 
 type Halves = Int where 0 <= it <= 6000
 

@@ -1,7 +1,7 @@
 import random
+import ./helpers { Step, round_of, take_step }
 import ./hill { HalfMinutes, Spot }
 import ./network { Landmark, PathDetails, Timing }
-import ./round { Step, round_of, take_step }
 
 fn network_of(paths: List<Path>, size: Int) -> Network {
   landmarks =

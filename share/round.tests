@@ -1,12 +1,4 @@
-// Starts at landmark 0.
-pub fn round_of(stops: [LandmarkId]) -> Round {
-  var round = Round(0)
-  for id in stops {
-    round.add(id) catch _ { never }
-  }
-
-  round
-}
+import ./helpers { Step, round_of, take_step }
 
 test "an eleventh stop, a repeated one, the start and the chosen finish are refused" {
   var round = round_of([1, 2, 3, 4, 5, 6, 7, 8, 9])
@@ -74,42 +66,6 @@ test "only a stop's tick sets Leave at, and the settings are fixed once the fini
 }
 
 // ## Whatever the courier does
-
-pub type Place = Int where 0 <= it <= 6
-
-pub type Step =
-  | start_at(Place)
-  | finish_at(Place)
-  | finish_at_start
-  | finish_at_last_stop
-  | add(Place)
-  | drop(Place)
-  | after(Place, Place)
-  | free(Place)
-  | leave_at(MinuteOfDay?)
-  | door_minutes(DoorMinutes)
-  | tick(Place, MinuteOfDay)
-  | undo
-
-pub fn take_step(edit round: Round, step: Step) {
-  before = copy round
-  match step {
-    :start_at(id) => round.set_start(id)
-    :finish_at(id) => round.set_finish(:at(id))
-    :finish_at_start => round.set_finish(:at_start)
-    :finish_at_last_stop => round.set_finish(:at_last_stop)
-    :add(id) => round.add(id)
-    :drop(id) => round.drop(id)
-    :after(id, earlier) => round.set_after(id, earlier)
-    :free(id) => round.set_after(id, none)
-    :leave_at(minute) => round.set_leave_at(minute)
-    :door_minutes(minutes) => round.set_door_minutes(minutes)
-    :tick(id, now) => round.tick(id, now)
-    :undo => round.undo()
-  } catch _ {
-    expect round == before
-  }
-}
 
 test "any round reads back as it was kept, and can be walked to its end" (steps: List<Step>) {
   var round = round_of([1, 2, 3, 4])
