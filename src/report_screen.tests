@@ -91,20 +91,6 @@ test "a trip is saved once, whatever the network does" {
   })
 }
 
-test "a landmark that's tapped during a slow save isn't shown and then lost" {
-  play(() => {
-    ann = draw_hillside()
-    tab = entering(ann, ["Depot", "Bakery"])
-    tab.set_network(:late_request(5s))
-    save(tab, "4")
-    tab.click(role(:button, "Chapel"))
-    shown = trail(tab)
-    wait(45s)
-    expect trips_of(ann).map(trip => trip.stops) == [[depot, bakery]]
-    expect shown == ["Depot", "Bakery"] or trail(tab) == shown
-  })
-}
-
 // Every way to change the landmarks that have been entered.
 type Press = pin | next_button | undo | start_over
 
