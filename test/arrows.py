@@ -1,12 +1,15 @@
 #!/usr/bin/env python3
 """Reads the arrows between landmarks from where Chromium draws their letters, since the page's text
 is in the right order even when they point backward."""
+import random
 import re
 
-from busy_hill import call, dice
-from chromium import become_phone, enter, once_true, run, sign_in_as_admin, tap, texts, visit
+from helpers.chromium import become_phone, enter, once_true, run, sign_in_as_admin, tap, texts, visit
+from helpers.server import call
 
 DEPOT, BAKERY, CHAPEL = "المخزن", "المخبز", "الكنيسة"
+
+dice = random.Random(1)
 
 # Each text that has an arrow, and the middle of each of its characters that shows.
 WITH_ARROWS = """(() => {

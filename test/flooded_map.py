@@ -7,7 +7,8 @@ import subprocess
 import time
 import urllib.error
 
-from busy_hill import URL, call, draw_map, make_trips, running_server
+from helpers.grid import draw_map, make_trips
+from helpers.server import URL, call, running_server
 
 TOP = pathlib.Path(__file__).resolve().parent.parent
 
@@ -22,7 +23,7 @@ def map_if_it_loads():
 
 def check():
     with running_server(SMTP="log", MAIL_FROM="app@example.com", SITE_URL=URL):
-        trips = make_trips(draw_map())[:2000]
+        trips = make_trips(draw_map(), 2000)
         for stops, minutes in trips:
             call("trips/report", stops=stops, minutes=minutes)
         call("people/invite", name="Bo", email="bo@example.com", role="courier")

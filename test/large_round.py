@@ -7,11 +7,15 @@ import functools
 import itertools
 import math
 import os
+import random
 
-from busy_hill import URL, call, dice, draw_map
-from chromium import once_true, run, sign_in_as_admin, texts
+from helpers.chromium import once_true, run, sign_in_as_admin, texts
+from helpers.grid import draw_map
+from helpers.server import URL, call
 
 SHORTCUTS = int(os.environ.get("SHORTCUTS", 120))  # Paths besides the grid's 180.
+
+dice = random.Random(1)
 
 
 def busy_seconds(tab):

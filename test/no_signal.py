@@ -3,8 +3,9 @@
 they hang, and when a save's reply is held up."""
 import time
 
-from busy_hill import call, draw_map
-from chromium import become_phone, enter, once_true, run, sign_in_as_admin, tap, texts, visit
+from helpers.chromium import become_phone, enter, once_true, run, sign_in_as_admin, tap, texts, visit
+from helpers.grid import draw_map
+from helpers.server import call
 
 # This is the page's own time from the touch until the round is on the screen.
 STOPWATCH = """window.took = new Promise(done => addEventListener('pointerdown', () => {

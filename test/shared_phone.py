@@ -3,8 +3,9 @@
 the fields, and sometimes the whole page, which the scenes don't cover."""
 import time
 
-from busy_hill import ADMIN, call, draw_map
-from chromium import become_phone, enter, once_true, run, sign_in_as_admin, tap, texts, visit
+from helpers.chromium import become_phone, enter, once_true, run, sign_in_as_admin, tap, texts, visit
+from helpers.grid import draw_map
+from helpers.server import ADMIN, call
 
 SHOWN = """JSON.stringify([document.body.innerText, [...document.querySelectorAll('input')].map(it => it.value)])"""
 

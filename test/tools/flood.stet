@@ -8,7 +8,7 @@ import server/saved_state
 import ../../share/hill { LandmarkId, Stops, most_stops }
 import ../../src/state { database, State, Trip }
 
-// This pairs with one of test/busy_hill.py's, so the map shows whether the last trip has gone.
+// This pairs with a trip in test/helpers/grid.py, so the map shows whether the last has gone.
 const to_and_fro: Stops = List.filled_by(most_stops, i => 1 + i % 2)
 
 fn wander(db: State, seed: Int) -> Stops {

@@ -1,4 +1,4 @@
-"""Drives the built page in Chromium, for the scripts beside this file."""
+"""Drives the built page in Chromium."""
 import contextlib
 import functools
 import itertools
@@ -8,7 +8,7 @@ import shutil
 import subprocess
 import time
 
-from busy_hill import ADMIN, URL, running_server
+from helpers.server import ADMIN, URL, running_server
 
 CHROMIUM = os.environ.get("CHROME_PATH") or shutil.which("chromium") or shutil.which("google-chrome")
 
