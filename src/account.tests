@@ -1,4 +1,4 @@
-import test_tabs { BrowserTab, open_tab }
+import test_tabs { BrowserTab, css, open_tab }
 import server/scenarios {
   Checkpoint, Reply, TestClient, anonymous, as_user, becomes_true, checkpoint, last_as_reply,
 }
@@ -58,5 +58,14 @@ test "nobody joins without an invitation" with scenarios {
     expect post_join("ann", none).status() == 403
     expect anonymous().send(Server.account.sign_in("ann@example.com", "a-password")) fails _
     expect signed_in("admin").send(Server.people.list()).size == 1
+  })
+}
+
+test "a visitor is told to ask for an invitation, and has no way to create an account"
+    with scenarios, test_tabs {
+  play(() => {
+    tab = open_tab("/")
+    expect tab.is_visible("New here? Ask your dispatcher for an invitation.")
+    expect tab.texts(css("a, button")) == ["Sign in", "Forgot your password?"]
   })
 }

@@ -4,6 +4,7 @@ import server/scenarios { TestClient, wait }
 import ../share/hill { Spot }
 import ./helpers/accounts { joined, signed_in }
 import ./helpers/hillside { bakery, chapel, depot, draw_hillside }
+import ./helpers/sample_map { load_sample }
 import ./main { play }
 import ./map
 
@@ -56,6 +57,22 @@ test "a landmark is moved by dragging it, but not by pressing it" {
     tab.pointer_up()
     wait(1s)
     expect spots(dispatcher)[2] == Spot { across: 50, height: 75 }
+  })
+}
+
+test "a landmark that's dragged off the map is left at its edge" {
+  set_time_limit(2m)
+  play(() => {
+    tab = load_sample()
+    tab.click("Edit map")
+    (hill, dot) = (tab.bounding_box(css(".hill")), tab.bounding_box(role(:button, "Bakery")))
+    tab.hover(role(:button, "Bakery"))
+    tab.pointer_down()
+    tab.point_at(css(".hill"), -100.0, dot.y + dot.height / 2.0 - hill.y)
+    tab.pointer_up()
+    wait(1s)
+    saved = signed_in("admin").send(Server.map.show()).landmarks
+    expect saved.first_where(it => it.name == "Bakery")?.spot == Spot { across: 0, height: 26 }
   })
 }
 

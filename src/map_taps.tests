@@ -5,6 +5,7 @@ import server/scenarios { wait }
 import ../share/hill { Percent, Spot }
 import ../share/network { PathDetails }
 import ./helpers/accounts { signed_in }
+import ./helpers/hillside { draw_hillside }
 import ./helpers/sample_map { load_sample }
 import ./helpers/tabs { entered, phone_of, trail }
 import ./landmarks
@@ -102,6 +103,38 @@ test "a tap at either end of a name picks its landmark, though the browser moves
         expect tab.value("Name") == name
       }
     }
+  })
+}
+
+test "a finger that drags the map from a dot picks nothing, and a tap on a path's times opens it" {
+  set_time_limit(2m)
+  play(() => {
+    load_sample().close()
+    tab = phone_of("admin", "/")
+    for _ in 0..2 { tab.click("Zoom in") }
+    wait(1s)
+    dot = middle(tab, role(:button, "Chapel"))
+    tab.finger_down(css(frame), dot.x, dot.y)
+    for step in 1..=4 { tab.finger_move(css(frame), dot.x + 15.0 * F64(step), dot.y) }
+    tab.finger_up()
+    wait(1s)
+    expect tab.value("From") == "" and middle(tab, role(:button, "Chapel")).x > dot.x + 30.0
+    tap_dot(tab, "Chapel")
+    expect tab.value("From") == "Chapel" and tab.value("To") == ""
+
+    tab.visit("/")
+    wait(1s)
+    tap_at(tab, middle(tab, css(`.tag[title="Bell Steps, Bakery to Chapel"]`)))
+    expect tab.texts(css("h1")) == ["Bell Steps"]
+  })
+}
+
+test "a key picks the landmark that has the focus, and not the one that was last pressed" {
+  play(() => {
+    tab = draw_hillside().open_tab("/")
+    tab.click(role(:button, "Bakery"))
+    tab.press_in(role(:button, "Tank"), each("enter", "space"))
+    expect tab.value("From") == "Bakery" and tab.value("To") == "Tank"
   })
 }
 

@@ -63,6 +63,28 @@ test "Back to the round doesn't wait for a save, and the stop is ticked off when
   })
 }
 
+test "a part's late reply ticks off its stop, and leaves the courier on the screen that they're on" {
+  set_time_limit(2m)
+  play(() => {
+    tab = on_the_usual_round()
+    tab.tap("Report this part")
+    tab.set_network(:lost_reply(test_server.every_time), only: "/_calls/trips/report")
+    save(tab, "13", by_touch: true)
+    wait(1s)
+    tab.tap("Back to the round")
+    wait(1s)
+    tab.tap("Times")
+    wait(5s)
+    tab.set_network(:ok)
+    expect becomes_true(30s, () => tab.is_visible("Trip saved."))
+    wait(5s)
+    expect tab.address() == "/times" and tab.texts(css("h1")) == ["Times"]
+    tab.tap("Round")
+    expect tab.is_visible("Done: Clinic.") and total(tab) == ["34 min"]
+    expect trips_of(signed_in("ann")).size == 1
+  })
+}
+
 type Trouble = no_signal | silence | save_waiting
 
 test "from any screen and in any trouble, Round has the round at once, on the map as last seen" {

@@ -153,3 +153,66 @@ test "going back through the phone's history shows the next person no part of a 
     expect headings.has("There's no part to report") and headings.has("Plan a round")
   })
 }
+
+// ## Beside a half-entered trip
+
+// Ann has entered Chapel, School and 37 on Report, and then opened the usual round's first part.
+fn with_both_begun() -> BrowserTab {
+  tab = anns_round(usual_round)
+  tab.click("Report")
+  for name in ["Chapel", "School"] { tab.click(role(:button, name)) }
+  tab.type(minutes_field, "37")
+  tab.click("Round")
+  tab.click("Report this part")
+  expect trail(tab) == ["Depot", "Fish Market", "Clinic"] and tab.value(minutes_field) == ""
+  tab
+}
+
+test "saving a part leaves the trip that's half entered on Report" {
+  set_time_limit(2m)
+  play(() => {
+    tab = with_both_begun()
+    save(tab, "13")
+    expect tab.is_visible("Done: Clinic.")
+    tab.back()
+    expect trail(tab) == ["Chapel", "School"] and tab.value(minutes_field) == "37"
+    expect trips_of(signed_in("ann")).size == 1
+  })
+}
+
+test "a half-entered part outlasts a reload and a sign-out, which erases Report's trip" {
+  set_time_limit(2m)
+  play(() => {
+    tab = with_both_begun()
+    tab.type(minutes_field, "13")
+    tab.reload()
+    expect trail(tab) == ["Depot", "Fish Market", "Clinic"] and tab.value(minutes_field) == "13"
+    tab.click("Sign out")
+    sign_in_by_form(tab, "ann", "a-password")
+    tab.visit("/report/part")
+    expect trail(tab) == ["Depot", "Fish Market", "Clinic"] and tab.value(minutes_field) == "13"
+    tab.visit("/report")
+    expect tab.is_visible("Where did you start?") and trail(tab) == []
+  })
+}
+
+test "a half-entered part, a trip and a search are stored as earlier releases stored them" {
+  play(() => {
+    tab = walk_hillside().open_tab("/")
+    part = `"report":{"id":"a","end":3,"via":[1,2,3],"minutes":"13"}`
+    tab.store(:unsent, "round", "\{{part}}")
+    tab.store(:session, "trip", `{"via":[3,4],"minutes":"37","search":"Tank"}`)
+    tab.visit("/trips")
+    expect tab.value("Search") == "Tank"
+
+    tab.visit("/report")
+    expect trail(tab) == ["Chapel", "School"] and tab.value(minutes_field) == "37"
+    tab.type(minutes_field, "38")
+    expect tab.stored(:session, "trip") == `{"via":[3,4],"minutes":"38","search":"Tank"}`
+
+    tab.visit("/report/part")
+    expect trail(tab) == ["Depot", "Bakery", "Chapel"] and tab.value(minutes_field) == "13"
+    tab.type(minutes_field, "14")
+    expect tab.stored(:unsent, "round")?.contains(part.replace("13", "14")) == true
+  })
+}

@@ -8,6 +8,7 @@ import ./helpers/hillside {
   bakery, chapel, depot, draw_hillside, flour_lane, school, walk_hillside,
 }
 import ./helpers/requests { report, trips_of }
+import ./helpers/sample_map { load_sample }
 import ./helpers/tabs { entering, minutes_field, save, trail }
 import ./main { play }
 import ./paths
@@ -195,5 +196,37 @@ test "the bar's link doesn't clear a trip that's being saved, in case that fails
     tab.set_network(:ok)
     wait(15s)
     expect trail(tab) == ["Depot", "Bakery"] and tab.value(minutes_field) == "4"
+  })
+}
+
+test "restored minutes stay in the field while they're being saved, and are sent" {
+  play(() => {
+    ann = draw_hillside()
+    tab = entering(ann, ["Depot", "Bakery"])
+    tab.type(minutes_field, "4")
+    tab.reload()
+    tab.set_network(:late_request(5s))
+    tab.click("Save trip")
+    wait(2s)
+    expect tab.value(minutes_field) == "4"
+    wait(30s)
+    for name in ["Depot", "Bakery"] { tab.click(role(:button, name)) }
+    expect tab.value(minutes_field) == "" and trips_of(ann).map(it => Int(it.minutes)) == [4]
+  })
+}
+
+test "a trip of 60 landmarks takes no more, until one is undone" {
+  set_time_limit(2m)
+  play(() => {
+    load_sample().close()
+    ann = joined("ann")
+    report(ann, List.filled_by(60, i => if i % 2 == 0 { 1 } else { 4 }), 200)  // Depot and Bakery
+    tab = ann.open_tab("/report")
+    tab.click(css(".recent button"))
+    tab.click("On to Chapel")
+    expect tab.is_visible("A trip can pass up to 60 landmarks.") and trail(tab).size == 60
+    tab.click("Undo")
+    tab.click("On to Fountain")
+    expect trail(tab).size == 60 and trail(tab)[58..] == ["Depot", "Fountain"]
   })
 }
