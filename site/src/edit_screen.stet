@@ -8,6 +8,7 @@ import ./hill_map { Drawing, Key }
 import ./landmark_forms { LandmarkEditor, NewLandmarkForm }
 import ./last_map { MapShell }
 import ./map_labels { Focus }
+import ./map_spots
 import ./path_forms { PathsFrom }
 
 view EditScreen(edit landmark: LandmarkId? = none) at "/edit" in MapShell {
@@ -34,7 +35,7 @@ fn Drag.follow(edit self, event: PointerEvent) {
   @spot = if is_click {
     @start
   } else {
-    hill_map.shifted(@start, @dx / event.width, @dy / event.height)
+    map_spots.shifted(@start, @dx / event.width, @dy / event.height)
   }
 }
 

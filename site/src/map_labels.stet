@@ -2,7 +2,7 @@
 import ../../share/hill { Ends, LandmarkId, Leg, Spot }
 import ../../share/network { Network }
 import ../../share/placing { Area, Board }
-import ./hill_map
+import ./map_spots
 
 pub type Label = name(LandmarkId) | number(LandmarkId) | times(Ends) | new_landmark
 
@@ -152,8 +152,8 @@ pub fn lay_out(
 
 fn point_of(spot: Spot, drawing: Extent) -> Point {
   Point {
-    x: pixels(hill_map.left(spot), drawing.width),
-    y: pixels(hill_map.top(spot), drawing.height),
+    x: pixels(map_spots.left(spot), drawing.width),
+    y: pixels(map_spots.top(spot), drawing.height),
   }
 }
 
