@@ -6,7 +6,8 @@ import extra/zoomable { Zoom, Zoomable }
 import ../../share/hill { LandmarkId, Leg, Spot }
 import ../../share/network { Landmark, Network, Stretch }
 import ./map_aim { Target }
-import ./map_labels { Extent, Focus, Label, NumberedStop, Placed }
+import ./map_labels { Focus, Label, NumberedStop, Placed }
+import ./map_sizes
 import ./map_spots { left, spot_at, top }
 import ./wording
 
@@ -47,48 +48,13 @@ pub view Drawing(
   on.miss: Spot,
 ) {
   var drawing: HTMLElement? = none
-  var extent = Extent { width: 0, height: 0 }
-  var pin_width = 0
-  var sizes = Map<Label, Extent>()
   var hovered: LandmarkId? = none  // Its button goes on top, so that it's the one that lights up.
   var touched: LandmarkId? = none  // The browser chose this button, even if it's a near miss.
   var pressed: LandmarkId? = none  // The latest press was on this landmark.
 
   live both_ways = network.paths.filter_map(path => network.both_ways(path.ends))
-  live placed = map_labels.lay_out(network, focus, @extent, @pin_width, @sizes)
-
-  // These are in the order that they're drawn below.
-  live labels = @both_ways.map(((up, _)) => Label.times(up.path.ends))
-    + network.landmarks.map(landmark => Label.name(landmark.id))
-    + focus.stops.map(stop => Label.number(stop.id))
-    + [Label.new_landmark]
-
-  fn measure() {
-    whole = @drawing else return
-    var measured = Map<Label, Extent>()
-    elements = whole.query_selector_all(".tag, .pin > span, .stop-number")
-    for i, label in @labels {
-      if elements.get(i)?.as<HTMLElement>() is some(element) {
-        measured[label] = extent_of(element)
-      }
-    }
-
-    @extent = extent_of(whole)
-    @pin_width = whole.query_selector(".pin")?.as<HTMLElement>()?.offset_width else 0
-    @sizes = measured
-  }
-
-  fn watch(element: HTMLElement) {
-    @drawing = element
-    ResizeObserver(_ => measure()).observe(element)
-  }
-
-  task measure_new_labels {
-    restart on network, focus
-
-    await next_draw()
-    measure()
-  }
+  live measured = map_sizes.measured(network, focus)
+  live placed = map_labels.lay_out(network, focus, @measured.sizes)
 
   fn landmark_at(event: PointerEvent) -> LandmarkId? {
     pins = (try @drawing).query_selector_all("button.pin")
@@ -125,7 +91,10 @@ pub view Drawing(
   <div
     class="hill"
     role="presentation"
-    on.mount={watch(element)}
+    on.mount={
+      @drawing = element
+      @measured.watch(element)
+    }
     on.pointerdown={press(event)}
     on.click={click(event)}
   >
@@ -176,10 +145,6 @@ pub view Drawing(
   </div>
 }
 
-fn extent_of(element: HTMLElement) -> Extent {
-  Extent { width: element.offset_width, height: element.offset_height }
-}
-
 fn rect_of(element: Element) -> Rect {
   box = element.get_bounding_client_rect()
   Rect { x: box.x, y: box.y, width: box.width, height: box.height }
@@ -211,6 +176,7 @@ view Stalk(spot: Spot, placed: Placed?) {
 view StopNumber(stop: NumberedStop, placed: Placed?) {
   <span
     class="stop-number"
+    data-label={Label.number(stop.id).id()}
     class.left-out={placed is none}
     style.left="{left(stop.spot)}%"
     style.top="{top(stop.spot)}%"
@@ -226,6 +192,7 @@ view TimeTag(up: Stretch, down: Stretch, route: List<Leg>, placed: Placed?) {
     href="/paths/{up.from.id}/{up.to.id}"
     draggable="false"
     class="tag"
+    data-label={Label.times(up.path.ends).id()}
     class.closed={up.path.is_closed}
     style.left="{(left(up.from.spot) + left(up.to.spot)) / 2.0}%"
     style.top="{(top(up.from.spot) + top(up.to.spot)) / 2.0}%"
@@ -264,19 +231,20 @@ view Pin(landmark: Landmark, placed: Placed?, is_marked: Bool, ...button) {
     style.top="{top(landmark.spot)}%"
     ...
   >
-    <Name text={landmark.name} placed={placed}/>
+    <Name label={:name(landmark.id)} text={landmark.name} placed={placed}/>
   </button>
 }
 
 // Marks where a new landmark will go.
 view NewPin(spot: Spot, placed: Placed?) {
   <span class="pin new" style.left="{left(spot)}%" style.top="{top(spot)}%">
-    <Name text="New" placed={placed}/>
+    <Name label={:new_landmark} text="New" placed={placed}/>
   </span>
 }
 
-view Name(text: Str, placed: Placed?) {
+view Name(label: Label, text: Str, placed: Placed?) {
   <span
+    data-label={label.id()}
     class.left-out={placed is none}
     style.translate="{placed?.dx else 0}px {placed?.dy else 0}px"
   >

@@ -6,8 +6,24 @@ import ./map_spots
 
 pub type Label = name(LandmarkId) | number(LandmarkId) | times(Ends) | new_landmark
 
+// Tells a label's element from all the others in the drawing.
+pub fn Label.id(self) -> Text {
+  match self {
+    :name(id) => "name {id}"
+    :number(id) => "number {id}"
+    :times((first, second)) => "times {first} {second}"
+    :new_landmark => "new"
+  }
+}
+
 // In pixels, as the browser measured it.
 pub data Extent { width: Int, height: Int }
+
+pub data Sizes {
+  drawing: Extent = Extent { width: 0, height: 0 },
+  pin_width: Int = 0,  // of a landmark's button
+  labels: Map<Text, Extent> = Map(),  // by id
+}
 
 data Point { x: Int, y: Int }
 
@@ -98,16 +114,12 @@ fn wanted_labels(network: Network, focus: Focus) -> List<Wanted> {
   wanted.sorted_by(it => Int(it.priority))
 }
 
-// Returns the labels that there's room for. `pin` is the width of a landmark's button.
-pub fn lay_out(
-  network: Network,
-  focus: Focus,
-  drawing: Extent,
-  pin: Int,
-  sizes: Map<Label, Extent>,
-) -> Map<Label, Placed> {
+// Returns the labels that there's room for.
+pub fn lay_out(network: Network, focus: Focus, sizes: Sizes) -> Map<Label, Placed> {
+  Sizes { drawing, pin_width, labels } = sizes
+
   // These cover the dots that hill_map.css draws in a pin, of which a marked one is larger.
-  (plain, large) = ((3 * pin).ceil_div(10), (3 * pin).ceil_div(8))
+  (plain, large) = ((3 * pin_width).ceil_div(10), (3 * pin_width).ceil_div(8))
   var radii =
     Map.of(network.landmarks, it => (it.spot, if focus.marked.has(it.id) { large } else { plain }))
   if focus.new_spot is some(spot) { radii[spot] = large }
@@ -120,7 +132,7 @@ pub fn lay_out(
   frame = Area { left: 2, top: 2, right: drawing.width - 2, bottom: drawing.height - 2 }
   var board = Board(frame, dots), placed = Map<Label, Placed>()
   for wanted in wanted_labels(network, focus) {
-    size = sizes.get(wanted.label) else continue  // It shows once it has been measured.
+    size = labels.get(wanted.label.id()) else continue  // It shows once it has been measured.
     (from, to) = (point_of(wanted.from, drawing), point_of(wanted.to, drawing))
     beside_it = if wanted.label is :times(_) {
       [50, 40, 60, 30, 70].map(percent => around(along(from, to, percent), size))
