@@ -54,6 +54,7 @@ line.closed { opacity: .3 }
   content: ""; position: absolute; inset: .6rem; border: 3px solid var(--foreground);
   border-radius: 50%; background: var(--card); transition: inset .12s;
 }
+/* The one that a press would take goes on top, so that it's the one that lights up. */
 .pin.hovered { z-index: 1 }
 .pin.hovered:hover::before, .pin[aria-pressed=true]::before { inset: .45rem }
 .pin[aria-pressed=true]::before { border-color: var(--card); background: var(--primary); box-shadow: 0 0 0 2px var(--primary) }

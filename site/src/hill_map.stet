@@ -1,14 +1,13 @@
 // The drawing of the network. Paths are lines in an SVG, and landmarks and times are HTML on top of
 // it, so that they can be read and pressed at any size.
 import browser
-import page { Rect }
 import extra/zoomable { Zoom, Zoomable }
 import ../../share/hill { LandmarkId, Leg, Spot }
 import ../../share/network { Landmark, Network, Stretch }
-import ./map_aim { Target }
+import ./map_aim
 import ./map_labels { Focus, Label, NumberedStop, Placed }
 import ./map_sizes
-import ./map_spots { left, spot_at, top }
+import ./map_spots { left, top }
 import ./wording
 
 // The map in a frame that zooms, with its key. `marked` are the landmarks that stand out.
@@ -38,8 +37,7 @@ pub view HillMap(
 }
 
 // The hill, its paths and its landmarks. A label that's left out is still laid out, unseen, so that
-// it can be measured. `on.grab` hears a press on a landmark begin, and `on.miss` a click on the
-// ground.
+// it can be measured. map_aim.stet says what the handlers hear.
 pub view Drawing(
   network: Network,
   focus: Focus,
@@ -47,56 +45,17 @@ pub view Drawing(
   on.grab: LandmarkId,
   on.miss: Spot,
 ) {
-  var drawing: HTMLElement? = none
-  var hovered: LandmarkId? = none  // Its button goes on top, so that it's the one that lights up.
-  var touched: LandmarkId? = none  // The browser chose this button, even if it's a near miss.
-  var pressed: LandmarkId? = none  // The latest press was on this landmark.
-
-  live both_ways = network.paths.filter_map(path => network.both_ways(path.ends))
+  live aim = map_aim.aim(on.pick: on.pick(value), on.grab: on.grab(value), on.miss: on.miss(value))
   live measured = map_sizes.measured(network, focus)
   live placed = map_labels.lay_out(network, focus, @measured.sizes)
-
-  fn landmark_at(event: PointerEvent) -> LandmarkId? {
-    pins = (try @drawing).query_selector_all("button.pin")
-    var targets = List<Target>()
-    for i, landmark in network.landmarks {
-      pin = pins.get(i) else continue
-      name = pin.query_selector("span:not(.left-out)")
-      targets.push(Target { id: landmark.id, button: rect_of(pin), name: name.map(rect_of) })
-    }
-
-    map_aim.landmark_at(targets, event.client_x, event.client_y)
-  }
-
-  // This settles which landmark it is, since the click that follows a touch may have been moved.
-  fn press(event: PointerEvent) {
-    @pressed = landmark_at(event) else @touched
-    @hovered = @pressed
-    @touched = none
-    if event.button == 0 and @pressed is some(id) { on.grab(id) }
-  }
-
-  // A key's click has no count, and goes to the button that has the focus.
-  fn follows_press(event: PointerEvent) -> Bool { event.click_count > 0 and @pressed is not none }
-
-  fn click(event: PointerEvent) {
-    if follows_press(event) and @pressed is some(id) {
-      event.prevent_default()  // It may have been moved to a path's times, which are a link.
-      on.pick(id)
-    } else if event.target_is_self {
-      on.miss(spot_at(event.x / event.width, event.y / event.height))
-    }
-  }
+  live both_ways = network.paths.filter_map(path => network.both_ways(path.ends))
 
   <div
     class="hill"
     role="presentation"
-    on.mount={
-      @drawing = element
-      @measured.watch(element)
-    }
-    on.pointerdown={press(event)}
-    on.click={click(event)}
+    on.mount={@measured.watch(element)}
+    on.pointerdown={@aim.press(event)}
+    on.click={@aim.click(event)}
   >
     <Terraces/>
     <svg aria-hidden="true">
@@ -125,15 +84,15 @@ pub view Drawing(
       <TimeTag up={up} down={down} route={focus.route} placed={@placed.get(:times(up.path.ends))}/>
     }
     for landmark in network.landmarks {
-      // With both pointer handlers, it follows a drag in the editor even off the map.
+      // With both pointer handlers, it follows a drag in the editor even off the map. If the whole
+      // hill had both, it would take the clicks that are meant for a path's times.
       <Pin
         landmark={landmark}
         placed={@placed.get(:name(landmark.id))}
         is_marked={focus.marked.has(landmark.id)}
-        class.hovered={@hovered == landmark.id}
-        on.pointerdown={@touched = landmark.id}
-        on.pointermove={@hovered = landmark_at(event)}
-        on.click={if not follows_press(event) { on.pick(landmark.id) }}
+        class.hovered={@aim.hovered == landmark.id}
+        on.pointerdown={}
+        on.pointermove={@aim.hover(event)}
       />
     }
     for stop in focus.stops {
@@ -143,11 +102,6 @@ pub view Drawing(
       <NewPin spot={spot} placed={@placed.get(:new_landmark)}/>
     }
   </div>
-}
-
-fn rect_of(element: Element) -> Rect {
-  box = element.get_bounding_client_rect()
-  Rect { x: box.x, y: box.y, width: box.width, height: box.height }
 }
 
 view Terraces() {
@@ -224,6 +178,7 @@ view Pin(landmark: Landmark, placed: Placed?, is_marked: Bool, ...button) {
   <button
     type="button"
     class="plain pin"
+    data-landmark="{landmark.id}"
     aria-label={landmark.name}
     title={landmark.name}
     aria-pressed={is_marked}

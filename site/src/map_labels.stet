@@ -21,7 +21,7 @@ pub data Extent { width: Int, height: Int }
 
 pub data Sizes {
   drawing: Extent = Extent { width: 0, height: 0 },
-  pin_width: Int = 0,  // of a landmark's button
+  pin_width: Int = 0,                 // of a landmark's button
   labels: Map<Text, Extent> = Map(),  // by id
 }
 
