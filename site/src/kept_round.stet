@@ -1,4 +1,5 @@
 // The courier's round, which is kept in their browser and never sent to the server.
+import format { Flat }
 import json { Json }
 import locale
 import storage
@@ -8,11 +9,11 @@ import ../../share/clock
 import ../../share/hill { LandmarkId }
 import ../../share/network { Network }
 import ../../share/round { Refusal, Round, most_stops }
+import ./trip_draft { TripDraft }
 
 // A part that's being reported. It's fixed when Report opens, since the plan may change meanwhile.
-// `via` has the landmarks that Report shows, which the courier may correct, and `minutes` what
-// they've typed.
-pub data PartReport { key id: Text, end: LandmarkId, via: List<LandmarkId>, minutes: Text = "" }
+// The courier may correct the draft, and `end` stays where the part was to end.
+pub data PartReport { key id: Text, end: LandmarkId, draft: Flat<TripDraft> }
 
 // `names` has what each landmark was called when it was chosen, in case it's removed from the map.
 data Kept { round: Round? = none, names: Map<LandmarkId, Text> = Map(), report: PartReport? = none }

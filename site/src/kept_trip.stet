@@ -1,10 +1,10 @@
 // The trip that's being entered, and the search of My trips. They aren't in the address, since the
 // browser's history would show that to the next person.
+import format { Flat }
 import json { Json }
-import ../../share/hill { LandmarkId }
-import ../../src/trips
+import ./trip_draft { TripDraft }
 
-data Kept { via: List<LandmarkId> = [], minutes: Text = "", search: Text = "" }
+data Kept { trip: Flat<TripDraft> = Flat(trip_draft.blank), search: Text = "" }
 
 Kept is Json
 
@@ -16,18 +16,13 @@ fn keep(next: Kept) {
   _ = Storage.set(:session, "trip", json.encode(next))  // If it's full, only a reload loses them.
 }
 
-pub live via = @kept.via
-pub live minutes = @kept.minutes
+pub live trip = @kept.trip.value
 pub live search = @kept.search
 
-// Begins another trip, with no minutes.
-pub fn begin(via: List<LandmarkId>) { keep(Kept { via, search: @search }) }
+pub fn set_trip(draft: TripDraft) { keep(Kept { ..@kept, trip: Flat(draft) }) }
+pub fn set_search(search: Text) { keep(Kept { ..@kept, search }) }
 
 // For a link to Report. A trip that's being saved stays, in case that fails.
 pub fn start_afresh() {
-  if Server.trips.report.pending.is_empty() { begin([]) }
+  if not trip_draft.is_saving { set_trip(trip_draft.blank) }
 }
-
-pub fn set_via(via: List<LandmarkId>) { keep(Kept { ..@kept, via }) }
-pub fn set_minutes(minutes: Text) { keep(Kept { ..@kept, minutes }) }
-pub fn set_search(search: Text) { keep(Kept { ..@kept, search }) }

@@ -1,5 +1,6 @@
 // Report, for one part of a round. Its landmarks aren't in the address, where the phone's history
 // would show them to the next person.
+import format { Flat }
 import page
 import router
 import widgets/toasts
@@ -10,13 +11,14 @@ import ../../src/trips
 import ./kept_round { PartReport }
 import ./last_map { MapShell, WithMap }
 import ./report_screen { TripEntry }
+import ./trip_draft { TripDraft }
 
 // No part is offered while a save is waiting, since that may be this very part's.
 pub view ReportButton(part: Part) {
-  live is_saving = not Server.trips.report.pending.is_empty()
-
-  <button class="primary" disabled={@is_saving} on.click={open(part)}>"Report this part"</button>
-  if @is_saving {
+  <button class="primary" disabled={trip_draft.is_saving} on.click={open(part)}>
+    "Report this part"
+  </button>
+  if trip_draft.is_saving {
     <small class="muted">"You can't report it until your last trip has been saved."</small>
   }
 }
@@ -25,7 +27,7 @@ fn open(part: Part) {
   kept_round.set_report(PartReport {
     id: page.uuid(),
     end: part.to,
-    via: hill.stops_along(part.legs),
+    draft: Flat(TripDraft { trail: hill.stops_along(part.legs) }),
   })
 
   router.push("/report/part")
@@ -62,10 +64,8 @@ view PartEntry(network: Network, routes: List<List<LandmarkId>>, report: PartRep
   <TripEntry
     network={network}
     routes={routes}
-    via={report.via}
-    on.change={kept_round.set_report(PartReport { ..report, via: value })}
-    minutes={report.minutes}
-    on.type={kept_round.set_report(PartReport { ..report, minutes: value })}
+    draft={report.draft.value}
+    on.change={kept_round.set_report(PartReport { ..report, draft: Flat(value) })}
     on.save={return_to_round(value)}
   >
     <p class="muted">

@@ -1,4 +1,5 @@
 // A courier taps the landmarks that they passed, and enters the whole trip's minutes.
+import browser
 import calls
 import icons { Icon }
 import locale
@@ -15,12 +16,13 @@ import ./landmark_picker { LandmarkPicker }
 import ./last_map { MapShell }
 import ./layout { Field }
 import ./privacy_note { PrivacyNote }
+import ./trip_draft { TripDraft }
 import ./trip_ideas { TripIdeas }
 import ./wording
 
 // Goes to this screen, with these landmarks already entered.
 pub fn open(stops: List<LandmarkId>) {
-  kept_trip.begin(stops)
+  kept_trip.set_trip(TripDraft { trail: stops })
   router.push("/report")
 }
 
@@ -31,40 +33,39 @@ view ReportScreen() at "/report" in MapShell {
   <TripEntry
     network={@network}
     routes={@routes}
-    via={kept_trip.via}
-    minutes={kept_trip.minutes}
-    on.change={kept_trip.set_via(value)}
-    on.type={kept_trip.set_minutes(value)}
-    on.save={kept_trip.begin([])}
+    draft={kept_trip.trip}
+    on.change={kept_trip.set_trip(value)}
+    on.save={kept_trip.set_trip(trip_draft.blank)}
   />
 }
 
-// The caller keeps the landmarks and the typed minutes, and clears them once they're saved.
-// `children` go under the heading.
+// The caller keeps the draft, and clears it once it's saved. `children` go under the heading.
 pub view TripEntry(
   network: Network,
   routes: List<List<LandmarkId>>,
-  via: List<LandmarkId>,
-  minutes: Text,
-  on.change: List<LandmarkId>,
-  on.type: Text,
+  draft: TripDraft,
+  on.change: TripDraft,
   on.save: Stops,
   children: view(),
 ) {
+  live trail = draft.trail
+
   // The landmarks are cleared once they're saved, so a change to them before then would be lost.
-  live is_saving = not Server.trips.report.pending.is_empty()
+  live is_locked = trip_draft.is_saving
+
+  fn set_trail(next: List<LandmarkId>) { on.change(TripDraft { ..draft, trail: next }) }
 
   fn pass(id: LandmarkId) {
-    if via.last() == id { return }
-    if @is_saving {
+    if @trail.last() == id { return }
+    if @is_locked {
       toasts.show("Wait until this trip has been saved.", kind: :warning)
-    } else if via.size >= most_stops {
+    } else if @trail.size >= most_stops {
       toasts.show("A trip can pass up to {most_stops} landmarks.", kind: :warning)
-    } else if via.last() is some(last) and network.stretch(Leg { from: last, to: id }) is none {
+    } else if @trail.last() is some(last) and network.stretch(Leg { from: last, to: id }) is none {
       (from, to) = (network.name_of(last), network.name_of(id))
       toasts.show("No path joins {from} and {to}. Tap each landmark on the way.", kind: :warning)
     } else {
-      on.change(via + [id])
+      set_trail(@trail + [id])
     }
   }
 
@@ -78,24 +79,28 @@ pub view TripEntry(
         children()
         <Trail
           network={network}
-          via={via}
-          is_locked={@is_saving}
-          on.change={on.change(value)}
+          via={@trail}
+          is_locked={@is_locked}
+          on.change={set_trail(value)}
           on.pass={pass(value)}
         />
         <MinutesForm
           network={network}
-          via={via}
-          kept={minutes}
-          on.type={on.type(value)}
+          draft={draft}
+          on.change={on.change(value)}
           on.save={await on.save(value)}
         />
         <PrivacyNote/>
-        if via.is_empty() {
-          <TripIdeas network={network} routes={routes} on.choose={on.change(value)}/>
+        if @trail.is_empty() {
+          <TripIdeas network={network} routes={routes} on.choose={set_trail(value)}/>
         }
       </div>
-      <HillMap network={network} route={hill.legs_of(via)} marked={via} on.pick={pass(value)}/>
+      <HillMap
+        network={network}
+        route={hill.legs_of(@trail)}
+        marked={@trail}
+        on.pick={pass(value)}
+      />
     </div>
   }
 }
@@ -144,51 +149,46 @@ view Trail(
   </div>
 }
 
-view MinutesForm(
-  network: Network,
-  via: List<LandmarkId>,
-  kept: Text,
-  on.type: Text,
-  on.save: Stops,
-) {
-  var first_minutes = kept
+view MinutesForm(network: Network, draft: TripDraft, on.change: TripDraft, on.save: Stops) {
   var taught: List<Leg>? = none  // what the trip that was last saved helps to time
 
   task forget_last_trip {
-    run while not via.is_empty()
+    run while not draft.trail.is_empty()
 
     @taught = none
   }
 
-  fn save(minutes: Minutes) {
-    stops = Stops.of(via) else fail calls.invalid("Choose from 2 to {most_stops} landmarks first.")
+  fn keep_minutes(minutes: Text) { on.change(TripDraft { ..draft, minutes }) }
 
-    // Minutes that may have been saved don't come back after a reload, ready to be saved twice.
-    on.type("")
+  fn save(minutes: Minutes) {
+    stops = Stops.of(draft.trail)
+      else fail calls.invalid("Choose from 2 to {most_stops} landmarks first.")
+    on.change(draft.maybe_saved())
     @taught = await Server.trips.report(stops, minutes) catch error {
-      if error.kind is not :uncertain { on.type("{minutes}") }
+      if error.kind is not :uncertain { keep_minutes("{minutes}") }
       fail error
     }
 
-    @first_minutes = ""
     await on.save(stops)
   }
 
   // allow(unchecked-edit): The minutes are a new trip's, so nothing saved is replaced.
   <form
     class="card"
-    hidden={via.size < 2}
+    hidden={draft.trail.size < 2}
     data-never-store=""
     on.submit={
       await save(form)
       form.reset()
     }
   >
+    // It's filled in just once, so it still shows the minutes after a save takes them from the
+    // draft.
     <Field
       label="Minutes for the whole trip"
       name="minutes"
-      value={@first_minutes}
-      on.input={on.type(value)}
+      on.mount={element.value = draft.minutes}
+      on.input={keep_minutes(value)}
       inputmode="numeric"
       autocomplete="off"
       required
