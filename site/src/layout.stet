@@ -5,7 +5,7 @@ import router
 import widgets/dialog
 import widgets/toasts
 import ../../src/account
-import ./kept_trip
+import ./kept_in_tab
 import ./sign_in { SignInAgain }
 
 const app_name = "Minutes Up the Hill"
@@ -57,10 +57,10 @@ pub view Shell(children: view()) in Layout {
       <nav>
         <NavLink section=""><Icon name={icons.route}/>"Routes"</NavLink>
         <NavLink section="round"><Icon name={icons.package}/>"Round"</NavLink>
-        <NavLink section="report" on.click={kept_trip.start_afresh()}>
+        <NavLink section="report" on.click={kept_in_tab.start_trip_afresh()}>
           <Icon name={icons.circle_plus}/>"Report"
         </NavLink>
-        <NavLink section="trips" on.click={kept_trip.set_search("")}>
+        <NavLink section="trips" on.click={kept_in_tab.set_search("")}>
           <Icon name={icons.footprints}/>"My trips"
         </NavLink>
         <NavLink section="times"><Icon name={icons.timer}/>"Times"</NavLink>

@@ -11,7 +11,7 @@ import ../../src/map
 import ../../src/trips
 import ./empty_map { EmptyMap }
 import ./hill_map { HillMap }
-import ./kept_trip
+import ./kept_in_tab
 import ./landmark_picker { LandmarkPicker }
 import ./last_map { MapShell }
 import ./layout { Field }
@@ -22,7 +22,7 @@ import ./wording
 
 // Goes to this screen, with these landmarks already entered.
 pub fn open(stops: List<LandmarkId>) {
-  kept_trip.set_trip(TripDraft { trail: stops })
+  kept_in_tab.set_trip(TripDraft { trail: stops })
   router.push("/report")
 }
 
@@ -33,9 +33,9 @@ view ReportScreen() at "/report" in MapShell {
   <TripEntry
     network={@network}
     routes={@routes}
-    draft={kept_trip.trip}
-    on.change={kept_trip.set_trip(value)}
-    on.save={kept_trip.set_trip(trip_draft.blank)}
+    draft={kept_in_tab.trip}
+    on.change={kept_in_tab.set_trip(value)}
+    on.save={kept_in_tab.set_trip(trip_draft.blank)}
   />
 }
 

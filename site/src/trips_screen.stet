@@ -9,7 +9,7 @@ import widgets/menus
 import ../../share/arrows
 import ../../share/hill { longest_search }
 import ../../src/trips { ListedTrip }
-import ./kept_trip
+import ./kept_in_tab
 import ./layout { Field, Shell }
 import ./privacy_note { PrivacyNote }
 import ./report_screen
@@ -21,7 +21,7 @@ view TripsScreen(
   edit page_size: Int = 25,
 ) at "/trips" in Shell {
   live query = Query {
-    search: kept_trip.search,
+    search: kept_in_tab.search,
     filter: @filter,
     sort: @sort,
     page: @page,
@@ -51,14 +51,14 @@ view TripsScreen(
   var correcting: Text? = none  // a trip's id
 
   fn show(next: Query) {
-    kept_trip.set_search(next.search)
+    kept_in_tab.set_search(next.search)
     (@filter, @sort, @page, @page_size) = (next.filter, next.sort, next.page, next.page_size)
   }
 
   <title>"My trips"</title>
   <header>
     <h1>"My trips"</h1>
-    <a class="button primary" href="/report" on.click={kept_trip.start_afresh()}>"Report a trip"</a>
+    <a class="button primary" href="/report" on.click={kept_in_tab.start_trip_afresh()}>"Report a trip"</a>
   </header>
   <PrivacyNote/>
   if @latest.failure is some(error) { <p class="alert danger" role="alert">{error.message}</p> }
