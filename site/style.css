@@ -40,7 +40,6 @@
 .sign-in-again[open] { display: grid; gap: 1rem }
 .sign-in-again > .row { order: -1 }
 .sign-in-again::backdrop { background: var(--background) }
-fieldset[name=code] { display: contents }
 
 /* A map with a panel beside it, or under it on a phone */
 .beside-map { display: grid; gap: 1.5rem; grid-template-columns: minmax(0, 1fr); align-items: start }

@@ -1,31 +1,9 @@
-import test_tabs { BrowserTab, css, open_tab }
-import server/scenarios {
-  Checkpoint, Reply, TestClient, anonymous, as_user, becomes_true, checkpoint, last_as_reply,
-}
-import ./helpers/accounts { invited, joined, mailed_code, signed_in }
+import test_tabs { css, open_tab }
+import server/scenarios { anonymous }
+import ./helpers/accounts { joined, signed_in }
 import ./helpers/tabs { sign_in_by_form }
 import ./main { play }
 import ./people
-
-fn post_join(name: Str, code: Text?) -> Reply {
-  anonymous().post_call(Server.account.join(name, "{name}@example.com", "a-password", code))
-}
-
-pub fn join_by_form(tab: BrowserTab, name: Str) {
-  if not anyone_may_join {
-    _ = invited(name)
-    return sign_in_by_form(tab, name, "a-password")
-  }
-
-  tab.click("Create an account")
-  tab.type("Email", "{name}@example.com")
-  tab.type("Name", name)
-  tab.type("Password", "a-password")
-  since = checkpoint()
-  tab.click("Join")
-  tab.type("Code", mailed_code(name, since))
-  tab.click("Join")
-}
 
 test "signing in takes the right password, which its owner can change" with scenarios, test_tabs {
   play(() => {
@@ -41,21 +19,12 @@ test "signing in takes the right password, which its owner can change" with scen
   })
 }
 
-test "nobody joins without the code that was mailed to their address" with scenarios {
-  play(() => {
-    since = checkpoint()
-    _ = post_join("ann", none)
-    code = if anyone_may_join { mailed_code("ann", since) } else { "" }
-    refusal = if anyone_may_join { "That code is wrong" } else { "You need an invitation" }
-    expect post_join("bo", code).contains(refusal)
-    expect anonymous().send(Server.account.sign_in("bo@example.com", "a-password")) fails _
-  })
-}
-
-// The tests above follow `anyone_may_join`, so only this one would notice if it were turned on.
 test "nobody joins without an invitation" with scenarios {
   play(() => {
-    expect post_join("ann", none).status() == 403
+    details = `"name":"ann","email":"ann@example.com","password":"a-password"`
+    code = each("", `,"code":""`, `,"code":"123456"`)
+    reply = anonymous().post("/_calls/account/join", "\{{details}{code}}")
+    expect reply.status() == 403 and reply.contains("You need an invitation to join.")
     expect anonymous().send(Server.account.sign_in("ann@example.com", "a-password")) fails _
     expect signed_in("admin").send(Server.people.list()).size == 1
   })

@@ -58,7 +58,9 @@ view TripsScreen(
   <title>"My trips"</title>
   <header>
     <h1>"My trips"</h1>
-    <a class="button primary" href="/report" on.click={kept_in_tab.start_trip_afresh()}>"Report a trip"</a>
+    <a class="button primary" href="/report" on.click={kept_in_tab.start_trip_afresh()}>
+      "Report a trip"
+    </a>
   </header>
   <PrivacyNote/>
   if @latest.failure is some(error) { <p class="alert danger" role="alert">{error.message}</p> }
