@@ -30,12 +30,12 @@ pub fn ends(one: LandmarkId, other: LandmarkId) -> Ends {
   (min(one, other), max(one, other))
 }
 
-pub const most_stops = 60
+pub const longest_trail = 60
 pub const most_minutes = 600
 
 // The landmarks that a trip passed, in order.
-pub type Stops = List<LandmarkId>
-  where 2 <= it.size <= most_stops, "A trip passes from 2 to 60 landmarks."
+pub type Trail = List<LandmarkId>
+  where 2 <= it.size <= longest_trail, "A trip passes from 2 to 60 landmarks."
 
 pub type Minutes = Int where 1 <= it <= most_minutes, "Enter whole minutes, from 1 to 600."
 
@@ -48,13 +48,13 @@ pub type HalfMinutes = Size
 // A path, walked in one direction.
 pub data Leg { from: LandmarkId, to: LandmarkId }
 
-pub fn legs_of(stops: [LandmarkId]) -> List<Leg> {
-  claim result.size == max(stops.size - 1, 0)
-  claim every i, leg in result { leg.from == stops[i] and leg.to == stops[i + 1] }
+pub fn legs_of(trail: [LandmarkId]) -> List<Leg> {
+  claim result.size == max(trail.size - 1, 0)
+  claim every i, leg in result { leg.from == trail[i] and leg.to == trail[i + 1] }
 
-  List.filled_by(max(stops.size - 1, 0), i => Leg { from: stops[i], to: stops[i + 1] })
+  List.filled_by(max(trail.size - 1, 0), i => Leg { from: trail[i], to: trail[i + 1] })
 }
 
-pub fn stops_along(legs: [Leg]) -> List<LandmarkId> {
+pub fn trail_along(legs: [Leg]) -> List<LandmarkId> {
   legs[..min(1, legs.size)].map(leg => leg.from) + legs.map(leg => leg.to)
 }

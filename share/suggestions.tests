@@ -23,11 +23,11 @@ fn line(closed_from: LandmarkId? = none) -> Network {
   Network { landmarks, paths }
 }
 
-fn suggested(network: Network, routes: [List<LandmarkId>]) -> List<List<LandmarkId>> {
-  for_routes(network, routes).map(suggestion => suggestion.stops)
+fn suggested(network: Network, trails: [List<LandmarkId>]) -> List<List<LandmarkId>> {
+  for_trails(network, trails).map(suggestion => suggestion.trail)
 }
 
-test "an untimed leg is added to either end of the shortest route that it touches" {
+test "an untimed leg is added to either end of the shortest trail that it touches" {
   expect suggested(line(), [[3, 2, 3], [2, 3]]) == [[1, 2, 3], [2, 3, 4], [4, 3, 2, 3]]
   expect suggested(line(), []).is_empty()
 }
@@ -35,5 +35,5 @@ test "an untimed leg is added to either end of the shortest route that it touche
 test "nobody is sent along a closed path, or on a trip that's too long to report" {
   expect suggested(line(closed_from: 1), [[2, 3]]) == [[2, 3, 4]]
   expect suggested(line(closed_from: 2), [[2, 3]]).is_empty()
-  expect suggested(line(), [List.filled_by(most_stops, i => 2 + i % 2)]).is_empty()
+  expect suggested(line(), [List.filled_by(longest_trail, i => 2 + i % 2)]).is_empty()
 }

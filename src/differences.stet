@@ -18,7 +18,7 @@ pub spec fn pairs(tallies: [Tally], leg: Leg, most: Int) -> Int {
 
 pub spec fn pairs_with(longer: Tally, tallies: [Tally], leg: Leg, most: Int) -> Int {
   tallies.sum(shorter => {
-    if adds(longer.stops, shorter.stops, leg) { pairs_of(longer, shorter, most) } else { 0 }
+    if adds(longer.trail, shorter.trail, leg) { pairs_of(longer, shorter, most) } else { 0 }
   })
 }
 
@@ -45,7 +45,7 @@ pub spec fn has_evidence(tallies: [Tally], leg: Leg) -> Bool {
 spec fn is_evidence(longer: Tally, shorter: Tally, leg: Leg) -> Bool {
   longer.trips > 0
     and shorter.trips > 0
-    and adds(longer.stops, shorter.stops, leg)
+    and adds(longer.trail, shorter.trail, leg)
     and longer.minutes > shorter.minutes
 }
 
@@ -109,11 +109,11 @@ spec fn is_at_rank(tallies: [Tally], leg: Leg, minutes: Int, rank: Int) -> Bool 
 pub spec fn is_earned(tallies: [Tally], leg: Leg, timing: Timing) -> Bool {
   (timing.time is not none) == has_evidence(tallies, leg)
     and (timing.time is none
-      or any tally in tallies { tally.trips > 0 and walks(tally.stops, leg) })
+      or any tally in tallies { tally.trips > 0 and walks(tally.trail, leg) })
 }
 
-spec fn walks(stops: [LandmarkId], leg: Leg) -> Bool {
-  any i in 1..stops.size { stops[i - 1] == leg.from and stops[i] == leg.to }
+spec fn walks(trail: [LandmarkId], leg: Leg) -> Bool {
+  any i in 1..trail.size { trail[i - 1] == leg.from and trail[i] == leg.to }
 }
 
 pub proof fn times_are_earned(tallies: [Tally], leg: Leg, timing: Timing) {

@@ -22,7 +22,7 @@ pub fn learn(tallies: [Tally]) -> Map<Leg, Evidence> {
     prove recorded(result, leg, hill.most_minutes - 1) == evidence.set_aside + evidence.size()
   }
 
-  by_stops = grouped_by_stops(tallies)
+  by_trail = grouped_by_trail(tallies)
   var learned = Map<Leg, Evidence>()
   for at, longer in tallies {
     invariant every leg: Leg, most: Bound {
@@ -33,9 +33,9 @@ pub fn learn(tallies: [Tally]) -> Map<Leg, Evidence> {
     }
 
     spec before = learned
-    (first, last) = cuts(longer.stops)
-    subtract(edit learned, longer, first, by_stops)
-    subtract(edit learned, longer, last, by_stops)
+    (first, last) = cuts(longer.trail)
+    subtract(edit learned, longer, first, by_trail)
+    subtract(edit learned, longer, last, by_trail)
     prove every leg: Leg, most: Bound {
       if leg.from != leg.to {
         recorded(learned, leg, most)
@@ -43,25 +43,25 @@ pub fn learn(tallies: [Tally]) -> Map<Leg, Evidence> {
       }
     } by {
       pairs_by_cut(longer, tallies, first, last, leg, most)
-      prove group(by_stops, first.rest) == tallies.filter(it => it.stops == first.rest)
-      prove group(by_stops, last.rest) == tallies.filter(it => it.stops == last.rest)
+      prove group(by_trail, first.rest) == tallies.filter(it => it.trail == first.rest)
+      prove group(by_trail, last.rest) == tallies.filter(it => it.trail == last.rest)
     }
   }
 
   learned
 }
 
-type ByStops = Map<List<LandmarkId>, List<Tally>>
+type ByTrail = Map<List<LandmarkId>, List<Tally>>
 
-spec fn group(by_stops: ByStops, stops: List<LandmarkId>) -> [Tally] { by_stops.get(stops) else [] }
+spec fn group(by_trail: ByTrail, trail: List<LandmarkId>) -> [Tally] { by_trail.get(trail) else [] }
 
-fn grouped_by_stops(tallies: [Tally]) -> ByStops {
-  claim every stops: List<LandmarkId> {
-    group(result, stops) == tallies.filter(it => it.stops == stops)
+fn grouped_by_trail(tallies: [Tally]) -> ByTrail {
+  claim every trail: List<LandmarkId> {
+    group(result, trail) == tallies.filter(it => it.trail == trail)
   }
 
-  var groups = ByStops()
-  for tally in tallies { groups.get_or_insert(tally.stops, []).push(tally) }
+  var groups = ByTrail()
+  for tally in tallies { groups.get_or_insert(tally.trail, []).push(tally) }
   groups
 }
 
@@ -71,14 +71,14 @@ pub spec fn recorded(learned: Map<Leg, Evidence>, leg: Leg, most: Bound) -> Int 
 }
 
 // Records the difference between `longer` and each trip that's the rest of this cut.
-fn subtract(edit learned: Map<Leg, Evidence>, longer: Tally, cut: Cut, by_stops: ByStops) {
+fn subtract(edit learned: Map<Leg, Evidence>, longer: Tally, cut: Cut, by_trail: ByTrail) {
   claim every leg: Leg, most: Bound {
     recorded(learned, leg, most)
       == recorded(old learned, leg, most)
-        + (if leg == cut.leg { pairs_among(longer, group(by_stops, cut.rest), most) } else { 0 })
+        + (if leg == cut.leg { pairs_among(longer, group(by_trail, cut.rest), most) } else { 0 })
   }
 
-  matching = by_stops.get(cut.rest) else return
+  matching = by_trail.get(cut.rest) else return
   if not learned.has(cut.leg) { learned[cut.leg] = Evidence() }
   edit evidence = learned[cut.leg]
   for at, shorter in matching {
@@ -96,20 +96,20 @@ spec fn pairs_among(longer: Tally, matching: [Tally], most: Int) -> Int {
 }
 
 // The legs for which this trip and some other have a positive difference.
-pub fn legs_taught(tallies: [Tally], stops: [LandmarkId], minutes: Int) -> List<Leg> {
+pub fn legs_taught(tallies: [Tally], trail: [LandmarkId], minutes: Int) -> List<Leg> {
   claim every leg: Leg {
     result.has(leg) == any other in tallies {
-      (adds(stops, other.stops, leg) and minutes > other.minutes)
-        or (adds(other.stops, stops, leg) and other.minutes > minutes)
+      (adds(trail, other.trail, leg) and minutes > other.minutes)
+        or (adds(other.trail, trail, leg) and other.minutes > minutes)
     }
   }
 
   var legs = List<Leg>()
   for other in tallies {
     leg = if other.minutes < minutes {
-      added_leg(stops, other.stops)
+      added_leg(trail, other.trail)
     } else if other.minutes > minutes {
-      added_leg(other.stops, stops)
+      added_leg(other.trail, trail)
     } else {
       none
     }
@@ -140,22 +140,22 @@ fn added_leg(longer: [LandmarkId], shorter: [LandmarkId]) -> Leg? {
 data Cut { leg: Leg, rest: List<LandmarkId> }
 
 // Taking a leg from the middle would leave two trips, so it can only come off an end.
-fn cuts(stops: [LandmarkId]) -> (Cut, Cut) {
-  require stops.size >= 2
-  claim are_cuts(stops, result.0, result.1)
+fn cuts(trail: [LandmarkId]) -> (Cut, Cut) {
+  require trail.size >= 2
+  claim are_cuts(trail, result.0, result.1)
 
-  last = stops.size - 1
+  last = trail.size - 1
   (
-    Cut { leg: Leg { from: stops[0], to: stops[1] }, rest: stops[1..] },
-    Cut { leg: Leg { from: stops[last - 1], to: stops[last] }, rest: stops[..last] },
+    Cut { leg: Leg { from: trail[0], to: trail[1] }, rest: trail[1..] },
+    Cut { leg: Leg { from: trail[last - 1], to: trail[last] }, rest: trail[..last] },
   )
 }
 
 // Whether these are the only ways to take a leg off, and don't give the same pair twice.
-spec fn are_cuts(stops: [LandmarkId], first: Cut, last: Cut) -> Bool {
+spec fn are_cuts(trail: [LandmarkId], first: Cut, last: Cut) -> Bool {
   (first.leg != last.leg or first.rest != last.rest or first.leg.from == first.leg.to)
     and every shorter: List<LandmarkId>, leg: Leg {
-      adds(stops, shorter, leg)
+      adds(trail, shorter, leg)
         == ((leg == first.leg and shorter == first.rest)
           or (leg == last.leg and shorter == last.rest))
     }
@@ -163,11 +163,11 @@ spec fn are_cuts(stops: [LandmarkId], first: Cut, last: Cut) -> Bool {
 
 spec fn pairs_from(longer: Tally, tallies: [Tally], cut: Cut, leg: Leg, most: Int) -> Int {
   if cut.leg != leg { return 0 }
-  pairs_among(longer, tallies.filter(it => it.stops == cut.rest), most)
+  pairs_among(longer, tallies.filter(it => it.trail == cut.rest), most)
 }
 
 proof fn pairs_by_cut(longer: Tally, tallies: [Tally], first: Cut, last: Cut, leg: Leg, most: Int) {
-  require are_cuts(longer.stops, first, last), leg.from != leg.to
+  require are_cuts(longer.trail, first, last), leg.from != leg.to
   claim pairs_with(longer, tallies, leg, most)
     == pairs_from(longer, tallies, first, leg, most) + pairs_from(longer, tallies, last, leg, most)
 

@@ -1,7 +1,7 @@
-import ../share/hill { HalfMinutes, Minutes, Stops }
+import ../share/hill { HalfMinutes, Minutes, Trail }
 
-fn trip(stops: Stops, minutes: Minutes, trips: Size = 1) -> Tally {
-  Tally { stops, minutes, trips }
+fn trip(trail: Trail, minutes: Minutes, trips: Size = 1) -> Tally {
+  Tally { trail, minutes, trips }
 }
 
 // The learned time, in half minutes.
@@ -20,7 +20,7 @@ test "a trip of one leg isn't a difference" {
 }
 
 test "trips that differ by more than one added leg aren't compared" {
-  other: Stops = each([1, 2, 3, 4, 5], [1, 4, 2, 3], [1, 2, 4], [4, 3, 2, 1], [5, 1, 2, 3, 4])
+  other: Trail = each([1, 2, 3, 4, 5], [1, 4, 2, 3], [1, 2, 4], [4, 3, 2, 1], [5, 1, 2, 3, 4])
   expect learn([trip([1, 2, 3], 4), trip(other, 20)]).size == 0
 }
 
@@ -49,7 +49,7 @@ test "a trip teaches the legs by which it's slower than a shorter trip, or quick
 
 // ## Against a plain model
 
-type FewStops = List<Place> where 2 <= it.size <= 4
+type ShortTrail = List<Place> where 2 <= it.size <= 4
 type Place = Int where 1 <= it <= 3
 type FewMinutes = Int where 1 <= it <= 12
 type FewTrips = Int where 1 <= it <= 3
@@ -60,7 +60,7 @@ fn differences_by_hand(tallies: [Tally], leg: Leg) -> List<Int> {
   var differences = List<Int>()
   for longer in every_trip {
     for shorter in every_trip {
-      (more, fewer) = (hill.legs_of(longer.stops), hill.legs_of(shorter.stops))
+      (more, fewer) = (hill.legs_of(longer.trail), hill.legs_of(shorter.trail))
       just_the_leg: List<Leg> = [leg]
       if more == fewer + just_the_leg or more == just_the_leg + fewer {
         differences.push(longer.minutes - shorter.minutes)
@@ -72,12 +72,12 @@ fn differences_by_hand(tallies: [Tally], leg: Leg) -> List<Int> {
 }
 
 test "learning agrees with comparing every two trips" (
-  drawn: List<(FewStops, FewMinutes, FewTrips)>,
+  drawn: List<(ShortTrail, FewMinutes, FewTrips)>,
 ) {
   // No path joins a landmark to itself, so the server refuses a trip that stands still.
   tallies = drawn
-    .map(((stops, minutes, trips)) => trip(stops.map(id => Int(id)), minutes, trips))
-    .filter(tally => hill.legs_of(tally.stops).all(leg => leg.from != leg.to))
+    .map(((trail, minutes, trips)) => trip(trail.map(id => Int(id)), minutes, trips))
+    .filter(tally => hill.legs_of(tally.trail).all(leg => leg.from != leg.to))
   learned = learn(tallies)
 
   for from in 1..=3 {

@@ -1,8 +1,8 @@
 // The whole server against a plain list of trips. The proofs go from trips to tallies, and from
-// tallies to times. This goes all the way, through the routes, the store and restarts.
+// tallies to times. This goes all the way, through the calls, the store and restarts.
 import calls { Edit, Seen }
 import server/scenarios { TestClient, kill, start, wait }
-import ../share/hill { LandmarkId, Leg, Stops }
+import ../share/hill { LandmarkId, Leg, Trail }
 import ../share/network { PathDetails, Timing }
 import ./helpers/accounts { id_of, joined }
 import ./helpers/hillside { bakery, chapel, depot, draw_hillside }
@@ -16,9 +16,9 @@ import ./trips
 type Courier = ann | bo
 
 // These overlap in every way that's possible on Flour Lane and Bell Steps.
-type Route = lane | steps | both | steps_down | both_down | there_and_back | twice_up
+type Walk = lane | steps | both | steps_down | both_down | there_and_back | twice_up
 
-table Route.stops(self) -> Stops {
+table Walk.trail(self) -> Trail {
   :lane           => [depot, bakery]
   :steps          => [bakery, chapel]
   :both           => [depot, bakery, chapel]
@@ -31,7 +31,7 @@ table Route.stops(self) -> Stops {
 type FewMinutes = Int where 1 <= it <= 6
 
 type Action =
-  | report(Courier, Route, FewMinutes)
+  | report(Courier, Walk, FewMinutes)
   | correct_latest(Courier, FewMinutes)
   | delete_oldest(Courier)
   | remove_and_invite_again(Courier)
@@ -40,15 +40,15 @@ type Action =
 
 type Actions = List<Action> where it.size <= 14
 
-data ModelTrip { courier: Courier, stops: List<LandmarkId>, minutes: Int }
+data ModelTrip { courier: Courier, trail: List<LandmarkId>, minutes: Int }
 
 fn timing_by_hand(model: [ModelTrip], leg: Leg) -> Timing {
   var all = List<Int>()
   for longer in model {
     for shorter in model {
-      (more, size) = (longer.stops, longer.stops.size)
-      is_first = more[1..] == shorter.stops and Leg { from: more[0], to: more[1] } == leg
-      is_last = more[..size - 1] == shorter.stops
+      (more, size) = (longer.trail, longer.trail.size)
+      is_first = more[1..] == shorter.trail and Leg { from: more[0], to: more[1] } == leg
+      is_last = more[..size - 1] == shorter.trail
         and Leg { from: more[size - 2], to: more[size - 1] } == leg
       if is_first or is_last { all.push(longer.minutes - shorter.minutes) }
     }
@@ -71,9 +71,9 @@ fn act(
   edit model: List<ModelTrip>,
 ) {
   match action {
-    :report(courier, route, minutes) => {
-      report(clients[Int(courier)], route.stops(), minutes)
-      model.push(ModelTrip { courier, stops: route.stops(), minutes })
+    :report(courier, walk, minutes) => {
+      report(clients[Int(courier)], walk.trail(), minutes)
+      model.push(ModelTrip { courier, trail: walk.trail(), minutes })
     }
     :correct_latest(courier, minutes) => {
       at = model.find_last_where(trip => trip.courier == courier) else return
@@ -130,7 +130,7 @@ test "the times, and each courier's trips, agree with a plain list" (actions: Ac
 
       for courier in Courier.all {
         listed = trips_of(clients[Int(courier)])
-          .map(it => ModelTrip { courier, stops: it.stops, minutes: it.minutes })
+          .map(it => ModelTrip { courier, trail: it.trail, minutes: it.minutes })
         expect listed.reversed() == model.filter(trip => trip.courier == courier)
       }
     }

@@ -101,7 +101,7 @@ test "the part stays as it was opened though the plan changes, and is saved and 
     tab.set_network(each(:ok, :lost_request(1), :lost_reply(1), :repeat(5s)))
     save(tab, "11")
     wait(45s)
-    expect trips_of(ann).map(trip => trip.stops) == [[depot, bakery, chapel]]
+    expect trips_of(ann).map(trip => trip.trail) == [[depot, bakery, chapel]]
     expect tab.texts(css(".ticks p")) == ["Done: Chapel."]
     tab.visit("/report/part")
     expect tab.is_visible("There's no part to report")

@@ -5,7 +5,7 @@
 import calls { Edit, Seen }
 import extra/data_table { Query }
 import server/backend { Tx, User }
-import ../share/hill { Minutes, Stops }
+import ../share/hill { Minutes, Trail }
 import ./access
 import ./map
 import ./state { State, Trips }
@@ -42,7 +42,7 @@ pub fn list_hides_who_and_when(
   proof_only(not are_own_kept or identical(before, after))
 }
 
-pub fn routes_hide_who_and_when(edit db: State, user: User, take others: Trips) -> ProofOnly<Bool>
+pub fn trails_hide_who_and_when(edit db: State, user: User, take others: Trips) -> ProofOnly<Bool>
     fails nothing {
   claim result
 
@@ -70,14 +70,14 @@ pub fn report_hides_who_and_when(
   edit other: State,
   edit tx: Tx,
   edit other_tx: Tx,
-  stops: Stops,
+  trail: Trail,
   minutes: Minutes,
 ) -> ProofOnly<Bool> fails nothing {
   claim result
 
   spec were_alike = differ_only_in_trips(one, other)
-  reply = outcome(() => trips.report(edit one, edit tx, stops, minutes))
-  other_reply = outcome(() => trips.report(edit other, edit other_tx, stops, minutes))
+  reply = outcome(() => trips.report(edit one, edit tx, trail, minutes))
+  other_reply = outcome(() => trips.report(edit other, edit other_tx, trail, minutes))
   proof_only(not were_alike or (identical(reply, other_reply) and differ_only_in_trips(one, other)))
 }
 
@@ -127,8 +127,8 @@ spec fn differ_only_in_trips(one: State, other: State) -> Bool {
   identical(other, State { ..one, trips: other.trips })
 }
 
-// The stops and minutes of the user's own trip with this id, if they have one.
-spec fn walked(db: State, user: User, id: Str) -> (Stops, Minutes)? {
+// The trail and the minutes of the user's own trip with this id, if they have one.
+spec fn walked(db: State, user: User, id: Str) -> (Trail, Minutes)? {
   trip = try access.own(user, try db.trips.row((user.id, id)))
-  (trip.stops, trip.minutes)
+  (trip.trail, trip.minutes)
 }

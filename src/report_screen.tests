@@ -35,7 +35,7 @@ test "a courier enters a trip a landmark at a time, and is told what it helps to
     save(tab, "11")
     expect tab.is_visible("Trip saved. It helps to time Bakery → Chapel.") and trail(tab).is_empty()
     expect tab.texts(css(".tag"))[1] == "↑7 ↓?"
-    expect trips_of(ann).map(trip => (trip.stops, Int(trip.minutes)))
+    expect trips_of(ann).map(trip => (trip.trail, Int(trip.minutes)))
       == [([depot, bakery, chapel], 11)]
   })
 }
@@ -118,8 +118,8 @@ test "whatever is pressed during a save, the trip that's shown is saved or stays
     shown = trail(tab)
     wait(45s)
     [saved] = ann.send(Server.trips.mine(Query {})).rows else never
-    expect saved.stop_names == ["Depot", "Bakery"]
-    expect shown == saved.stop_names or trail(tab) == shown
+    expect saved.trail_names == ["Depot", "Bakery"]
+    expect shown == saved.trail_names or trail(tab) == shown
   })
 }
 

@@ -4,7 +4,7 @@ import server/private_rows { Private }
 import server/saved_state
 import server/store
 import ../share/hill {
-  Ends, LandmarkId, LandmarkName, Leg, Minutes, PathKind, PathName, Spot, Stops,
+  Ends, LandmarkId, LandmarkName, Leg, Minutes, PathKind, PathName, Spot, Trail,
 }
 import ../share/network { PathDetails }
 import ../share/reading { as_read }
@@ -37,25 +37,29 @@ pub PathIndexes is store.Indexes<Ends, Path> {
   }
 }
 
-pub data Trip { stops: Stops, minutes: Minutes, reported_at: Moment }
+pub data Trip { trail: Trail, minutes: Minutes, reported_at: Moment }
 
 // The courier's id and then the trip's, so that a courier's trips are together, oldest first.
 pub type TripKey = (Text, Text)
 
-// How many trips passed just these stops in just these minutes. Times are learned from tallies,
+// How many trips took just this trail in just these minutes. Times are learned from tallies,
 // which don't say who or when, so the code that learns never has to open anyone's trips.
-pub data Tally { stops: Stops, minutes: Minutes, trips: Size }
+pub data Tally { trail: Trail, minutes: Minutes, trips: Size }
 
-fn tally_key(stops: Stops, minutes: Minutes) -> (Text, Int) {
+// A trail is saved under the name that it had at first.
+pub Trip is store.Row { trail as "stops" }
+pub Tally is store.Row { trail as "stops" }
+
+fn tally_key(trail: Trail, minutes: Minutes) -> (Text, Int) {
   claim never panics
-  claim result.0 == spelled(stops) and result.1 == minutes
+  claim result.0 == spelled(trail) and result.1 == minutes
 
   // With `join`, the prover couldn't tell that this always returns, which the rules' proofs need.
-  var text = "{stops[0]}"
-  for i in 1..stops.size {
-    invariant text == spelled(stops[..i]) and text.size <= 21 * i
+  var text = "{trail[0]}"
+  for i in 1..trail.size {
+    invariant text == spelled(trail[..i]) and text.size <= 21 * i
 
-    text.add(" {stops[i]}")
+    text.add(" {trail[i]}")
   }
 
   (text, minutes)
@@ -66,31 +70,31 @@ fn saved_tally_key(stored: Private<Trip>) -> (Text, Int) {
   claim never panics
 
   trip = stored.read(private_rows.read_as(stored.owner)) else panic("its owner may read it")
-  tally_key(trip.stops, trip.minutes)
+  tally_key(trip.trail, trip.minutes)
 }
 
-spec fn spelled(stops: [LandmarkId]) -> [u8] { stops.map(id => signed_decimal(id)).join(" ") }
+spec fn spelled(trail: [LandmarkId]) -> [u8] { trail.map(id => signed_decimal(id)).join(" ") }
 
-proof fn spelling_splits(stops: [LandmarkId]) {
-  require stops.size > 0
-  claim spelled(stops).parts(' ') == stops.map(id => signed_decimal(id))
+proof fn spelling_splits(trail: [LandmarkId]) {
+  require trail.size > 0
+  claim spelled(trail).parts(' ') == trail.map(id => signed_decimal(id))
 
-  last = stops.size - 1
-  prove not signed_decimal(stops[last]).has(' ')
+  last = trail.size - 1
+  prove not signed_decimal(trail[last]).has(' ')
   if last > 0 {
-    spelling_splits(stops[..last])
-    prove spelled(stops) == spelled(stops[..last]) + [' '] + signed_decimal(stops[last])
-    parts_join(spelled(stops[..last]), ' ', signed_decimal(stops[last]))
+    spelling_splits(trail[..last])
+    prove spelled(trail) == spelled(trail[..last]) + [' '] + signed_decimal(trail[last])
+    parts_join(spelled(trail[..last]), ' ', signed_decimal(trail[last]))
   }
 }
 
 // The rules and the code both call `tally_key`, so only this would notice if it mixed up two trips.
 pub proof fn only_like_trips_share_a_tally(one: Trip, other: Trip) {
-  claim (tally_key(one.stops, one.minutes) == tally_key(other.stops, other.minutes))
-    == (one.stops == other.stops and one.minutes == other.minutes)
+  claim (tally_key(one.trail, one.minutes) == tally_key(other.trail, other.minutes))
+    == (one.trail == other.trail and one.minutes == other.minutes)
 
-  spelling_splits(one.stops)
-  spelling_splits(other.stops)
+  spelling_splits(one.trail)
+  spelling_splits(other.trail)
 }
 
 pub type Landmarks = store.Table<LandmarkId, Landmark, store.InMemory, LandmarkIndexes>
@@ -166,8 +170,8 @@ pub State is saved_state.Stored {
     reader = private_rows.read_as(tx.user_id)
     follow_paths = trips.all_new_values(
       before.trips,
-      trip => trip.read(reader)?.stops,
-      stops => stops is some(passed) and after.missing_leg(passed) is none,
+      trip => trip.read(reader)?.trail,
+      trail => trail is some(passed) and after.missing_leg(passed) is none,
     )
     kept_to_paths = tx.keeps_rule("a trip follows the paths on the map", follow_paths)
     proved require kept_to_paths
@@ -206,10 +210,10 @@ pub State is saved_state.Stored {
 
     match_keys = tallies.all_changes(before.tallies, (key, _, new_tally) => {
       tally = new_tally else return true
-      key == tally_key(tally.stops, tally.minutes)
+      key == tally_key(tally.trail, tally.minutes)
     })
 
-    kept_keys = checks.keeps_rule("a tally has its trips' stops and minutes", match_keys)
+    kept_keys = checks.keeps_rule("a tally has its trips' trail and minutes", match_keys)
     proved require kept_keys
 
     // An empty tally would let a deleted trip go on showing in what other trips "help to time".
@@ -241,22 +245,22 @@ fn State.is_on_map(self, id: LandmarkId) -> Bool {
   @landmarks.get(id) is some(landmark) and not landmark.is_removed
 }
 
-// Returns the first step from one stop to the next that no path makes.
-pub fn State.missing_leg(self, stops: Stops) -> Leg? {
+// Returns the first step from one landmark to the next that no path makes.
+pub fn State.missing_leg(self, trail: Trail) -> Leg? {
   // The rules and the code both call this, so only this claim would notice a mistake in it.
   claim (result is none)
-    == (every i in 1..stops.size { @paths.has(hill.ends(stops[i - 1], stops[i])) })
+    == (every i in 1..trail.size { @paths.has(hill.ends(trail[i - 1], trail[i])) })
 
-  hill.legs_of(stops).first_where(leg => not @paths.has(hill.ends(leg.from, leg.to)))
+  hill.legs_of(trail).first_where(leg => not @paths.has(hill.ends(leg.from, leg.to)))
 }
 
 // Call this with 1 for a trip that's saved, and with -1 for one that's deleted.
 pub fn State.tally(edit self, trip: Trip, change: Int) {
-  key = tally_key(trip.stops, trip.minutes)
+  key = tally_key(trip.trail, trip.minutes)
   count = (@tallies.get(key)?.trips else 0) + change
   if count == 0 {
     @tallies.remove(key)
   } else {
-    @tallies.put(key, Tally { stops: trip.stops, minutes: trip.minutes, trips: count })
+    @tallies.put(key, Tally { trail: trip.trail, minutes: trip.minutes, trips: count })
   }
 }

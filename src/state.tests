@@ -20,12 +20,12 @@ fn sample_state() -> State {
   sample
 }
 
-fn trip(stops: Stops) -> Trip { Trip { stops, minutes: 5, reported_at: Moment.epoch() } }
+fn trip(trail: Trail) -> Trip { Trip { trail, minutes: 5, reported_at: Moment.epoch() } }
 
 // Saves a trip with none of the checks that reporting one makes.
-fn save_trip(edit db: State, courier: Str, id: Str, stops: Stops) {
-  db.trips.insert((courier, id), Private(courier, trip(stops)))
-  db.tally(trip(stops), 1)
+fn save_trip(edit db: State, courier: Str, id: Str, trail: Trail) {
+  db.trips.insert((courier, id), Private(courier, trip(trail)))
+  db.tally(trip(trail), 1)
 }
 
 fn delete_first_trip(edit db: State) {
@@ -113,8 +113,8 @@ test "changing the map changes no trip" {
 
 test "a trip follows the paths on the map" {
   expect broken_rule("bo", :courier, db => save_trip(edit db, "bo", "next", [2, 1, 2])) is none
-  stops: Stops = each([1, 3], [3, 2, 1], [1, 2, 3], [1, 1])
-  expect broken_rule("bo", :courier, db => save_trip(edit db, "bo", "next", stops))
+  trail: Trail = each([1, 3], [3, 2, 1], [1, 2, 3], [1, 1])
+  expect broken_rule("bo", :courier, db => save_trip(edit db, "bo", "next", trail))
     == "a trip follows the paths on the map"
 }
 
@@ -125,7 +125,7 @@ test "each trip is tallied exactly once" {
 }
 
 test "a tally goes when its last trip does" {
-  empty = Tally { stops: [2, 1], minutes: 5, trips: 0 }
+  empty = Tally { trail: [2, 1], minutes: 5, trips: 0 }
   expect broken_rule("ann", :courier, db => db.tallies.put(tally_key([2, 1], 5), empty))
     == "a tally goes when its last trip does"
 }
@@ -136,8 +136,8 @@ test tally_key {
   [12, 3, 1], 9 => ("12 3 1", 9)
 }
 
-test "a tally has its trips' stops and minutes" {
-  reversed = Tally { stops: [2, 1], minutes: 5, trips: 1 }
+test "a tally has its trips' trail and minutes" {
+  reversed = Tally { trail: [2, 1], minutes: 5, trips: 1 }
   expect broken_rule("ann", :courier, db => db.tallies.put(tally_key([1, 2], 5), reversed))
-    == "a tally has its trips' stops and minutes"
+    == "a tally has its trips' trail and minutes"
 }

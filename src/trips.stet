@@ -1,31 +1,36 @@
 // A courier's own trips.
 import calls { Edit, Seen }
 import fields
+import json { Json }
 import text_search
 import extra/data_table { Query, ServerPage }
 import server/backend { Tx, User }
 import server/private_rows { Private }
 import ../share/arrows
-import ../share/hill { LandmarkId, Leg, Minutes, Stops, longest_search }
+import ../share/hill { LandmarkId, Leg, Minutes, Trail, longest_search }
 import ./access
 import ./learning
 import ./map
 import ./state { Landmarks, Paths, State, Tally }
 
 // A trip as its courier saw it when they chose to delete it.
-pub data Trip { key id: Text, stops: List<LandmarkId>, minutes: Minutes }
+pub data Trip { key id: Text, trail: List<LandmarkId>, minutes: Minutes }
 
 pub data ListedTrip {
   trip: Trip,
-  stop_names: List<Text>,
+  trail_names: List<Text>,
   reported_at: Moment,
   helps_to_time: List<Text>,
 }
 
 pub ListedTrip is fields.Fields
 
+// Calls keep the names that they've always had for a trail.
+pub Trip is Json { trail as "stops" }
+pub ListedTrip is Json { trail_names as "stop_names" }
+
 fn shown(id: Str, saved: state.Trip) -> Trip {
-  Trip { id, stops: saved.stops, minutes: saved.minutes }
+  Trip { id, trail: saved.trail, minutes: saved.minutes }
 }
 
 // Reading one of a query's texts takes time that grows with the square of its length.
@@ -51,7 +56,7 @@ fn page_of(
     named = Set.of(
       landmarks.all().keys().filter(id => text_search.contains(map.name_of(landmarks, id), word))
     )
-    found.retain(((_, saved)) => saved.stops.any(stop => named.has(stop)))
+    found.retain(((_, saved)) => saved.trail.any(id => named.has(id)))
   }
 
   if not query.order("-reported_at").is_descending { found.reverse() }
@@ -67,10 +72,10 @@ fn listed(
   id: Str,
   saved: state.Trip,
 ) -> ListedTrip {
-  taught = learning.legs_taught(tallies, saved.stops, saved.minutes)
+  taught = learning.legs_taught(tallies, saved.trail, saved.minutes)
   ListedTrip {
     trip: shown(id, saved),
-    stop_names: saved.stops.map(stop => map.name_of(landmarks, stop)),
+    trail_names: saved.trail.map(it => map.name_of(landmarks, it)),
     reported_at: saved.reported_at,
     helps_to_time: taught
       .filter(leg => paths.has(hill.ends(leg.from, leg.to)))
@@ -81,25 +86,25 @@ fn listed(
   }
 }
 
-const most_recent_routes = 50
+const most_recent_trails = 50
 
-// The different routes that the user has taken, latest first.
+// The different trails that the user has taken, latest first. Report lists them as recent routes.
 export query recent_routes(user: User, db: State) -> List<List<LandmarkId>> {
-  different_routes(access.own_trips(db, user))
+  different_trails(access.own_trips(db, user))
 }
 
-fn different_routes(own: [(Text, state.Trip)]) -> List<List<LandmarkId>> {
-  var routes = List<List<LandmarkId>>()
+fn different_trails(own: [(Text, state.Trip)]) -> List<List<LandmarkId>> {
+  var trails = List<List<LandmarkId>>()
   for (_, saved) in own {
-    if not routes.has(saved.stops) { routes.push(saved.stops) }
-    if routes.size == most_recent_routes { break }
+    if not trails.has(saved.trail) { trails.push(saved.trail) }
+    if trails.size == most_recent_trails { break }
   }
 
-  routes
+  trails
 }
 
-// Returns the legs that the trip helps to time.
-export mutation report(edit db: State, edit tx: Tx, stops: Stops, minutes: Minutes) -> List<Leg> {
+// Returns the legs that the trip helps to time. Callers send its trail as `stops`.
+export mutation report(edit db: State, edit tx: Tx, stops: Trail, minutes: Minutes) -> List<Leg> {
   // A trip that follows the paths is never refused, and it's saved as it was reported.
   claim succeeds == ((old db).missing_leg(stops) is none)
   claim if succeeds {
@@ -108,7 +113,7 @@ export mutation report(edit db: State, edit tx: Tx, stops: Stops, minutes: Minut
       (old db).trips.row(key) is none
         and db.trips.differs_only_at((old db).trips, key)
         and db.trips.row(key)
-          == Private(tx.user_id, state.Trip { stops, minutes, reported_at: tx.now })
+          == Private(tx.user_id, state.Trip { trail: stops, minutes, reported_at: tx.now })
     }
   }
 
@@ -117,7 +122,7 @@ export mutation report(edit db: State, edit tx: Tx, stops: Stops, minutes: Minut
     fail calls.invalid("The map has no path from {from} to {to}.")
   }
 
-  trip = state.Trip { stops, minutes, reported_at: tx.now }
+  trip = state.Trip { trail: stops, minutes, reported_at: tx.now }
   db.tally(trip, 1)
   id = tx.new_id()
   db.trips.insert((tx.user_id, id), Private(tx.user_id, trip))

@@ -15,12 +15,22 @@ test "a courier reports, corrects and deletes a trip" {
     [mistyped] = trips_of(ann) else never
     _ = ann.send(Server.trips.correct(mistyped.id, Edit.of(90, 9)))
     [corrected] = trips_of(ann) else never
-    expect corrected.stops == [depot, bakery, chapel] and corrected.minutes == 9
+    expect corrected.trail == [depot, bakery, chapel] and corrected.minutes == 9
 
     expect ann.send(Server.trips.delete(Seen.of(mistyped))) fails e
       and e.code == "changed_elsewhere"
     ann.send(Server.trips.delete(Seen.of(corrected)))
     expect trips_of(ann).is_empty()
+  })
+}
+
+test "calls take and send a trail under the names that they always have" {
+  play(() => {
+    (_, ann) = (draw_hillside(), joined("ann"))
+    caller = ann.with_header("idempotency-key", "first-trip")
+    expect caller.post("/_calls/trips/report", `{"stops":[1,2],"minutes":4}`).status() == 200
+    listed = ann.post("/_calls/trips/mine", `{"query":{}}`)
+    expect listed.contains(`"stops":[1,2],"minutes":4},"stop_names":["Depot","Bakery"]`)
   })
 }
 
@@ -62,7 +72,7 @@ test "a trip outlasts its path and its landmark, and can still be corrected" {
     dispatcher.send(Server.landmarks.remove(Seen.of((depot, "Depot"))))
 
     _ = ann.send(Server.trips.correct(trips_of(ann)[0].id, Edit.of(4, 5)))
-    expect ann.send(Server.trips.mine(Query {})).rows[0].stop_names == ["Depot", "Bakery"]
+    expect ann.send(Server.trips.mine(Query {})).rows[0].trail_names == ["Depot", "Bakery"]
     expect report(ann, [depot, bakery], 4) fails _
   })
 }

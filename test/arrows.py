@@ -117,8 +117,8 @@ def check(tab):
         call("landmarks/add", name=name, spot={"across": 50, "height": 40 * i})
     for id in [1, 2]:
         call("paths/add", **{"from": id, "to": id + 1, "details": {"name": "", "kind": "alley"}})
-    for stops, minutes in [([1, 2], 4), ([1, 2, 3], 11), ([2, 1], 2), ([3, 2, 1], 5)]:
-        call("trips/report", stops=stops, minutes=minutes)
+    for trail, minutes in [([1, 2], 4), ([1, 2, 3], 11), ([2, 1], 2), ([3, 2, 1], 5)]:
+        call("trips/report", stops=trail, minutes=minutes)
 
     become_phone(tab)
     sign_in_as_admin(tab)

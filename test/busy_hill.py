@@ -14,12 +14,12 @@ TRIPS = int(os.environ.get("TRIPS", 10_000))
 
 
 def positive_differences(trips):
-    minutes_by_stops, by_leg = collections.defaultdict(list), collections.defaultdict(list)
-    for stops, minutes in trips:
-        minutes_by_stops[stops].append(minutes)
-    for stops, minutes in trips:
-        for leg, rest in [(stops[:2], stops[1:]), (stops[-2:], stops[:-1])]:
-            by_leg[leg] += [minutes - other for other in minutes_by_stops[rest] if minutes > other]
+    minutes_by_trail, by_leg = collections.defaultdict(list), collections.defaultdict(list)
+    for trail, minutes in trips:
+        minutes_by_trail[trail].append(minutes)
+    for trail, minutes in trips:
+        for leg, rest in [(trail[:2], trail[1:]), (trail[-2:], trail[:-1])]:
+            by_leg[leg] += [minutes - other for other in minutes_by_trail[rest] if minutes > other]
     return by_leg
 
 

@@ -24,8 +24,8 @@ def map_if_it_loads():
 def check():
     with running_server(SMTP="log", MAIL_FROM="app@example.com", SITE_URL=URL):
         trips = make_trips(draw_map(), 2000)
-        for stops, minutes in trips:
-            call("trips/report", stops=stops, minutes=minutes)
+        for trail, minutes in trips:
+            call("trips/report", stops=trail, minutes=minutes)
         call("people/invite", name="Bo", email="bo@example.com", role="courier")
         [bo] = [person["id"] for person in call("people/list") if person["name"] == "Bo"]
         before = call("map/show")

@@ -4,7 +4,7 @@ import format { Flat }
 import page
 import router
 import widgets/toasts
-import ../../share/hill { LandmarkId, Stops }
+import ../../share/hill { LandmarkId, Trail }
 import ../../share/network { Network }
 import ../../share/planning { Part }
 import ../../src/trips
@@ -27,7 +27,7 @@ fn open(part: Part) {
   kept_round.set_report(PartReport {
     id: page.uuid(),
     end: part.to,
-    draft: Flat(TripDraft { trail: hill.stops_along(part.legs) }),
+    draft: Flat(TripDraft { trail: hill.trail_along(part.legs) }),
   })
 
   router.push("/report/part")
@@ -35,13 +35,18 @@ fn open(part: Part) {
 
 // Like Round, this awaits no query.
 view PartScreen() at "/report/part" in MapShell {
-  live routes = Server.trips.recent_routes()
+  live recent_trails = Server.trips.recent_routes()
 
   if kept_round.report is some(report) {
     <WithMap>
       view screen(network) {
         // Each opening has its own id, so that the form starts afresh.
-        <PartEntry key={report.id} network={network} routes={@routes else []} report={report}/>
+        <PartEntry
+          key={report.id}
+          network={network}
+          recent_trails={@recent_trails else []}
+          report={report}
+        />
       }
     </WithMap>
   } else {
@@ -52,8 +57,8 @@ view PartScreen() at "/report/part" in MapShell {
   }
 }
 
-view PartEntry(network: Network, routes: List<List<LandmarkId>>, report: PartReport) {
-  fn return_to_round(saved: Stops) {
+view PartEntry(network: Network, recent_trails: List<List<LandmarkId>>, report: PartReport) {
+  fn return_to_round(saved: Trail) {
     // While the save was on its way, they may have gone back and begun a new round.
     if saved.last() == report.end and kept_round.report is not none { kept_round.tick(report.end) }
     kept_round.set_report(none)
@@ -63,7 +68,7 @@ view PartEntry(network: Network, routes: List<List<LandmarkId>>, report: PartRep
 
   <TripEntry
     network={network}
-    routes={routes}
+    recent_trails={recent_trails}
     draft={report.draft.value}
     on.change={kept_round.set_report(PartReport { ..report, draft: Flat(value) })}
     on.save={return_to_round(value)}

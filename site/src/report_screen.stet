@@ -5,7 +5,7 @@ import icons { Icon }
 import locale
 import router
 import widgets/toasts
-import ../../share/hill { LandmarkId, Leg, Minutes, Stops, most_stops }
+import ../../share/hill { LandmarkId, Leg, Minutes, Trail, longest_trail }
 import ../../share/network { Network }
 import ../../src/map
 import ../../src/trips
@@ -21,18 +21,18 @@ import ./trip_ideas { TripIdeas }
 import ./wording
 
 // Goes to this screen, with these landmarks already entered.
-pub fn open(stops: List<LandmarkId>) {
-  kept_in_tab.set_trip(TripDraft { trail: stops })
+pub fn open(trail: List<LandmarkId>) {
+  kept_in_tab.set_trip(TripDraft { trail })
   router.push("/report")
 }
 
 view ReportScreen() at "/report" in MapShell {
   live network = await Server.map.show()
-  live routes = await Server.trips.recent_routes()
+  live recent_trails = await Server.trips.recent_routes()
 
   <TripEntry
     network={@network}
-    routes={@routes}
+    recent_trails={@recent_trails}
     draft={kept_in_tab.trip}
     on.change={kept_in_tab.set_trip(value)}
     on.save={kept_in_tab.set_trip(trip_draft.blank)}
@@ -42,10 +42,10 @@ view ReportScreen() at "/report" in MapShell {
 // The caller keeps the draft, and clears it once it's saved. `children` go under the heading.
 pub view TripEntry(
   network: Network,
-  routes: List<List<LandmarkId>>,
+  recent_trails: List<List<LandmarkId>>,
   draft: TripDraft,
   on.change: TripDraft,
-  on.save: Stops,
+  on.save: Trail,
   children: view(),
 ) {
   live trail = draft.trail
@@ -59,8 +59,8 @@ pub view TripEntry(
     if @trail.last() == id { return }
     if @is_locked {
       toasts.show("Wait until this trip has been saved.", kind: :warning)
-    } else if @trail.size >= most_stops {
-      toasts.show("A trip can pass up to {most_stops} landmarks.", kind: :warning)
+    } else if @trail.size >= longest_trail {
+      toasts.show("A trip can pass up to {longest_trail} landmarks.", kind: :warning)
     } else if @trail.last() is some(last) and network.stretch(Leg { from: last, to: id }) is none {
       (from, to) = (network.name_of(last), network.name_of(id))
       toasts.show("No path joins {from} and {to}. Tap each landmark on the way.", kind: :warning)
@@ -77,9 +77,9 @@ pub view TripEntry(
       <div class="stack">
         <h1>"Report a trip"</h1>
         children()
-        <Trail
+        <TrailSoFar
           network={network}
-          via={@trail}
+          trail={@trail}
           is_locked={@is_locked}
           on.change={set_trail(value)}
           on.pass={pass(value)}
@@ -92,7 +92,7 @@ pub view TripEntry(
         />
         <PrivacyNote/>
         if @trail.is_empty() {
-          <TripIdeas network={network} routes={routes} on.choose={set_trail(value)}/>
+          <TripIdeas network={network} trails={recent_trails} on.choose={set_trail(value)}/>
         }
       </div>
       <HillMap
@@ -106,17 +106,17 @@ pub view TripEntry(
 }
 
 // The landmarks so far, and those that could come next.
-view Trail(
+view TrailSoFar(
   network: Network,
-  via: List<LandmarkId>,
+  trail: List<LandmarkId>,
   is_locked: Bool,
   on.change: List<LandmarkId>,
   on.pass: LandmarkId,
 ) {
   <div class="stack" tabindex="-1">
-    if via.last() is some(last) {
+    if trail.last() is some(last) {
       <ol class="trail" aria-label="Landmarks passed">
-        for i, id in via key i { <li>{network.name_of(id)}</li> }
+        for i, id in trail key i { <li>{network.name_of(id)}</li> }
       </ol>
       <fieldset disabled={is_locked}>
         <legend>"Where next?"</legend>
@@ -130,7 +130,11 @@ view Trail(
         </div>
       </fieldset>
       <div class="row">
-        <button class="ghost small" disabled={is_locked} on.click={on.change(via[..via.size - 1])}>
+        <button
+          class="ghost small"
+          disabled={is_locked}
+          on.click={on.change(trail[..trail.size - 1])}
+        >
           <Icon name={icons.undo_2}/>"Undo"
         </button>
         <button class="ghost small" disabled={is_locked} on.click={on.change([])}>
@@ -149,7 +153,7 @@ view Trail(
   </div>
 }
 
-view MinutesForm(network: Network, draft: TripDraft, on.change: TripDraft, on.save: Stops) {
+view MinutesForm(network: Network, draft: TripDraft, on.change: TripDraft, on.save: Trail) {
   var taught: List<Leg>? = none  // what the trip that was last saved helps to time
 
   task forget_last_trip {
@@ -161,15 +165,15 @@ view MinutesForm(network: Network, draft: TripDraft, on.change: TripDraft, on.sa
   fn keep_minutes(minutes: Text) { on.change(TripDraft { ..draft, minutes }) }
 
   fn save(minutes: Minutes) {
-    stops = Stops.of(draft.trail)
-      else fail calls.invalid("Choose from 2 to {most_stops} landmarks first.")
+    trail = Trail.of(draft.trail)
+      else fail calls.invalid("Choose from 2 to {longest_trail} landmarks first.")
     on.change(draft.maybe_saved())
-    @taught = await Server.trips.report(stops, minutes) catch error {
+    @taught = await Server.trips.report(trail, minutes) catch error {
       if error.kind is not :uncertain { keep_minutes("{minutes}") }
       fail error
     }
 
-    await on.save(stops)
+    await on.save(trail)
   }
 
   // allow(unchecked-edit): The minutes are a new trip's, so nothing saved is replaced.

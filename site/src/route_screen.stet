@@ -94,7 +94,7 @@ view RouteFinder(
         if not @legs.is_empty() { <Legs stretches={network.stretches(@legs)}/> }
       </div>
       if not @legs.is_empty() {
-        <button on.click={report_screen.open(hill.stops_along(@legs))}>"Report this trip"</button>
+        <button on.click={report_screen.open(hill.trail_along(@legs))}>"Report this trip"</button>
       }
       if @found is none { <Progress network={network}/> }
     </div>

@@ -8,17 +8,17 @@ import ./wording
 
 const most_listed = 3
 
-pub view TripIdeas(network: Network, routes: List<List<LandmarkId>>, on.choose: List<LandmarkId>) {
+pub view TripIdeas(network: Network, trails: List<List<LandmarkId>>, on.choose: List<LandmarkId>) {
   live recent =
-    routes.filter(route => network.stretches(hill.legs_of(route)).size == route.size - 1)
-  live helpful = suggestions.for_routes(network, routes)
+    trails.filter(trail => network.stretches(hill.legs_of(trail)).size == trail.size - 1)
+  live helpful = suggestions.for_trails(network, trails)
 
   <aside class="stack">
     if not @recent.is_empty() {
       <h2>"Your recent routes"</h2>
       <div class="ideas recent">
-        for i, route in @recent if i < most_listed key i {
-          <button class="plain" on.click={on.choose(route)}>{trail(network, route)}</button>
+        for i, trail in @recent if i < most_listed key i {
+          <button class="plain" on.click={on.choose(trail)}>{with_arrows(network, trail)}</button>
         }
       </div>
     }
@@ -26,8 +26,8 @@ pub view TripIdeas(network: Network, routes: List<List<LandmarkId>>, on.choose: 
       <h2>"If you're going that way"</h2>
       <div class="ideas helpful">
         for i, suggestion in @helpful if i < most_listed key i {
-          <button class="plain" on.click={on.choose(suggestion.stops)}>
-            <span>{trail(network, suggestion.stops)}</span>
+          <button class="plain" on.click={on.choose(suggestion.trail)}>
+            <span>{with_arrows(network, suggestion.trail)}</span>
             <small>"Could give {wording.leg(suggestion.untimed)} its first time"</small>
           </button>
         }
@@ -36,6 +36,6 @@ pub view TripIdeas(network: Network, routes: List<List<LandmarkId>>, on.choose: 
   </aside>
 }
 
-fn trail(network: Network, stops: [LandmarkId]) -> Text {
-  arrows.between(stops.map(id => network.name_of(id)))
+fn with_arrows(network: Network, trail: [LandmarkId]) -> Text {
+  arrows.between(trail.map(id => network.name_of(id)))
 }

@@ -33,7 +33,7 @@ view TripsScreen(
   live found = calls.keep_previous(@latest)
 
   live columns = [
-    data_table.column("stop_names", "Trip", sortable: false, cell_class: "wrap"),
+    data_table.column("trail_names", "Trip", sortable: false, cell_class: "wrap"),
     data_table.column("trip.minutes", "Minutes", sortable: false),
     data_table.column("helps_to_time", "Helps to time", sortable: false, cell_class: "wrap"),
     data_table.column("reported_at", "Reported"),
@@ -68,7 +68,7 @@ view TripsScreen(
   <data_table.Table table={@table} label="My trips" empty="You haven't reported a trip yet.">
     view cell(row, field) {
       match field {
-        "stop_names" => "{trail(row)}"
+        "trail_names" => "{with_arrows(row)}"
         "helps_to_time" => <Lessons legs={row.helps_to_time}/>
         "reported_at" => "{locale.date_time(row.reported_at)}"
         "actions" => <TripMenu row={row} on.correct={@correcting = row.trip.id}/>
@@ -82,7 +82,7 @@ view TripsScreen(
   }
 }
 
-fn trail(row: ListedTrip) -> Text { arrows.between(row.stop_names) }
+fn with_arrows(row: ListedTrip) -> Text { arrows.between(row.trail_names) }
 
 view Lessons(legs: List<Text>) {
   if legs.is_empty() { <span class="muted">"Waiting for a match"</span> }
@@ -93,7 +93,8 @@ view TripMenu(row: ListedTrip, on.correct) {
   live decision = calls.deciding_on(row.trip)
 
   fn delete() {
-    detail = "{trail(row)}, in {row.trip.minutes} min. It will stop counting toward the times."
+    detail =
+      "{with_arrows(row)}, in {row.trip.minutes} min. It will stop counting toward the times."
     if await dialog.confirm(
       "Delete this trip?",
       detail: detail,
@@ -104,9 +105,9 @@ view TripMenu(row: ListedTrip, on.correct) {
     }
   }
 
-  <menus.Menu class="ghost icon" aria-label="Change {trail(row)}, {row.trip.minutes} min">
+  <menus.Menu class="ghost icon" aria-label="Change {with_arrows(row)}, {row.trip.minutes} min">
     view label() { <Icon name={icons.ellipsis}/> }
-    <menus.MenuItem on.click={report_screen.open(row.trip.stops)}>"Report it again"</menus.MenuItem>
+    <menus.MenuItem on.click={report_screen.open(row.trip.trail)}>"Report it again"</menus.MenuItem>
     <menus.MenuItem on.click={on.correct()}>"Correct the minutes"</menus.MenuItem>
     <menus.MenuItem on.click={await delete()}>"Delete the trip"</menus.MenuItem>
   </menus.Menu>
@@ -125,7 +126,7 @@ view Correction(row: ListedTrip, on.close) {
       }
     >
       <h2>"Correct a trip"</h2>
-      <p>{trail(row)}</p>
+      <p>{with_arrows(row)}</p>
       <Field
         label="Minutes for the whole trip"
         value={edit @draft}

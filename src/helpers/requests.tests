@@ -1,14 +1,14 @@
 // Calls to the server that work on any map.
 import extra/data_table
 import server/scenarios { TestClient }
-import ../../share/hill { Minutes, Stops }
+import ../../share/hill { Minutes, Trail }
 import ../map
 import ../paths
 import ../trips
 import ./accounts { signed_in }
 
-pub fn report(courier: TestClient, stops: Stops, minutes: Minutes) {
-  _ = courier.send(Server.trips.report(stops, minutes))
+pub fn report(courier: TestClient, trail: Trail, minutes: Minutes) {
+  _ = courier.send(Server.trips.report(trail, minutes))
 }
 
 // The courier's latest trips, newest first.

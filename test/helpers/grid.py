@@ -28,8 +28,8 @@ def make_trips(neighbors, count):
     longest = (1, 2) * 30
     trips = [(longest, 600), (longest[:-1], 1)]
     while len(trips) < count:
-        stops = [dice.choice(list(neighbors))]
+        trail = [dice.choice(list(neighbors))]
         for _ in range(dice.randint(1, 5)):
-            stops.append(dice.choice(neighbors[stops[-1]]))
-        trips.append((tuple(stops), sum(dice.randint(1, 8) for _ in stops)))
+            trail.append(dice.choice(neighbors[trail[-1]]))
+        trips.append((tuple(trail), sum(dice.randint(1, 8) for _ in trail)))
     return trips
