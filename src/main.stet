@@ -17,7 +17,7 @@ import ./access
 import ./leavers
 import ./people
 import ./privacy
-import ./routes
+import ./serving
 import ./state { database }
 import ./trips
 
@@ -48,7 +48,7 @@ fn main() {
   system.private_file_modes()  // so that this machine's other users can't read what it saves
   host = settings.host("HOST") else "127.0.0.1"
   port = settings.port("PORT") else 8080
-  routes.config().validate(host)  // so that a bad setting stops it before it upgrades the data
+  serving.config().validate(host)  // so that a bad setting stops it before it upgrades the data
   var page = built_page.load()
   with saved_state.Store = database.open(state.store_options) {
     // After a deploy, a returning visitor then downloads only what has changed in the scripts.
@@ -61,12 +61,12 @@ fn main() {
       http.serve(
         host,
         port,
-        routes.config(),
-        routes.identify,
+        serving.config(),
+        serving.identify,
         backend.error_response,
         store: database.upkeep(),
         router => {
-          routes.add(edit router)
+          serving.add(edit router)
 
           router.public_page("GET /*", page)
           router.health("/healthz", () => true)
