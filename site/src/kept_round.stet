@@ -55,12 +55,12 @@ pub fn choose(network: Network, choice: Choice, id: LandmarkId) {
   }
 }
 
-// `name` is the landmark that a refusal would be about.
-pub fn change(name: Str, make_change: pure fn(edit Round) fails Refusal) {
+// If the change may be refused because of one landmark, `about` is its name, for the message.
+pub fn change(make_change: pure fn(edit Round) fails Refusal, about: Str = "That landmark") {
   @kept.change(it => {
     if edit it.round is some(round) { make_change(edit round) }
   }) catch refusal {
-    toasts.show(reason(refusal, name), kind: :warning)
+    toasts.show(reason(refusal, about), kind: :warning)
   }
 }
 
@@ -68,7 +68,7 @@ pub fn tick(id: LandmarkId) {
   now = Clock.now()
   offset = locale.utc_offset(now) else panic("a browser knows its own time zone")
   minute = clock.minute_of(time.time_of_day(now + offset))
-  change("", it => it.tick(id, minute))
+  change(it => it.tick(id, minute))
 }
 
 fn reason(refusal: Refusal, name: Str) -> Text {

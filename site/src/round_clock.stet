@@ -8,7 +8,7 @@ import ./kept_round
 // The field gives text, since the page would refuse a number itself, without saying why.
 fn enter_door_minutes(typed: Str) {
   if typed.trim().to_int() is some(number) and DoorMinutes.of(number) is some(minutes) {
-    kept_round.change("", it => it.set_door_minutes(minutes))
+    kept_round.change(it => it.set_door_minutes(minutes))
   } else {
     reason = "Minutes at each door must be a whole number from 0 to {most_door_minutes}."
     toasts.show(reason, kind: :warning)
@@ -17,7 +17,7 @@ fn enter_door_minutes(typed: Str) {
 
 // The fields wait for a whole entry, or 31 would be kept as 3 before it was refused.
 pub view ClockFields(round: Round) {
-  fn leave_at(minute: MinuteOfDay?) { kept_round.change("", it => it.set_leave_at(minute)) }
+  fn leave_at(minute: MinuteOfDay?) { kept_round.change(it => it.set_leave_at(minute)) }
 
   <fieldset class="clock-fields" disabled={round.is_finish_done} data-never-store="">
     <label>

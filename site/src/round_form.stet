@@ -37,7 +37,7 @@ pub view RoundForm(network: Network, round: Round) {
       <input
         type="checkbox"
         checked={round.no_stairs}
-        on.change={kept_round.change("", it => it.no_stairs = checked)}
+        on.change={kept_round.change(it => it.no_stairs = checked)}
       />
       "No stairs"
     </label>
@@ -54,7 +54,7 @@ view EnteredStop(network: Network, round: Round, stop: Stop) {
       value={stop.after}
       on.change={
         id = stop.id
-        kept_round.change(@name, it => it.set_after(id, value))
+        kept_round.change(it => it.set_after(id, value), about: @name)
       }
     >
       <option value="">"Any time"</option>
@@ -68,7 +68,7 @@ view EnteredStop(network: Network, round: Round, stop: Stop) {
       title="Drop {@name}"
       on.click={
         id = stop.id
-        kept_round.change(@name, it => it.drop(id))
+        kept_round.change(it => it.drop(id))
       }
     >
       <Icon name={icons.x}/>
@@ -97,8 +97,8 @@ view FinishFields(network: Network, finish: Finish) {
   fn choose(picked: Ending) {
     @is_choosing = picked is :elsewhere
     match picked {
-      :at_start => kept_round.change("", it => it.set_finish(:at_start))
-      :at_last_stop => kept_round.change("", it => it.set_finish(:at_last_stop))
+      :at_start => kept_round.change(it => it.set_finish(:at_start))
+      :at_last_stop => kept_round.change(it => it.set_finish(:at_last_stop))
       :elsewhere => {}
     }
   }

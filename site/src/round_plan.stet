@@ -122,7 +122,7 @@ pub view Ticks(network: Network, round: Round) {
     <p>
       "Done: {locale.list(@names)}{if round.is_finish_done { ", and then the finish" } else { "" }}."
     </p>
-    <button class="small" on.click={kept_round.change("", it => it.undo())}>
+    <button class="small" on.click={kept_round.change(it => it.undo())}>
       <Icon name={icons.undo_2}/>"Undo"
     </button>
   </div>
