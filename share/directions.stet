@@ -29,24 +29,13 @@ pub fn between(
   end: LandmarkId,
   no_stairs: Bool,
 ) -> Directions {
-  claim if result is :known(way) {
-    is_known_route(network.paths, no_stairs, way.links, start, end)
-      and way.cost == quickest.cost_of(way.links)
-  }
-
-  // If there's any known route, one is found, and none is quicker.
-  claim every other: List<Link> {
-    if is_known_route(network.paths, no_stairs, other, start, end) {
-      result is :known(way) and way.cost <= quickest.cost_of(other)
-    }
-  }
-
   claim is_answer(network.paths, no_stairs, start, end, result)
 
   to_each(network, start, [end], no_stairs)[0]
 }
 
-// One search finds the ways to all of these ends, so a round doesn't need one for each pair.
+// One search finds the ways to all of these ends, so a round doesn't need one for each pair. It
+// takes only timed legs, and a second search tries the rest if an end is still out of reach.
 pub fn to_each(
   network: Network,
   start: LandmarkId,
@@ -57,7 +46,7 @@ pub fn to_each(
   claim every i, found in result { is_answer(network.paths, no_stairs, start, ends[i], found) }
 
   known = quickest.ways_from(known_links(network.paths, no_stairs), start)
-  untimed_cost = network.paths.size * 2 * most_minutes
+  untimed_cost = cost_of_untimed_leg(network.paths)
   hopeful = if ends.all(end => known.has(end)) {
     Map<LandmarkId, Way>()
   } else {
@@ -87,6 +76,52 @@ pub fn to_each(
   found
 }
 
+// The usable legs that have a time.
+fn known_links(paths: [Path], no_stairs: Bool) -> List<Link> {
+  claim every link: Link { result.has(link) == is_known(paths, no_stairs, link) }
+
+  var links = List<Link>()
+  for path in paths {
+    if is_barred(path, no_stairs) { continue }
+    (first, second) = path.ends
+    if path.forward.time is some(cost) { links.push(Link { from: first, to: second, cost }) }
+    if path.back.time is some(cost) { links.push(Link { from: second, to: first, cost }) }
+  }
+
+  links
+}
+
+// Every usable leg, with a time or not.
+fn hopeful_links(paths: [Path], no_stairs: Bool, untimed_cost: Size) -> List<Link> {
+  claim every link in result {
+    is_joined(paths, no_stairs, link.from, link.to)
+      and (link.cost == untimed_cost or is_known(paths, no_stairs, link))
+  }
+
+  claim every path in paths {
+    if is_usable(path, no_stairs) {
+      (any link in result { (link.from, link.to) == path.ends })
+        and (any link in result { (link.to, link.from) == path.ends })
+    }
+  }
+
+  paths.filter(path => not is_barred(path, no_stairs)).flat_map(path => [
+    Link { from: path.ends.0, to: path.ends.1, cost: path.forward.time else untimed_cost },
+    Link { from: path.ends.1, to: path.ends.0, cost: path.back.time else untimed_cost },
+  ])
+}
+
+fn is_barred(path: Path, no_stairs: Bool) -> Bool {
+  path.is_closed or (no_stairs and path.details.kind is :stairs)
+}
+
+// In half minutes. A leg's time is a difference between two trips, so it's less than
+// `most_minutes`, as `Evidence.median` claims, and a quickest way takes no path twice. So this is
+// more than all of a way's timed legs together, and the search takes as few untimed legs as it can.
+// It's never shown.
+fn cost_of_untimed_leg(paths: [Path]) -> Size { paths.size * 2 * most_minutes }
+
+// This tells an untimed leg by its cost, since every timed one costs less.
 fn effort_of(links: [Link], untimed_cost: Size) -> Effort {
   Effort {
     untimed: links.count(link => link.cost == untimed_cost),
@@ -102,6 +137,80 @@ pub fn needs_stairs(network: Network, start: LandmarkId, end: LandmarkId) -> Boo
 
   between(network, start, end, true) is :cut_off
     and between(network, start, end, false) is not :cut_off
+}
+
+// ## What an answer has to be
+
+// A route is given a time just when there's one whose legs all have a time, and none is quicker.
+// Otherwise a way is offered if there's any. Either way, it takes only usable paths.
+pub spec fn is_answer(
+  paths: [Path],
+  no_stairs: Bool,
+  start: LandmarkId,
+  end: LandmarkId,
+  found: Directions,
+) -> Bool {
+  is_right = match found {
+    :known(way) => is_known_route(paths, no_stairs, way.links, start, end)
+      and way.cost == quickest.cost_of(way.links)
+    :untimed(legs, effort) => is_walk(paths, no_stairs, legs, start, end) and effort.untimed > 0
+    :cut_off => true
+  }
+
+  is_right
+    and (found is :cut_off) != can_reach(paths, no_stairs, start, end)
+    and every other: List<Link> {
+      if is_known_route(paths, no_stairs, other, start, end) {
+        found is :known(way) and way.cost <= quickest.cost_of(other)
+      }
+    }
+}
+
+pub spec fn is_known_route(
+  paths: [Path],
+  no_stairs: Bool,
+  way: [Link],
+  start: LandmarkId,
+  end: LandmarkId,
+) -> Bool {
+  quickest.is_chain(way, start, end) and every link in way { is_known(paths, no_stairs, link) }
+}
+
+// Whether the link is a leg of a usable path, and costs the time that was learned in its direction.
+spec fn is_known(paths: [Path], no_stairs: Bool, link: Link) -> Bool {
+  any path in paths {
+    is_usable(path, no_stairs)
+      and ((path.ends == (link.from, link.to) and path.forward.time == link.cost)
+        or (path.ends == (link.to, link.from) and path.back.time == link.cost))
+  }
+}
+
+pub spec fn can_reach(paths: [Path], no_stairs: Bool, start: LandmarkId, end: LandmarkId) -> Bool {
+  any legs: List<Leg> { is_walk(paths, no_stairs, legs, start, end) }
+}
+
+// Whether the legs lead from `start` to `end`, and each is along a usable path.
+pub spec fn is_walk(
+  paths: [Path],
+  no_stairs: Bool,
+  legs: [Leg],
+  start: LandmarkId,
+  end: LandmarkId,
+) -> Bool {
+  last = legs.last() else return start == end
+  last.to == end
+    and is_joined(paths, no_stairs, last.from, last.to)
+    and is_walk(paths, no_stairs, legs[..legs.size - 1], start, last.from)
+}
+
+spec fn is_joined(paths: [Path], no_stairs: Bool, from: LandmarkId, to: LandmarkId) -> Bool {
+  any path in paths {
+    is_usable(path, no_stairs) and (path.ends == (from, to) or path.ends == (to, from))
+  }
+}
+
+spec fn is_usable(path: Path, no_stairs: Bool) -> Bool {
+  not path.is_closed and (path.details.kind is :alley or not no_stairs)
 }
 
 // The page lists a known route's legs beside its total. Each is usable, and has the time of the
@@ -130,54 +239,7 @@ spec fn adds_up(network: Network, no_stairs: Bool, listed: [Stretch], way: Way) 
     }
 }
 
-// A route is given a time just when there's one whose legs all have a time, and none is quicker.
-// Otherwise a way is offered if there's any. Either way, it takes only usable paths.
-pub spec fn is_answer(
-  paths: [Path],
-  no_stairs: Bool,
-  start: LandmarkId,
-  end: LandmarkId,
-  found: Directions,
-) -> Bool {
-  is_right = match found {
-    :known(way) => is_known_route(paths, no_stairs, way.links, start, end)
-      and way.cost == quickest.cost_of(way.links)
-    :untimed(legs, effort) => is_walk(paths, no_stairs, legs, start, end) and effort.untimed > 0
-    :cut_off => true
-  }
-
-  is_right
-    and (found is :cut_off) != can_reach(paths, no_stairs, start, end)
-    and every other: List<Link> {
-      if is_known_route(paths, no_stairs, other, start, end) {
-        found is :known(way) and way.cost <= quickest.cost_of(other)
-      }
-    }
-}
-
-pub spec fn can_reach(paths: [Path], no_stairs: Bool, start: LandmarkId, end: LandmarkId) -> Bool {
-  any legs: List<Leg> { is_walk(paths, no_stairs, legs, start, end) }
-}
-
-// Whether the legs lead from `start` to `end`, and each is along a usable path.
-pub spec fn is_walk(
-  paths: [Path],
-  no_stairs: Bool,
-  legs: [Leg],
-  start: LandmarkId,
-  end: LandmarkId,
-) -> Bool {
-  last = legs.last() else return start == end
-  last.to == end
-    and is_joined(paths, no_stairs, last.from, last.to)
-    and is_walk(paths, no_stairs, legs[..legs.size - 1], start, last.from)
-}
-
-spec fn is_joined(paths: [Path], no_stairs: Bool, from: LandmarkId, to: LandmarkId) -> Bool {
-  any path in paths {
-    is_usable(path, no_stairs) and (path.ends == (from, to) or path.ends == (to, from))
-  }
-}
+// ## Lemmas
 
 pub spec fn are_legs_of(legs: [Leg], way: [Link]) -> Bool {
   legs.size == way.size and every i, leg in legs { leg.from == way[i].from and leg.to == way[i].to }
@@ -218,66 +280,4 @@ proof fn walks_stay_in(
   if legs.last() is some(last) {
     walks_stay_in(paths, no_stairs, reached, legs[..legs.size - 1], start, last.from)
   }
-}
-
-pub spec fn is_known_route(
-  paths: [Path],
-  no_stairs: Bool,
-  way: [Link],
-  start: LandmarkId,
-  end: LandmarkId,
-) -> Bool {
-  quickest.is_chain(way, start, end) and every link in way { is_known(paths, no_stairs, link) }
-}
-
-spec fn is_usable(path: Path, no_stairs: Bool) -> Bool {
-  not path.is_closed and (path.details.kind is :alley or not no_stairs)
-}
-
-// Whether the link is a leg of a usable path, and costs the time that was learned in its direction.
-spec fn is_known(paths: [Path], no_stairs: Bool, link: Link) -> Bool {
-  any path in paths {
-    is_usable(path, no_stairs)
-      and ((path.ends == (link.from, link.to) and path.forward.time == link.cost)
-        or (path.ends == (link.to, link.from) and path.back.time == link.cost))
-  }
-}
-
-fn is_barred(path: Path, no_stairs: Bool) -> Bool {
-  path.is_closed or (no_stairs and path.details.kind is :stairs)
-}
-
-fn known_links(paths: [Path], no_stairs: Bool) -> List<Link> {
-  claim every link: Link { result.has(link) == is_known(paths, no_stairs, link) }
-
-  var links = List<Link>()
-  for path in paths {
-    if is_barred(path, no_stairs) { continue }
-    (first, second) = path.ends
-    if path.forward.time is some(cost) { links.push(Link { from: first, to: second, cost }) }
-    if path.back.time is some(cost) { links.push(Link { from: second, to: first, cost }) }
-  }
-
-  links
-}
-
-// Every usable leg. One with no time costs more than all the others together, so that a way has as
-// few as it can. That cost is never shown.
-fn hopeful_links(paths: [Path], no_stairs: Bool, untimed_cost: Size) -> List<Link> {
-  claim every link in result {
-    is_joined(paths, no_stairs, link.from, link.to)
-      and (link.cost == untimed_cost or is_known(paths, no_stairs, link))
-  }
-
-  claim every path in paths {
-    if is_usable(path, no_stairs) {
-      (any link in result { (link.from, link.to) == path.ends })
-        and (any link in result { (link.to, link.from) == path.ends })
-    }
-  }
-
-  paths.filter(path => not is_barred(path, no_stairs)).flat_map(path => [
-    Link { from: path.ends.0, to: path.ends.1, cost: path.forward.time else untimed_cost },
-    Link { from: path.ends.1, to: path.ends.0, cost: path.back.time else untimed_cost },
-  ])
 }
