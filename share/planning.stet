@@ -17,20 +17,22 @@ pub data Flag { key id: LandmarkId, obstacle: Obstacle }
 
 pub type Outlook = planned(Plan) | blocked(List<Flag>)
 
+// What a plan is asked for: to go from `here` to each stop that's `left`, and then to any finish.
+data Errand { here: LandmarkId, left: List<Stop>, finish: LandmarkId?, no_stairs: Bool }
+
 // By where each begins and ends.
 type Parts = Map<(LandmarkId, LandmarkId), Part>
 
 pub fn plan(network: Network, round: Round) -> Outlook {
   claim if result is :planned(found) {
-    keeps_to(network.paths, round.no_stairs, round.here(), round.left(), round.finish_left(), found)
-      and is_unbeaten(
-        network.paths,
-        round.no_stairs,
-        round.here(),
-        round.left(),
-        round.finish_left(),
-        found.effort,
-      )
+    asked = Errand {
+      here: round.here(),
+      left: round.left(),
+      finish: round.finish_left(),
+      no_stairs: round.no_stairs,
+    }
+
+    keeps_to(network.paths, asked, found) and is_unbeaten(network.paths, asked, found.effort)
   }
 
   // There's no plan just when something's in the way, and then each such place is flagged.
@@ -43,7 +45,12 @@ pub fn plan(network: Network, round: Round) -> Outlook {
 
   flags = flags_for(network, round.no_stairs, round.here(), round.ends_left())
   if not flags.is_empty() { return :blocked(flags) }
-  :planned(best_plan(network, round.no_stairs, round.here(), round.left(), round.finish_left()))
+  :planned(best_plan(network, Errand {
+    here: round.here(),
+    left: round.left(),
+    finish: round.finish_left(),
+    no_stairs: round.no_stairs,
+  }))
 }
 
 fn flags_for(
@@ -77,16 +84,11 @@ fn flags_for(
   flags
 }
 
-fn best_plan(
-  network: Network,
-  no_stairs: Bool,
-  here: LandmarkId,
-  left: List<Stop>,
-  finish: LandmarkId?,
-) -> Plan {
-  claim keeps_to(network.paths, no_stairs, here, left, finish, result)
-  claim is_unbeaten(network.paths, no_stairs, here, left, finish, result.effort)
+fn best_plan(network: Network, errand: Errand) -> Plan {
+  claim keeps_to(network.paths, errand, result)
+  claim is_unbeaten(network.paths, errand, result.effort)
 
+  Errand { here, left, finish, no_stairs } = errand
   places = [here] + ends_of(left, finish)
   (parts, efforts) = parts_between(network, no_stairs, places)
   tour = ordering.best(efforts, here, left, finish)
@@ -173,14 +175,8 @@ fn parts_along(parts: Parts, here: LandmarkId, ends: [LandmarkId]) -> List<Part>
 
 // It makes each stop that's left just once, keeps each "after", and then goes to the finish. It
 // takes only usable legs, and has a total just when each of its parts has one.
-spec fn keeps_to(
-  paths: [Path],
-  no_stairs: Bool,
-  here: LandmarkId,
-  left: [Stop],
-  finish: LandmarkId?,
-  found: Plan,
-) -> Bool {
+spec fn keeps_to(paths: [Path], errand: Errand, found: Plan) -> Bool {
+  Errand { here, left, finish, no_stairs } = errand
   Plan { order, parts, effort } = found
   is_order_of(order, left)
     and goes_by(parts, here, ends_for(order, finish))
@@ -191,14 +187,8 @@ spec fn keeps_to(
 }
 
 // If any round of these stops has only timed, usable legs, this is a total, and is no greater.
-spec fn is_unbeaten(
-  paths: [Path],
-  no_stairs: Bool,
-  here: LandmarkId,
-  left: [Stop],
-  finish: LandmarkId?,
-  effort: Effort,
-) -> Bool {
+spec fn is_unbeaten(paths: [Path], errand: Errand, effort: Effort) -> Bool {
+  Errand { here, left, finish, no_stairs } = errand
   every order: List<Stop> {
     every ways: List<List<Link>> {
       if is_order_of(order, left)
