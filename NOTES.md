@@ -42,7 +42,7 @@ A *path* is an alley or a stairway between two landmarks, and a *leg* is a path 
 - If a remaining stop or the finish can't be reached, or has been removed, each such one is flagged and there's no plan.
 - Only one part at a time is offered as a trip, with no minutes filled in. Its end is ticked off only once the trip is known to be saved, and only if it ends there.
 - Once Round has been open in a tab, the Round link and "Back to the round" bring it back within 2 seconds, with no signal or while a save is waiting. It's planned on the map as that tab last saw it, on any screen.
-- A round, its ticks and its settings last until the courier starts a new one.
+- A round, its ticks and its settings last until the courier starts a new one. The server is never sent them.
 
 ### Clock times on a round
 - An arrival that's shown is exactly Leave at, plus the walking up to that place, plus the door minutes of each remaining stop before it. Only that sum is rounded up to the minute, and it's shown on the 24-hour clock.
@@ -68,7 +68,7 @@ A *path* is an alley or a stairway between two landmarks, and a *leg* is a path 
 - A trip may pass a landmark twice, and never expires.
 - A trip's landmarks can't be changed on the Report screen while it's being saved.
 - A tab keeps one half-entered trip and one search of My trips, through a reload or Back, until the courier signs out or someone else signs in. The bar's links to those screens start afresh, unless the trip is being saved.
-- A half-entered part is kept with its round, apart from that trip, and so outlasts a sign-out.
+- A half-entered part is separate from that trip. It's kept with its round, and so outlasts a sign-out.
 - In either form, minutes that may have been saved don't come back.
 - A search of one's trips may have up to 200 characters.
 - The recent routes and the suggested trips on the Report screen come only from the courier's own trips.
@@ -89,7 +89,7 @@ A *path* is an alley or a stairway between two landmarks, and a *leg* is a path 
 - On a phone, a route's map comes between its total and its list of legs, and messages stand above the bar of links.
 
 ### The map
-- A path whose ends are at the same height is level, and still has a time for each direction. Moving a landmark changes no time.
+- Higher on the map means higher up the hill. A path whose ends are at the same height is level, and still has a time for each direction. Moving a landmark changes no time.
 - A closed path keeps its times, and a trip along it can still be reported.
 - A removed path has its old times again if it's put back. A landmark can only be removed once it has no paths, and one that's added again starts with no times.
 - "New path to" suggests neither the landmark itself nor those that it's joined to. One that's named in full is still chosen, and its path is refused with the reason.

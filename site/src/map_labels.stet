@@ -1,4 +1,4 @@
-// Which names and times the map shows, and where. README.md has the rule and its limits.
+// Which names and times the map shows, and where. NOTES.md has the rule, and README.md its limits.
 import ../../share/hill { Ends, LandmarkId, Leg, Spot }
 import ../../share/network { Network }
 import ../../share/placing { Area, Board }
